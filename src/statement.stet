@@ -1,0 +1,60 @@
+// Card statements, and what makes two of their lines the same.
+import csv
+import time { Date }
+import unicode
+
+// Spending is positive, and a refund is negative.
+pub type Amount = Decimal(2)
+
+// All that a statement says about a purchase. Two purchases may well give equal lines.
+pub data Line { date: Date, card: Text, amount: Amount, wording: Text }
+
+Line is Ordered
+
+// Banks change the case and the spacing of a line from one export to the next, so neither counts.
+pub fn Line.new(card: Str, date: Date, amount: Amount, wording: Str) -> Line {
+  Line {
+    date,
+    card: unicode.lower(tidy(card)),
+    amount,
+    wording: tidy(unicode.upper(tidy(wording))),
+  }
+}
+
+// Returns the text in one normal form, on one line, with a single space between its words.
+pub fn tidy(text: Str) -> Text {
+  normal = unicode.nfkc(text)
+  words = unicode.split_where(normal, c => c.is_space() or c.is_unsafe_to_print())
+  words.filter(word => not word.is_empty()).join(" ")
+}
+
+pub data Unreadable { message: Text }
+
+// Reads a CSV statement, whose columns include date, description and amount.
+pub fn parse(card: Str, text: Str) -> List<Line> {
+  parse_rows(card, text) catch csv.ParseError(e) { fail Unreadable { message: "{e}" } }
+}
+
+fn parse_rows(card: Str, text: Str) -> List<Line> {
+  var reader = csv.named_reader(text, ',')
+  reader.rename_columns(name => name.trim().lower_ascii())
+  date_column = find_column(reader.names, "date")
+  amount_column = find_column(reader.names, "amount")
+  wording_column = find_column(reader.names, "description")
+
+  var lines = List<Line>()
+  while reader.next() {
+    date = Date.parse(reader.row[date_column].trim())
+      else fail Unreadable { message: "line {reader.line}: expected a date such as 2027-01-31" }
+    amount = Amount.read(reader.row[amount_column].trim())
+      else fail Unreadable { message: "line {reader.line}: expected an amount such as 12.50" }
+    lines.push(Line(card, date, amount, reader.row[wording_column]))
+  }
+
+  lines
+}
+
+fn find_column(names: [Text], wanted: Str) -> Int {
+  names.find_where(name => name == wanted)
+    else fail Unreadable { message: "there's no {wanted} column" }
+}

@@ -1,0 +1,40 @@
+const header = "date,description,amount\n"
+
+fn problem(text: Str) -> Text {
+  _ = parse("visa", text) catch e { return e.message }
+  "none"
+}
+
+test "columns are found by name, and others are ignored" {
+  lines =
+    parse("Visa", "\u{feff}Amount,Balance, Date ,Description\r\n-3.2,9,2027-01-04,\"a, b\"\r\n")
+  expect lines.map(line => "{line.card}|{line.date}|{line.amount}|{line.wording}")
+    == ["visa|2027-01-04|-3.20|A, B"]
+}
+
+test "identical rows are all kept" {
+  lines = parse("visa", header + "2027-01-04,PRET,3.20\n2027-01-04,PRET,3.20\n")
+  expect lines.size == 2 and lines[0] == lines[1]
+}
+
+test "case, spacing and the encoding of accents don't make a different line" {
+  expect parse("visa", header + "2027-01-04,\" Cafe\u{301}\u{a0} \nNero\",3.2\n")
+    == parse("VISA", header + "2027-01-04,CAFÉ NERO,3.20\n")
+}
+
+test "a line that's spelled as it's kept is the same line" (card: Text, wording: Text, date: Date) {
+  line = Line(card, date, 1, wording)
+  expect Line(line.card, date, 1, line.wording) == line
+}
+
+test "a statement with a mistake is refused whole" {
+  expect problem(header) == "none"
+  expect problem("") == "there's no date column"
+  expect problem("date,amount\n") == "there's no description column"
+  expect problem(header + "2027-01-04,A,1\n2027-02-30,A,1\n")
+    == "line 3: expected a date such as 2027-01-31"
+  expect problem(header + "2027-01-04,A,{each("", "1.005", "£1", "99999999999999999999")}\n")
+    == "line 2: expected an amount such as 12.50"
+  expect problem(header + "2027-01-04,A\n")
+    == "a row has a different number of cells than the header, on line 2"
+}
