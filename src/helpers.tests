@@ -1,0 +1,44 @@
+// Short ways to write a record's history in a test.
+import time { Date }
+import ./record { Action, Change, Entry, EntryId, LineId, Purchase, Record, Stamp }
+import ./statement { Amount, Line }
+
+// Day 1 is 2027-01-01, and day 32 is in February.
+pub fn day(number: Int) -> Date {
+  Date { year: 2027, month: 1, day: 1 }.plus_days(number - 1) else panic("tests use nearby days")
+}
+
+pub fn visa(on: Int, amount: Amount, wording: Str) -> Line {
+  Line("visa", day(on), amount, wording)
+}
+
+pub fn first(line: Line) -> LineId { LineId { line, nth: 1 } }
+
+pub fn second(line: Line) -> LineId { LineId { line, nth: 2 } }
+
+pub fn ann(number: Int) -> EntryId { EntryId { author: "ann", number } }
+
+pub fn ben(number: Int) -> EntryId { EntryId { author: "ben", number } }
+
+pub fn food(on: Int, amount: Amount, shop: Str) -> Purchase {
+  Purchase { date: day(on), amount, category: "food", shop }
+}
+
+pub fn write(id: EntryId, on: Int, amount: Amount, shop: Str) -> Action {
+  :write(Entry { id, purchase: food(on, amount, shop) })
+}
+
+pub fn stamp(time: Int) -> Stamp { Stamp { time, author: "ann" } }
+
+// Stamps the actions with their positions.
+pub fn stamped(actions: [Action]) -> List<Change> {
+  List.filled_by(actions.size, at => Change { stamp: stamp(at), action: actions[at] })
+}
+
+pub fn record_after(changes: [Change]) -> Record {
+  var result = Record()
+  for change in changes { result.apply(change) }
+  result
+}
+
+pub fn record_of(actions: [Action]) -> Record { record_after(stamped(actions)) }

@@ -1,0 +1,132 @@
+// The spending record: all that a set of changes adds up to.
+//
+// Phones get the same changes in different orders, so no answer here may depend on that order.
+import time { Date }
+import ./statement { Amount, Line }
+
+// One purchase on a statement. Identical lines are told apart by `nth`, which counts from 1.
+pub data LineId { line: Line, nth: Int }
+
+// The author's first entry has the number 1.
+pub data EntryId { author: Text, number: Int }
+
+pub data Purchase { date: Date, amount: Amount, category: Text, shop: Text }
+pub data Entry { id: EntryId, purchase: Purchase }
+
+pub type Item = entry(EntryId) | line(LineId)
+
+// When a change was made. No two changes have the same stamp.
+pub data Stamp { time: Int, author: Text }
+
+LineId is Ordered
+EntryId is Ordered
+Stamp is Ordered
+
+pub type Fix = date(Date) | amount(Amount) | category(Text) | shop(Text) | removed(Bool)
+pub type Field = date | amount | category | shop | removed
+pub data Correction { stamp: Stamp, fix: Fix }
+
+pub type Action = write(Entry) | statement(List<Line>) | correct(Item, Fix)
+
+pub data Change { stamp: Stamp, action: Action }
+
+pub type Record {
+  pub readonly written: Map<EntryId, Purchase> = Map(),
+  // The most times that each line has appeared in any one statement.
+  pub readonly repeats: Map<Line, Int> = Map(),
+  pub readonly corrections: Map<(Item, Field), Correction> = Map(),
+}
+
+pub fn Record.new() -> Record { Record {} }
+
+pub fn Record.apply(edit self, change: Change) {
+  match change.action {
+    :write(entry) => @written[entry.id] = entry.purchase
+    :statement(lines) => add_statement(edit @repeats, lines)
+    :correct(item, fix) => {
+      add_correction(edit @corrections, item, Correction { stamp: change.stamp, fix })
+    }
+  }
+}
+
+fn add_statement(edit repeats: Map<Line, Int>, lines: [Line]) {
+  var seen = Map<Line, Int>()
+  for line in lines {
+    count = (seen.get(line) else 0) + 1
+    seen[line] = count
+    if count > (repeats.get(line) else 0) { repeats[line] = count }
+  }
+}
+
+fn add_correction(edit corrections: Map<(Item, Field), Correction>, item: Item, new: Correction) {
+  key = (item, new.fix.field())
+  if corrections.get(key) is some(kept) and kept.stamp >= new.stamp { return }
+  corrections[key] = new
+}
+
+pub fn Fix.field(self) -> Field {
+  match self {
+    :date(_) => :date
+    :amount(_) => :amount
+    :category(_) => :category
+    :shop(_) => :shop
+    :removed(_) => :removed
+  }
+}
+
+// Where two corrections are to the same field, the newer one wins.
+pub fn Purchase.corrected(take self, corrections: [Correction]) -> Purchase {
+  for correction in corrections.sorted_by(each => each.stamp) {
+    match correction.fix {
+      :date(date) => @date = date
+      :amount(amount) => @amount = amount
+      :category(category) => @category = category
+      :shop(shop) => @shop = shop
+      :removed(_) => {}
+    }
+  }
+
+  self
+}
+
+// This is true of a removed item too.
+pub fn Record.has(self, item: Item) -> Bool {
+  match item {
+    :entry(id) => @written.has(id)
+    :line(id) => 1 <= id.nth <= (@repeats.get(id.line) else 0)
+  }
+}
+
+pub fn Record.is_removed(self, item: Item) -> Bool {
+  @corrections.get((item, :removed)) is some(correction) and correction.fix == :removed(true)
+}
+
+pub fn Record.corrections_of(self, item: Item) -> List<Correction> {
+  Field.all.filter_map(field => copy @corrections.get((item, field)))
+}
+
+// Returns the entries that haven't been removed, as corrected, oldest first.
+pub fn Record.entries(self) -> List<Entry> {
+  var entries = List<Entry>()
+  for id, written in @written {
+    if @is_removed(:entry(id)) { continue }
+    entries.push(Entry { id, purchase: written.corrected(@corrections_of(:entry(id))) })
+  }
+
+  entries.sort_by(entry => (entry.purchase.date, entry.id))
+  entries
+}
+
+// Returns the lines that haven't been removed, oldest first.
+pub fn Record.lines(self) -> List<LineId> {
+  var lines = List<LineId>()
+  for line, count in @repeats {
+    for nth in 1..=count {
+      id = LineId { line, nth }
+      if not @is_removed(:line(id)) { lines.push(id) }
+    }
+  }
+
+  lines.sort()
+  lines
+}
