@@ -1,0 +1,77 @@
+// How much a handwritten entry resembles a statement line.
+import text_search
+import unicode
+import ./record { Purchase }
+import ./statement { Amount, Line }
+
+// A card payment takes up to five days to reach the statement.
+const max_sure_delay = 5
+
+// Beyond that, the bank may have been slow, or the entry may have been dated wrongly.
+pub const min_delay = -2
+pub const max_delay = 10
+
+// "Sainsbury" is "SAINSBURYS", but "Bar" isn't "BARNES".
+const min_prefix_chars = 4
+
+const filler_words: List<Text> = ["a", "and", "at", "of", "the"]
+
+// The parts of an entry or a line that are compared, worked out once.
+pub data Traits { day: Int, amount: Amount, words: List<Text> }
+
+pub fn of_entry(purchase: Purchase) -> Traits {
+  Traits {
+    day: purchase.date.day_number(),
+    amount: purchase.amount,
+    words: words_of(purchase.shop),
+  }
+}
+
+pub fn of_line(line: Line) -> Traits {
+  Traits { day: line.date.day_number(), amount: line.amount, words: words_of(line.wording) }
+}
+
+pub type Likeness = same | similar(List<Difference>) | unrelated
+
+pub table Difference | text: Str {
+  amount             | "the amounts differ"
+  wording            | "the wording differs"
+  line_is_early      | "the line is dated before the entry"
+  line_is_late       | "the line is dated long after the entry"
+}
+
+pub fn compare(entry: Traits, line: Traits) -> Likeness {
+  delay = line.day - entry.day
+  if not min_delay <= delay <= max_delay { return :unrelated }
+
+  // A refund is never the purchase that it pays back.
+  if (entry.amount < 0) != (line.amount < 0) { return :unrelated }
+
+  shared = entry.words.count(word => line.words.any(other => is_same_word(word, other)))
+  if shared == 0 and entry.amount != line.amount { return :unrelated }
+
+  var differences = List<Difference>()
+  if entry.amount != line.amount { differences.push(:amount) }
+
+  // One word in common isn't enough, or "Pret coffee" would be "COSTA COFFEE".
+  if shared == 0 or shared < entry.words.size { differences.push(:wording) }
+  if delay < 0 { differences.push(:line_is_early) }
+  if delay > max_sure_delay { differences.push(:line_is_late) }
+  if differences.is_empty() { :same } else { :similar(differences) }
+}
+
+// Returns the words that could name a shop, without their case, accents or apostrophes.
+fn words_of(text: Str) -> List<Text> {
+  plain = text_search.fold(text).replace("'", "").replace("’", "")
+  unicode
+    .split_where(plain, c => not (unicode.is_letter(c) or unicode.is_digit(c)))
+    .map(word => Text(word))
+    .filter(word => not word.is_empty() and not filler_words.has(word))
+}
+
+// Banks cut long names short, and run words together.
+fn is_same_word(a: Str, b: Str) -> Bool { a == b or is_start_of(a, b) or is_start_of(b, a) }
+
+fn is_start_of(start: Str, word: Str) -> Bool {
+  word.starts_with(start) and start.char_count() >= min_prefix_chars
+}

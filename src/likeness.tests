@@ -1,0 +1,44 @@
+import ./helpers { food, visa }
+
+fn by_wording(shop: Str, wording: Str) -> Likeness {
+  compare(of_entry(food(4, 9, shop)), of_line(visa(4, 9, wording)))
+}
+
+fn by_delay(days: Int) -> Likeness {
+  compare(of_entry(food(30, 9, "Tesco")), of_line(visa(30 + days, 9, "TESCO")))
+}
+
+fn by_amount(amount: Amount, wording: Str) -> Likeness {
+  compare(of_entry(food(4, 40, "Luigi's dinner")), of_line(visa(4, amount, wording)))
+}
+
+test "a shop is recognized in the bank's wording" {
+  expect by_wording("Tesco", "TESCO STORES 2041") == :same
+  expect by_wording("Sainsbury's", "SAINSBURYS S/MKTS") == :same
+  expect by_wording("Luigi’s", "SQ *LUIGIS TRATTORIA") == :same
+  expect by_wording("the Café Nero", "CAFE NERO") == :same
+  expect by_wording("Waterstones", "WATERSTON 114") == :same
+  expect by_wording("M&S", "M&S SIMPLY FOOD") == :same
+  expect by_wording("Магнит", "МАГНИТ 12") == :same
+}
+
+test "wording that merely looks alike is only similar" {
+  expect by_wording("Pret coffee", "COSTA COFFEE") == :similar([:wording])
+  expect by_wording("Bar", "BARNES BOOKS") == :similar([:wording])
+  expect by_wording("the", "THE CROWN") == :similar([:wording])
+  expect by_wording("?", "") == :similar([:wording])
+}
+
+test "a line comes up to five days after its entry, even in the next month" {
+  expect by_delay(each(-300, -3, 11, 365)) == :unrelated
+  expect by_delay(each(-2, -1)) == :similar([:line_is_early])
+  expect by_delay(each(0, 5)) == :same
+  expect by_delay(each(6, 10)) == :similar([:line_is_late])
+}
+
+test "a different amount needs a word in common, and the same sign" {
+  expect by_amount(46, "LUIGIS DINNER") == :similar([:amount])
+  expect by_amount(46, "LUIGIS TRATTORIA") == :similar([:amount, :wording])
+  expect by_amount(46, "TESCO") == :unrelated
+  expect by_amount(-40, "LUIGIS DINNER") == :unrelated
+}
