@@ -1,6 +1,6 @@
 // Short ways to write a record's history in a test.
 import time { Date }
-import ./record { Action, Change, Entry, EntryId, LineId, Purchase, Record, Stamp }
+import ./record { Action, Change, Entry, EntryId, Join, LineId, Pair, Purchase, Record, Stamp }
 import ./statement { Amount, Line }
 
 // Day 1 is 2027-01-01, and day 32 is in February.
@@ -27,6 +27,13 @@ pub fn food(on: Int, amount: Amount, shop: Str) -> Purchase {
 pub fn write(id: EntryId, on: Int, amount: Amount, shop: Str) -> Action {
   :write(Entry { id, purchase: food(on, amount, shop) })
 }
+
+// `overrides` has the positions of the separations that the phone had seen.
+pub fn join(entry: EntryId, line: LineId, overrides: [Int] = []) -> Action {
+  :join(Join { pair: Pair { entry, line }, overrides: overrides.map(stamp) })
+}
+
+pub fn separate(entry: EntryId, line: LineId) -> Action { :separate(Pair { entry, line }) }
 
 pub fn stamp(time: Int) -> Stamp { Stamp { time, author: "ann" } }
 

@@ -26,7 +26,18 @@ pub type Fix = date(Date) | amount(Amount) | category(Text) | shop(Text) | remov
 pub type Field = date | amount | category | shop | removed
 pub data Correction { stamp: Stamp, fix: Fix }
 
-pub type Action = write(Entry) | statement(List<Line>) | correct(Item, Fix)
+pub data Pair { entry: EntryId, line: LineId }
+
+// A pair that someone joined by hand. It overrides only the separations that its phone had seen.
+pub data Join { pair: Pair, overrides: List<Stamp> }
+pub data StampedJoin { stamp: Stamp, join: Join }
+
+pub type Action =
+  | write(Entry)
+  | statement(List<Line>)
+  | correct(Item, Fix)
+  | join(Join)
+  | separate(Pair)
 
 pub data Change { stamp: Stamp, action: Action }
 
@@ -35,6 +46,10 @@ pub type Record {
   // The most times that each line has appeared in any one statement.
   pub readonly repeats: Map<Line, Int> = Map(),
   pub readonly corrections: Map<(Item, Field), Correction> = Map(),
+  // These are by Line and not LineId, or a separated entry would just match the line's twin.
+  pub readonly separations: Map<(EntryId, Line), Set<Stamp>> = Map(),
+  pub readonly newest_entry_join: Map<EntryId, StampedJoin> = Map(),
+  pub readonly newest_line_join: Map<LineId, Stamp> = Map(),
 }
 
 pub fn Record.new() -> Record { Record {} }
@@ -45,6 +60,10 @@ pub fn Record.apply(edit self, change: Change) {
     :statement(lines) => add_statement(edit @repeats, lines)
     :correct(item, fix) => {
       add_correction(edit @corrections, item, Correction { stamp: change.stamp, fix })
+    }
+    :join(join) => @add_join(StampedJoin { stamp: change.stamp, join })
+    :separate(pair) => {
+      @separations.get_or_insert((pair.entry, pair.line.line), Set()).add(change.stamp)
     }
   }
 }
@@ -62,6 +81,14 @@ fn add_correction(edit corrections: Map<(Item, Field), Correction>, item: Item, 
   key = (item, new.fix.field())
   if corrections.get(key) is some(kept) and kept.stamp >= new.stamp { return }
   corrections[key] = new
+}
+
+fn Record.add_join(edit self, new: StampedJoin) {
+  pair = new.join.pair
+  edit of_entry = @newest_entry_join.get_or_insert(pair.entry, new)
+  if of_entry.stamp < new.stamp { of_entry = new }
+  edit of_line = @newest_line_join.get_or_insert(pair.line, new.stamp)
+  if of_line < new.stamp { of_line = new.stamp }
 }
 
 pub fn Fix.field(self) -> Field {
@@ -129,4 +156,25 @@ pub fn Record.lines(self) -> List<LineId> {
 
   lines.sort()
   lines
+}
+
+// This stays true if the pair is later joined by hand.
+pub fn Record.was_separated(self, pair: Pair) -> Bool {
+  @separations.has((pair.entry, pair.line.line))
+}
+
+pub fn Record.separations_of(self, pair: Pair) -> List<Stamp> {
+  stamps = @separations.get((pair.entry, pair.line.line)) else return []
+  stamps.keys()
+}
+
+// Returns the entry's last join by hand, unless a later one gave its line to another entry.
+pub fn Record.last_join(self, entry: EntryId) -> StampedJoin? {
+  last = try @newest_entry_join.get(entry)
+  if @newest_line_join.get(last.join.pair.line) == last.stamp { last } else { none }
+}
+
+// A separation beats a join that was made without knowing of it, whichever came first.
+pub fn Record.is_overruled(self, join: Join) -> Bool {
+  @separations_of(join.pair).any(stamp => not join.overrides.has(stamp))
 }

@@ -1,0 +1,71 @@
+// Pairs handwritten entries with statement lines.
+//
+// Matches are never saved or sent. Each phone works them out from its record, so two phones can't
+// make matches that conflict when they sync.
+import ./likeness { Traits }
+import ./record { Entry, EntryId, Item, LineId, Pair, Record, Stamp }
+
+pub type Reason = automatic | by_hand(Stamp)
+pub data Match { line: LineId, reason: Reason }
+
+pub type Matches {
+  pub readonly by_entry: Map<EntryId, Match> = Map(),
+  pub readonly by_line: Map<LineId, EntryId> = Map(),
+}
+
+// Does nothing if either half is already matched.
+fn Matches.add(edit self, pair: Pair, reason: Reason) {
+  if @by_entry.has(pair.entry) or @by_line.has(pair.line) { return }
+  @by_entry[pair.entry] = Match { line: pair.line, reason }
+  @by_line[pair.line] = pair.entry
+}
+
+pub data Candidate { id: LineId, traits: Traits }
+
+// The record's lines, oldest first.
+pub type Candidates { all: List<Candidate> }
+
+pub fn Candidates.new(record: Record) -> Candidates {
+  Candidates { all: record.lines().map(id => Candidate { id, traits: likeness.of_line(id.line) }) }
+}
+
+// Returns the lines whose dates are close enough for them to resemble the entry.
+pub fn Candidates.near(self, entry: Traits) -> [Candidate] {
+  later = @all[@all.partition_point(line => line.traits.day - entry.day < likeness.min_delay)..]
+  later[..later.partition_point(line => line.traits.day - entry.day <= likeness.max_delay)]
+}
+
+pub fn pair_up(record: Record) -> Matches {
+  var matches = Matches {}
+  entries = record.entries()
+  for entry in entries {
+    last = record.last_join(entry.id) else continue
+    line: Item = :line(last.join.pair.line)
+    if record.has(line) and not record.is_removed(line) and not record.is_overruled(last.join) {
+      matches.add(last.join.pair, :by_hand(last.stamp))
+    }
+  }
+
+  candidates = Candidates(record)
+  for (id, traits) in in_choosing_order(entries) {
+    if matches.by_entry.has(id) { continue }
+    found = candidates.near(traits).first_where(line => {
+      not matches.by_line.has(line.id)
+        and likeness.compare(traits, line.traits) == :same
+        and not record.was_separated(Pair { entry: id, line: line.id })
+    })
+
+    if found is some(line) { matches.add(Pair { entry: id, line: line.id }, :automatic) }
+  }
+
+  matches
+}
+
+// The oldest entry takes the oldest line that fits. Taking the closest date would strand Monday's
+// coffee when each day's reaches the statement two days late. Within a day, "Tesco Petrol" chooses
+// before "Tesco", which has more lines to choose from.
+fn in_choosing_order(entries: [Entry]) -> List<(EntryId, Traits)> {
+  entries
+    .map(entry => (entry.id, likeness.of_entry(entry.purchase)))
+    .sorted_by(((id, traits)) => (traits.day, -traits.words.size, id))
+}
