@@ -12,6 +12,9 @@ pub type Matches {
   pub readonly by_entry: Map<EntryId, Match> = Map(),
   pub readonly by_line: Map<LineId, EntryId> = Map(),
 }
+  // The two maps hold the same pairs, so neither an entry nor a line has two partners.
+  claim every entry, found in @by_entry { @by_line.get(found.line) == entry }
+  claim every line, entry in @by_line { @by_entry.get(entry) is some(found) and found.line == line }
 
 // Does nothing if either half is already matched.
 fn Matches.add(edit self, pair: Pair, reason: Reason) {
@@ -35,10 +38,23 @@ pub fn Candidates.near(self, entry: Traits) -> [Candidate] {
   later[..later.partition_point(line => line.traits.day - entry.day <= likeness.max_delay)]
 }
 
+// A pair that was separated is matched only by hand, by a phone that knew of every separation.
+spec fn respects_separations(record: Record, entry: EntryId, found: Match) -> Bool {
+  stamps = record.separations.get((entry, found.line.line)) else return true
+  found.reason is :by_hand(_)
+    and record.newest_entry_join.get(entry) is some(last)
+    and last.join.pair == Pair { entry, line: found.line }
+    and every stamp in stamps { last.join.overrides.has(stamp) }
+}
+
 pub fn pair_up(record: Record) -> Matches {
+  claim every entry, found in result.by_entry { respects_separations(record, entry, found) }
+
   var matches = Matches {}
   entries = record.entries()
   for entry in entries {
+    invariant every id, found in matches.by_entry { respects_separations(record, id, found) }
+
     last = record.last_join(entry.id) else continue
     line: Item = :line(last.join.pair.line)
     if record.has(line) and not record.is_removed(line) and not record.is_overruled(last.join) {
@@ -48,14 +64,17 @@ pub fn pair_up(record: Record) -> Matches {
 
   candidates = Candidates(record)
   for (id, traits) in in_choosing_order(entries) {
+    invariant every entry, found in matches.by_entry { respects_separations(record, entry, found) }
+
     if matches.by_entry.has(id) { continue }
-    found = candidates.near(traits).first_where(line => {
+    near = candidates.near(traits)
+    at = near.find_where(line => {
       not matches.by_line.has(line.id)
         and likeness.compare(traits, line.traits) == :same
         and not record.was_separated(Pair { entry: id, line: line.id })
-    })
+    }) else continue
 
-    if found is some(line) { matches.add(Pair { entry: id, line: line.id }, :automatic) }
+    matches.add(Pair { entry: id, line: near[at].id }, :automatic)
   }
 
   matches

@@ -44,17 +44,48 @@ pub data Change { stamp: Stamp, action: Action }
 pub type Record {
   pub readonly written: Map<EntryId, Purchase> = Map(),
   // The most times that each line has appeared in any one statement.
-  pub readonly repeats: Map<Line, Int> = Map(),
+  pub readonly repeats: Map<Line, Size> = Map(),
   pub readonly corrections: Map<(Item, Field), Correction> = Map(),
   // These are by Line and not LineId, or a separated entry would just match the line's twin.
   pub readonly separations: Map<(EntryId, Line), Set<Stamp>> = Map(),
   pub readonly newest_entry_join: Map<EntryId, StampedJoin> = Map(),
   pub readonly newest_line_join: Map<LineId, Stamp> = Map(),
 }
+  claim every entry, last in @newest_entry_join { last.join.pair.entry == entry }
 
 pub fn Record.new() -> Record { Record {} }
 
 pub fn Record.apply(edit self, change: Change) {
+  // A statement raises a line's count to its own, and nothing else changes that count.
+  claim every line: Line {
+    @count_of(line) == match change.action {
+      :statement(lines) => max((old self).count_of(line), lines.count(each => each == line))
+      else => (old self).count_of(line)
+    }
+  }
+
+  // A separation is recorded, and is never forgotten.
+  claim if change.action is :separate(pair) {
+    @separations.get((pair.entry, pair.line.line)) is some(stamps) and stamps.has(change.stamp)
+  }
+
+  claim every key, stamps in old @separations {
+    @separations.get(key) is some(kept) and every stamp in stamps { kept.has(stamp) }
+  }
+
+  // A correction is kept, unless there's a newer one for the same field of the same item.
+  claim if change.action is :correct(item, fix) {
+    @corrections.get((item, fix.field())) is some(kept)
+      and (kept == Correction { stamp: change.stamp, fix } or kept.stamp >= change.stamp)
+  }
+
+  claim every key, kept in old @corrections {
+    @corrections.get(key) == kept
+      or (change.action is :correct(item, fix)
+        and key == (item, fix.field())
+        and change.stamp > kept.stamp)
+  }
+
   match change.action {
     :write(entry) => @written[entry.id] = entry.purchase
     :statement(lines) => add_statement(edit @repeats, lines)
@@ -68,9 +99,17 @@ pub fn Record.apply(edit self, change: Change) {
   }
 }
 
-fn add_statement(edit repeats: Map<Line, Int>, lines: [Line]) {
-  var seen = Map<Line, Int>()
-  for line in lines {
+fn add_statement(edit repeats: Map<Line, Size>, lines: [Line]) {
+  var seen = Map<Line, Size>()
+  for at, line in lines {
+    invariant every each: Line {
+      (seen.get(each) else 0) == lines[..at].count(other => other == each)
+    }
+
+    invariant every each: Line {
+      (repeats.get(each) else 0) == max((old repeats).get(each) else 0, seen.get(each) else 0)
+    }
+
     count = (seen.get(line) else 0) + 1
     seen[line] = count
     if count > (repeats.get(line) else 0) { repeats[line] = count }
@@ -116,11 +155,13 @@ pub fn Purchase.corrected(take self, corrections: [Correction]) -> Purchase {
   self
 }
 
+pub fn Record.count_of(self, line: Line) -> Int { @repeats.get(line) else 0 }
+
 // This is true of a removed item too.
 pub fn Record.has(self, item: Item) -> Bool {
   match item {
     :entry(id) => @written.has(id)
-    :line(id) => 1 <= id.nth <= (@repeats.get(id.line) else 0)
+    :line(id) => 1 <= id.nth <= @count_of(id.line)
   }
 }
 
@@ -176,5 +217,9 @@ pub fn Record.last_join(self, entry: EntryId) -> StampedJoin? {
 
 // A separation beats a join that was made without knowing of it, whichever came first.
 pub fn Record.is_overruled(self, join: Join) -> Bool {
+  claim if not result and @separations.get((join.pair.entry, join.pair.line.line)) is some(stamps) {
+    every stamp in stamps { join.overrides.has(stamp) }
+  }
+
   @separations_of(join.pair).any(stamp => not join.overrides.has(stamp))
 }
