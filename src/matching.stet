@@ -3,7 +3,7 @@
 // Matches are never saved or sent. Each phone works them out from its record, so two phones can't
 // make matches that conflict when they sync.
 import ./likeness { Traits }
-import ./record { Entry, EntryId, Item, LineId, Pair, Record, Stamp }
+import ./record { Entry, EntryId, LineId, Pair, Record, Stamp }
 
 pub type Reason = automatic | by_hand(Stamp)
 pub data Match { line: LineId, reason: Reason }
@@ -56,8 +56,7 @@ pub fn pair_up(record: Record) -> Matches {
     invariant every id, found in matches.by_entry { respects_separations(record, id, found) }
 
     last = record.last_join(entry.id) else continue
-    line: Item = :line(last.join.pair.line)
-    if record.has(line) and not record.is_removed(line) and not record.is_overruled(last.join) {
+    if record.counts(:line(last.join.pair.line)) and not record.is_overruled(last.join) {
       matches.add(last.join.pair, :by_hand(last.stamp))
     }
   }

@@ -1,5 +1,5 @@
 import ./helpers { ann, ben, first, join, record_of, second, separate, visa, write }
-import ./record { Action }
+import ./record { Action, Item }
 import ./statement { Line }
 
 fn pairs(actions: [Action]) -> List<(EntryId, LineId)> {

@@ -165,7 +165,9 @@ pub fn Record.has(self, item: Item) -> Bool {
   }
 }
 
-pub fn Record.is_removed(self, item: Item) -> Bool {
+pub fn Record.counts(self, item: Item) -> Bool { @has(item) and not @is_removed(item) }
+
+fn Record.is_removed(self, item: Item) -> Bool {
   @corrections.get((item, :removed)) is some(correction) and correction.fix == :removed(true)
 }
 

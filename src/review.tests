@@ -1,0 +1,42 @@
+import ./helpers { ann, ben, first, join, record_of, second, separate, visa, write }
+import ./record { Action, LineId }
+
+fn listed(actions: [Action]) -> List<(EntryId, LineId, Concern)> {
+  merged = record_of(actions)
+  doubts(merged, matching.pair_up(merged))
+    .map(each => (each.pair.entry, each.pair.line, each.concern))
+}
+
+const dinner = first(visa(5, 46, "LUIGIS"))
+
+fn tipped() -> List<Action> { [write(ann(1), 4, 40, "Luigi's"), :statement([dinner.line])] }
+
+test "a similar pair is listed until someone joins or separates it" {
+  expect listed(tipped()) == [(ann(1), dinner, :differs([:amount]))]
+  expect listed(tipped() + [join(ann(1), dinner)]) == []
+  expect listed(tipped() + [separate(ann(1), dinner)]) == []
+}
+
+test "a matched entry or line isn't offered to something merely similar" {
+  expect listed(tipped() + [:statement([visa(5, 40, "LUIGIS")])]) == []
+  expect listed(tipped() + [write(ben(1), 4, 46, "Luigi's")]) == []
+}
+
+test "identical lines raise one question, about a free one" {
+  more: List<Action> = [write(ben(1), 4, 46, "Luigi's"), :statement([dinner.line; 3])]
+  expect listed(tipped() + more) == [(ann(1), second(dinner.line), :differs([:amount]))]
+}
+
+test "a purchase that both partners wrote down is listed, whatever they called it" {
+  spare = each(write(ben(1), 5, 46, "Luigis"), write(ben(1), 4, 46, "dinner out"))
+  twice: List<Action> = [write(ann(1), 4, 46, "Luigi's"), spare, :statement([dinner.line])]
+  expect listed(twice) == [(ben(1), dinner, :taken_by(ann(1)))]
+  expect listed(twice + [:correct(:entry(ben(1)), :removed(true))]) == []
+}
+
+test "a join that lost to an unseen separation is listed until someone decides again" {
+  dispute = tipped() + [separate(ann(1), dinner), join(ann(1), dinner)]
+  expect listed(dispute) == [(ann(1), dinner, :disputed)]
+  expect listed(dispute + [separate(ann(1), dinner)]) == []
+  expect listed(dispute + [join(ann(1), dinner, [2])]) == []
+}
