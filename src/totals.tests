@@ -1,0 +1,55 @@
+import ./helpers { ann, ben, day, first, join, record_of, second, separate, visa, write }
+import ./record { Action }
+
+fn sums(actions: [Action]) -> List<Text> {
+  merged = record_of(actions)
+  by_month_and_category(purchases(merged, matching.pair_up(merged)))
+    .map((heading, cents) => "{heading.month} {heading.category} {cents}")
+    .sorted()
+}
+
+const tesco = first(visa(33, 20, "TESCO"))
+const dinner = first(visa(5, 46, "LUIGIS"))
+
+fn shopping() -> List<Action> { [write(ann(1), 31, 20, "Tesco"), :statement([tesco.line])] }
+
+test "a matched purchase counts once, in the month and category of its entry" {
+  expect sums(shopping()) == ["1 food 2000"]
+  expect sums(shopping() + [separate(ann(1), tesco)]) == ["1 food 2000", "2 uncategorized 2000"]
+}
+
+test "a refund is taken off" {
+  expect sums([:statement([visa(1, 20, "A"), visa(2, -25, "A")])]) == ["1 uncategorized -500"]
+}
+
+test "the newest correction to either half of a match counts" {
+  on_line: Action = :correct(:line(tesco), :category("gifts"))
+  on_entry: Action = :correct(:entry(ann(1)), :category("home"))
+  expect sums([on_line] + shopping()) == ["1 gifts 2000"]
+  expect sums(shopping() + [on_line, on_entry]) == ["1 home 2000"]
+  expect sums(shopping() + [on_entry, on_line]) == ["1 gifts 2000"]
+}
+
+test "a corrected line stays matched, and stays corrected when it's imported again" {
+  fixes: List<Action> = [:correct(:line(tesco), :amount(5)), :correct(:line(tesco), :date(day(60)))]
+  expect sums(shopping() + fixes + [:statement([tesco.line])]) == ["3 food 500"]
+}
+
+test "a correction to one of two identical lines leaves the other alone" {
+  expect sums([:statement([tesco.line; 2]), :correct(:line(second(tesco.line)), :category("work"))])
+    == ["2 uncategorized 2000", "2 work 2000"]
+}
+
+test "a join by hand takes the bank's amount, until that's corrected" {
+  start: List<Action> = [write(ben(1), 4, 4, "Luigi's"), :statement([dinner.line])]
+  fix: Action = :correct(:entry(ben(1)), :amount(40))
+  expect sums(start + [fix, join(ben(1), dinner)]) == ["1 food 4600"]
+  expect sums(start + [join(ben(1), dinner), fix]) == ["1 food 4000"]
+  expect sums(start + [:correct(:line(dinner), :amount(23)), join(ben(1), dinner)])
+    == ["1 food 2300"]
+}
+
+test "the largest amounts add up" {
+  largest = visa(1, 92_233_720_368_547_758.07, "HOUSE")
+  expect sums([:statement([largest; 2])]) == ["1 uncategorized 18446744073709551614"]
+}
