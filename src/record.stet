@@ -1,6 +1,7 @@
 // The spending record: all that a set of changes adds up to.
 //
 // Phones get the same changes in different orders, so no answer here may depend on that order.
+import shlex
 import time { Date }
 import ./statement { Amount, Line }
 
@@ -21,6 +22,18 @@ pub data Stamp { time: Int, author: Text }
 LineId is Ordered
 EntryId is Ordered
 Stamp is Ordered
+
+// An item is printed as a story names it, so that it can be pasted from a report.
+pub EntryId is Shown {
+  fn text(self) -> Text { "{@author}-{@number}" }
+}
+
+pub LineId is Shown {
+  fn text(self) -> Text {
+    name = "{shlex.quote(@line.card)} {@line.date} {@line.amount} {shlex.quote(@line.wording)}"
+    if @nth == 1 { name } else { "{name} copy {@nth}" }
+  }
+}
 
 pub type Fix = date(Date) | amount(Amount) | category(Text) | shop(Text) | removed(Bool)
 pub type Field = date | amount | category | shop | removed

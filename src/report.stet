@@ -1,0 +1,98 @@
+// Writes a record's totals, matches and doubtful pairs as text.
+import unicode { Align }
+import ./matching { Matches }
+import ./record { Purchase, Record }
+import ./review { Concern }
+import ./totals { Cents, Counted }
+
+type Row = List<Text>
+
+const purchase_columns: List<Align> = [:left, :left, :right]
+
+pub fn text(record: Record) -> Text {
+  matches = matching.pair_up(record)
+  counted = totals.purchases(record, matches)
+  matched = counted.filter(is_matched).map(each => purchase_row(each, matches))
+  unmatched = counted
+    .filter(each => not is_matched(each))
+    .sorted_by(each => each.purchase.date)
+    .map(each => purchase_row(each, matches))
+
+  [
+    section("Monthly totals", total_rows(counted), [:left, :left, :right]),
+    section("Matches", matched, purchase_columns),
+    section("Unmatched", unmatched, purchase_columns),
+    section(
+      "Doubtful pairs, counted as two purchases for now",
+      doubt_rows(record, matches),
+      purchase_columns,
+    ),
+  ].join("\n")
+}
+
+fn is_matched(counted: Counted) -> Bool { counted.entry is not none and counted.line is not none }
+
+fn section(title: Str, rows: [Row], alignments: [Align]) -> Text {
+  if rows.is_empty() { return "{title}\n  none\n" }
+  lines = unicode.format_table(rows, alignments).lines().map(line => "  {line.trim_end()}\n")
+  "{title}\n" + lines.join("")
+}
+
+fn total_rows(counted: [Counted]) -> List<Row> {
+  sums = totals.by_month_and_category(counted)
+  headings = sums.keys().sorted()
+
+  var rows = List<Row>()
+  for month in headings.chunks_by(heading => (heading.year, heading.month)) {
+    name = "{month[0].year.zero_pad(4)}-{month[0].month.zero_pad(2)}"
+    for heading in month { rows.push([name, heading.category, money(sums[heading])]) }
+    rows.push([name, "TOTAL", money(month.sum(heading => sums[heading]))])
+  }
+
+  rows
+}
+
+fn money(cents: Cents) -> Text {
+  (sign, size) = if cents < 0 { ("-", -cents) } else { ("", cents) }
+  "{sign}{size / 100}.{Int(size % 100).zero_pad(2)}"
+}
+
+fn purchase_row(counted: Counted, matches: Matches) -> Row {
+  Purchase { date, amount, category, shop } = counted.purchase
+  line = counted.line.map(id => "{id}") else ""
+  some(entry) = counted.entry else return ["-", "{date}", "{amount}", category, "-", line]
+
+  is_by_hand = matches.by_entry.get(entry) is some(found) and found.reason is :by_hand(_)
+  [
+    "{entry}",
+    "{date}",
+    "{amount}",
+    category,
+    shop,
+    if is_by_hand { "{line} (by hand)" } else { line },
+  ]
+}
+
+fn doubt_rows(record: Record, matches: Matches) -> List<Row> {
+  purchases = Map.of(record.entries(), entry => (entry.id, entry.purchase))
+  review.doubts(record, matches).map(doubt => {
+    Purchase { date, amount, shop, .. } = purchases[doubt.pair.entry]
+    row: Row = [
+      "{doubt.pair.entry}",
+      "{date}",
+      "{amount}",
+      shop,
+      "{doubt.pair.line}",
+      explain(doubt.concern),
+    ]
+    row
+  })
+}
+
+fn explain(concern: Concern) -> Text {
+  match concern {
+    :differs(differences) => differences.map(each => each.text).join(", and ")
+    :taken_by(holder) => "the line matches {holder}, so was this written down twice?"
+    :disputed => "one phone joined these while another separated them"
+  }
+}
