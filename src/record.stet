@@ -1,6 +1,7 @@
 // The spending record: all that a set of changes adds up to.
 //
 // Phones get the same changes in different orders, so no answer here may depend on that order.
+import bytes { Bytes }
 import shlex
 import time { Date }
 import ./statement { Amount, Line }
@@ -53,6 +54,10 @@ pub type Action =
   | separate(Pair)
 
 pub data Change { stamp: Stamp, action: Action }
+
+EntryId is Bytes
+LineId is Bytes
+Change is Bytes
 
 pub type Record {
   pub readonly written: Map<EntryId, Purchase> = Map(),

@@ -1,0 +1,41 @@
+// A simulated flash chip, whose power can be cut during a write.
+import random { Rng }
+import ./journal { Flash }
+
+pub type Chip {
+  contents: List<u8> = [],
+  // If there is one, the next write is cut short, and this decides what's left of it.
+  next_cut: Rng? = none,
+}
+
+pub fn Chip.new() -> Chip { Chip {} }
+
+pub fn Chip.cut_next_write(edit self, seed: i128) { @next_cut = random.new(seed) }
+
+pub Chip is Flash {
+  fn read(self) -> List<u8> { @contents }
+
+  fn write(edit self, at: Size, contents: [u8]) -> Flash.write {
+    @contents.truncate(at)
+    if @next_cut.take() is some(rng) {
+      @contents.append(torn(contents, rng))
+      return :power_cut
+    }
+
+    @contents.extend(contents)
+    :saved
+  }
+}
+
+type Tear = whole | short | zeros | garbage
+
+fn torn(contents: [u8], take rng: Rng) -> List<u8> {
+  kept = rng.between(0, contents.size)
+  lost = contents.size - kept
+  match rng.choice(Tear.all) else panic("there are tears to choose from") {
+    :whole => copy contents
+    :short => copy contents[..kept]
+    :zeros => concat([contents[..kept], List.filled(lost, u8(0))])
+    :garbage => concat([contents[..kept], rng.bytes(lost)])
+  }
+}
