@@ -42,6 +42,8 @@ pub data Correction { stamp: Stamp, fix: Fix }
 
 pub data Pair { entry: EntryId, line: LineId }
 
+pub fn Pair.halves(self) -> [Item; 2] { [:entry(@entry), :line(@line)] }
+
 // A pair that someone joined by hand. It overrides only the separations that its phone had seen.
 pub data Join { pair: Pair, overrides: List<Stamp> }
 pub data StampedJoin { stamp: Stamp, join: Join }

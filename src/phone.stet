@@ -1,0 +1,112 @@
+// The rules that each phone follows.
+//
+// A phone saves a change before it shows it, sends it or acknowledges it. So whatever another phone
+// has heard from this one is still true after a crash.
+import ./history { History, Progress, Run }
+import ./journal { Journal }
+import ./record { Action, Change, Entry, EntryId, Fix, Item, Join, Pair, Purchase, Record, Stamp }
+import ./statement { Line }
+
+// A long backlog is sent in pieces, so that a lost message costs little.
+const max_run_changes = 64
+
+// What a person asks their phone to do.
+pub type Request =
+  | write(Purchase)
+  | statement(List<Line>)
+  | correct(Item, Fix)
+  | join(Pair)
+  | separate(Pair)
+
+pub type Refusal = unknown(Item) | removed(Item)
+
+pub data Message { from: Text, progress: Progress, runs: List<Run> }
+
+pub type Phone {
+  pub readonly name: Text,
+  pub readonly history: History = History(),
+  pub readonly record: Record = Record(),
+  journal: Journal,
+  newest_time: Int = 0,
+  entries_written: Size = 0,
+  // What each other phone last said that it has. A crash forgets this, and it's soon heard again.
+  peers: Map<Text, Progress> = Map(),
+}
+
+// Starts a phone with whatever its flash holds.
+pub fn start(name: Str) -> Phone {
+  (opened, saved) = journal.open()
+  var phone = Phone { name, journal: opened }
+  for change in saved { phone.learn(change) }
+  phone
+}
+
+pub fn Phone.act(edit self, request: Request, now: Int) {
+  // A change is newer than all that its phone has seen, even if the phone's clock is behind.
+  stamp = Stamp { time: max(now, @newest_time + 1), author: @name }
+  @commit([Change { stamp, action: @action_for(request) }])
+}
+
+fn Phone.action_for(self, request: Request) -> Action {
+  match request {
+    :write(purchase) => {
+      :write(Entry { id: EntryId { author: @name, number: @entries_written + 1 }, purchase })
+    }
+    :statement(lines) => :statement(lines)
+    :correct(item, fix) => {
+      if not @record.has(item) { fail Refusal.unknown(item) }
+      :correct(item, fix)
+    }
+    :join(pair) => {
+      for item in pair.halves() {
+        if not @record.has(item) { fail Refusal.unknown(item) }
+        if not @record.counts(item) { fail Refusal.removed(item) }
+      }
+
+      :join(Join { pair, overrides: @record.separations_of(pair) })
+    }
+    :separate(pair) => {
+      for item in pair.halves() {
+        if not @record.has(item) { fail Refusal.unknown(item) }
+      }
+
+      :separate(pair)
+    }
+  }
+}
+
+// A phone sends this again and again, which is all the retrying that there is. Until it has heard
+// from the peer, it only says what it has.
+pub fn Phone.message_for(self, peer: Str) -> Message {
+  runs = if @peers.get(peer) is some(progress) {
+    @history.runs_after(progress, max_run_changes)
+  } else {
+    []
+  }
+
+  Message { from: @name, progress: @history.progress(), runs }
+}
+
+// The message may be late, out of order or a repeat.
+pub fn Phone.receive(edit self, message: Message) {
+  edit known = @peers.get_or_insert(message.from, Map())
+  for author, count in message.progress { known[author] = max(count, known.get(author) else 0) }
+
+  unseen = message.runs.flat_map(run => copy @history.unseen(run))
+  if not unseen.is_empty() { @commit(unseen) }
+}
+
+fn Phone.commit(edit self, changes: [Change]) {
+  // A phone learns nothing that it hasn't saved.
+  claim before Phone.learn(_, _) { Journal.append returned _ }
+
+  @journal.append(changes)
+  for change in changes { @learn(change) }
+}
+
+fn Phone.learn(edit self, change: Change) {
+  @record.apply(change)
+  @history.add(change)
+  @newest_time = max(@newest_time, change.stamp.time)
+  if change.action is :write(_) and change.stamp.author == @name { @entries_written += 1 }
+}

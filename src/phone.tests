@@ -1,0 +1,121 @@
+import ./chip { Chip }
+import ./helpers { ann, ben, first, food, visa }
+import ./journal { Flash, PowerCut }
+import ./matching
+
+type Handset { phone: Phone, flash: Chip }
+
+fn Handset.new(name: Str, take flash: Chip = Chip()) -> Handset {
+  phone = with Flash = edit flash { start(name) }
+  Handset { phone, flash }
+}
+
+fn Handset.act(edit self, request: Request, now: Int = 0) {
+  with Flash = edit @flash { @phone.act(request, now) }
+}
+
+fn Handset.receive(edit self, message: Message) {
+  with Flash = edit @flash { @phone.receive(message) }
+}
+
+fn Handset.ids(self) -> List<EntryId> { @phone.record.entries().map(entry => entry.id) }
+
+fn exchange(edit a: Handset, edit b: Handset) {
+  for _ in 0..2 {
+    b.receive(a.phone.message_for(b.phone.name))
+    a.receive(b.phone.message_for(a.phone.name))
+  }
+}
+
+fn tesco() -> Request { :write(food(4, 20, "Tesco")) }
+
+const line = first(visa(5, 20, "TESCO"))
+
+test "a restarted phone has its entries, and goes on numbering them" {
+  var hers = Handset("ann"), his = Handset("ben")
+  hers.act(tesco())
+  his.act(tesco())
+  exchange(edit hers, edit his)
+  hers = Handset("ann", hers.flash)
+  hers.act(tesco())
+  expect hers.ids() == [ann(1), ann(2), ben(1)]
+}
+
+test "messages that are repeated or out of order add each change once" {
+  var hers = Handset("ann"), his = Handset("ben"), sent = List<Message>()
+  hers.receive(his.phone.message_for("ann"))
+  for _ in 0..3 {
+    hers.act(tesco())
+    sent.push(hers.phone.message_for("ben"))
+  }
+
+  for at in [each(0..3), each(0..3), 2, each(0..3)] { his.receive(sent[at]) }
+  expect his.phone.history.by_author == hers.phone.history.by_author
+}
+
+test "a run that would leave a gap is ignored" {
+  var hers = Handset("ann"), his = Handset("ben")
+  for _ in 0..2 { hers.act(tesco()) }
+  runs = hers.phone.history.runs_after(Map.of_pairs([("ann", 1)]), 9)
+  his.receive(Message { from: "ann", progress: Map(), runs })
+  expect his.ids() == []
+}
+
+test "a long backlog arrives in pieces, and a phone passes on what it got from another" {
+  var hers = Handset("ann"), his = Handset("ben"), tablet = Handset("tablet")
+  for _ in 0..150 { hers.act(tesco()) }
+  exchange(edit hers, edit tablet)
+  expect tablet.ids().size == max_run_changes
+  exchange(edit hers, edit tablet)
+  for _ in 0..2 { exchange(edit tablet, edit his) }
+  expect his.ids() == hers.ids()
+}
+
+test "a change that wasn't saved isn't sent or acknowledged" {
+  var hers = Handset("ann"), his = Handset("ben")
+  exchange(edit hers, edit his)
+  his.act(tesco())
+  hers.flash.cut_next_write(1)
+  expect hers.act(tesco()) fails PowerCut {}
+  hers.flash.cut_next_write(1)
+  expect hers.receive(his.phone.message_for("ann")) fails PowerCut {}
+  expect hers.phone.message_for("ben") == Message { from: "ann", progress: Map(), runs: [] }
+}
+
+test "a correction beats those that its phone had seen, even if its clock is far behind" {
+  var hers = Handset("ann"), his = Handset("ben")
+  hers.act(tesco())
+  hers.act(:correct(:entry(ann(1)), :amount(21)), now: 1_000_000)
+  exchange(edit hers, edit his)
+  his.act(:correct(:entry(ann(1)), :amount(22)), now: 5)
+  exchange(edit hers, edit his)
+  expect hers.phone.record.entries()[0].purchase.amount == 22
+}
+
+test "a separation beats a later join from a phone that hadn't heard of it" {
+  var hers = Handset("ann"), his = Handset("ben")
+  pair = Pair { entry: ann(1), line }
+  hers.act(tesco())
+  hers.act(:statement([line.line]))
+  exchange(edit hers, edit his)
+  hers.act(:separate(pair), now: 10)
+  his.act(:join(pair), now: 20)
+  exchange(edit hers, edit his)
+  expect matching.pair_up(his.phone.record).by_entry.is_empty()
+
+  his.act(:join(pair), now: 30)
+  exchange(edit hers, edit his)
+  expect matching.pair_up(hers.phone.record).by_entry.has(ann(1))
+}
+
+test "a phone refuses to act on what it doesn't have" {
+  var hers = Handset("ann")
+  pair = Pair { entry: ann(1), line }
+  expect hers.act(:correct(:entry(ann(1)), :amount(1))) fails Refusal.unknown(:entry(ann(1)))
+  hers.act(tesco())
+  expect hers.act(each(Request.join(pair), Request.separate(pair))) fails Refusal.unknown(
+    :line(line)
+  )
+  hers.act(:correct(:entry(ann(1)), :removed(true)))
+  expect hers.act(:join(pair)) fails Refusal.removed(:entry(ann(1)))
+}
