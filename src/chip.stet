@@ -10,7 +10,10 @@ pub type Chip {
 
 pub fn Chip.new() -> Chip { Chip {} }
 
-pub fn Chip.cut_next_write(edit self, seed: i128) { @next_cut = random.new(seed) }
+// With no seed, the next write succeeds.
+pub fn Chip.cut_next_write(edit self, seed: i128?) {
+  @next_cut = seed.map(each => random.new(each))
+}
 
 pub Chip is Flash {
   fn read(self) -> List<u8> { @contents }
