@@ -1,10 +1,74 @@
 // These tests run the real main on a simulated machine.
-import server/scenarios { CommandResult, run_command }
+import server/scenarios { CommandResult, run_command, write_file }
 
-const january = "date,description,amount\n2027-01-04,Pret,3.2\n"
+const example: [u8] = embed "../example/story.txt"
+const january: [u8] = embed "../example/january.csv"
+const february: [u8] = embed "../example/february.csv"
+const example_report: [u8] = embed "../example/report.txt"
 
-test "a statement's lines are printed" with scenarios {
-  scenarios.run(main, autostart: false, files: [("january.csv", january)], () => {
-    expect run_command("january.csv") == CommandResult { stdout: "2027-01-04 3.20 PRET\n" }
+fn with_story(text: [u8], scene: fn()) {
+  scenarios.run(main, autostart: false, () => {
+    write_file("story.txt", text)
+    write_file("january.csv", january)
+    write_file("february.csv", february)
+    scene()
+  })
+}
+
+fn failure(exit_code: u8, message: Str) -> CommandResult {
+  CommandResult { exit_code, stderr: "two-phones: {message}\n" }
+}
+
+test "the example's report doesn't depend on what fails" with scenarios {
+  with_story(example, () => {
+    for seed in 0..10 {
+      faults = "--seed {seed} --loss {seed * 10} --repeats 50 --crashes {seed * 5}"
+      result = run_command("story.txt january.csv february.csv {faults}")
+      expect result.exit_code == 0
+      expect result.stdout.bytes == example_report
+    }
+  })
+}
+
+test "a phone's own report has only what has reached it" with scenarios {
+  text = "phones ann ben\nben offline\nann write 2027-01-04 9 food Aldi\nsync\nben report\n"
+  with_story(text, () => {
+    (early, final) = run_command("story.txt").stdout.cut_text("== On every phone, after syncing ==")
+    expect early.starts_with("== On ben's phone, at line 5 ==\n\nMonthly totals\n  none\n")
+    expect final is some(report) and report.contains("2027-01  food   9.00")
+  })
+}
+
+test "the trace and the summary go to standard error" with scenarios {
+  with_story("phones ann ben", () => {
+    expect run_command("story.txt --trace --loss 0 --repeats 0 --crashes 0").stderr == """
+      tick 1: ann starts with 0 changes
+      tick 1: ben starts with 0 changes
+      tick 1: ann sends to ben
+      tick 1: ben sends to ann
+      ticks: 1, messages: 2, lost: 0, repeated: 0, crashes: 0
+
+      """
+  })
+}
+
+test "a step that a phone refuses ends the run" with scenarios {
+  text = "phones ann ben\nann offline\nann write 2027-01-04 9 food Aldi\nben remove ann-1\n"
+  with_story(text, () => {
+    expect run_command("story.txt") == failure(
+      1,
+      "story.txt:4: ben's phone doesn't have the entry ann-1. If another phone has it, sync first",
+    )
+  })
+}
+
+test "bad files and options are reported" with scenarios {
+  with_story(example, () => {
+    expect run_command("story.txt february.csv")
+      == failure(1, "story.txt:16: january.csv isn't among the statements on the command line")
+    expect run_command("story.txt january.csv ./january.csv")
+      == failure(2, "two statements are called january.csv")
+    expect run_command("missing.txt") == failure(2, `"missing.txt": no such file or folder`)
+    expect run_command("story.txt --loss 91") == failure(2, "--loss must be 0 to 90 (see --help)")
   })
 }
