@@ -1,0 +1,35 @@
+#!/bin/sh
+# Plays ten years of spending through the built program, $PROGRAM, and checks the grand total.
+# Each day has four purchases on the card, two of them identical. Three are written down. Every
+# statement covers two months, so each line is imported twice, and by both partners.
+set -e
+
+awk 'BEGIN {
+  print "phones ann ben" > "story.txt"
+  for (n = 0; n < 120; n++) {
+    month = sprintf("%d-%02d", 2017 + n / 12, n % 12 + 1)
+    file = n ".csv"
+    rows = ""
+    print "ann offline" > "story.txt"
+    for (day = 1; day <= 26; day++) {
+      bought = sprintf("%s-%02d", month, day)
+      posted = sprintf("%s-%02d", month, day + 2)
+      print "ann write", bought, "3.00 coffee Pret" > "story.txt"
+      print "ben write", bought, "3.00 coffee Pret" > "story.txt"
+      print "ben write", bought, 20 + day, "groceries Tesco" > "story.txt"
+      rows = rows posted ",PRET A MANGER,3.00\n" posted ",PRET A MANGER,3.00\n"
+      rows = rows posted ",TESCO STORES," 20 + day "\n" posted ",TFL TRAVEL,2.00\n"
+      total += 28 + day
+    }
+    printf "date,description,amount\n%s%s", earlier_rows, rows > file
+    close(file)
+    earlier_rows = rows
+    print "ann import visa " file "\nben import visa " file "\nann online\nsync" > "story.txt"
+  }
+  print total > "expected"
+}'
+
+"$PROGRAM" story.txt ./*.csv > out
+awk '$2 == "TOTAL" { total += $3 } END { print total }' out | diff expected -
+test "$(grep -c '^  [a-z]*-[0-9].* visa ' out)" = 9360
+test "$(tail -n 1 out)" = "  none"
