@@ -28,7 +28,7 @@ pub fn write(id: EntryId, on: Int, amount: Amount, shop: Str) -> Action {
   :write(Entry { id, purchase: food(on, amount, shop) })
 }
 
-// `overrides` has the positions of the separations that the phone had seen.
+// `overrides` has the positions of the separations and corrections that the phone had seen.
 pub fn join(entry: EntryId, line: LineId, overrides: [Int] = []) -> Action {
   :join(Join { pair: Pair { entry, line }, overrides: overrides.map(stamp) })
 }

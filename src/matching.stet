@@ -3,9 +3,9 @@
 // Matches are never saved or sent. Each phone works them out from its record, so two phones can't
 // make matches that conflict when they sync.
 import ./likeness { Traits }
-import ./record { Entry, EntryId, LineId, Pair, Record, Stamp }
+import ./record { Entry, EntryId, Join, LineId, Pair, Record }
 
-pub type Reason = automatic | by_hand(Stamp)
+pub type Reason = automatic | by_hand(Join)
 pub data Match { line: LineId, reason: Reason }
 
 pub type Matches {
@@ -57,7 +57,7 @@ pub fn pair_up(record: Record) -> Matches {
 
     last = record.last_join(entry.id) else continue
     if record.counts(:line(last.join.pair.line)) and not record.is_overruled(last.join) {
-      matches.add(last.join.pair, :by_hand(last.stamp))
+      matches.add(last.join.pair, :by_hand(last.join))
     }
   }
 

@@ -4,7 +4,7 @@
 // has heard from this one is still true after a crash.
 import ./history { History, Progress, Run }
 import ./journal { Journal }
-import ./record { Action, Change, Entry, EntryId, Fix, Item, Join, Pair, Purchase, Record, Stamp }
+import ./record { Action, Change, Entry, EntryId, Fix, Item, Pair, Purchase, Record, Stamp }
 import ./statement { Line }
 
 // A long backlog is sent in pieces, so that a lost message costs little.
@@ -63,7 +63,7 @@ fn Phone.action_for(self, request: Request) -> Action {
         if not @record.counts(item) { fail Refusal.removed(item) }
       }
 
-      :join(Join { pair, overrides: @record.separations_of(pair) })
+      :join(@record.new_join(pair))
     }
     :separate(pair) => {
       for item in pair.halves() {

@@ -2,6 +2,7 @@ import ./chip { Chip }
 import ./helpers { ann, ben, first, food, visa }
 import ./journal { Flash, PowerCut }
 import ./matching
+import ./totals
 
 type Handset { phone: Phone, flash: Chip }
 
@@ -106,6 +107,22 @@ test "a separation beats a later join from a phone that hadn't heard of it" {
   his.act(:join(pair), now: 30)
   exchange(edit hers, edit his)
   expect matching.pair_up(hers.phone.record).by_entry.has(ann(1))
+}
+
+test "a join replaces a corrected amount only if its phone had seen the correction" {
+  var hers = Handset("ann"), his = Handset("ben")
+  hers.act(tesco())
+  hers.act(:statement([line.line]))
+  exchange(edit hers, edit his)
+  hers.act(:correct(:entry(ann(1)), :amount(12)), now: 10)
+
+  has_seen = each(true, false)
+  if has_seen { exchange(edit hers, edit his) }
+  his.act(:join(Pair { entry: ann(1), line }), now: 20)
+  exchange(edit hers, edit his)
+
+  counted = totals.purchases(hers.phone.record, matching.pair_up(hers.phone.record))
+  expect counted.map(one => "{one.purchase.amount}") == [if has_seen { "20.00" } else { "12.00" }]
 }
 
 test "a phone refuses to act on what it doesn't have" {

@@ -44,7 +44,8 @@ pub data Pair { entry: EntryId, line: LineId }
 
 pub fn Pair.halves(self) -> [Item; 2] { [:entry(@entry), :line(@line)] }
 
-// A pair that someone joined by hand. It overrides only the separations that its phone had seen.
+// A pair that someone joined by hand. It overrides only what its phone had seen: the separations of
+// the pair, and the correction to the entry's amount, which the bank's amount replaces.
 pub data Join { pair: Pair, overrides: List<Stamp> }
 pub data StampedJoin { stamp: Stamp, join: Join }
 
@@ -229,6 +230,12 @@ pub fn Record.was_separated(self, pair: Pair) -> Bool {
 pub fn Record.separations_of(self, pair: Pair) -> List<Stamp> {
   stamps = @separations.get((pair.entry, pair.line.line)) else return []
   stamps.keys()
+}
+
+pub fn Record.new_join(self, pair: Pair) -> Join {
+  var overrides = @separations_of(pair)
+  if @corrections.get((:entry(pair.entry), :amount)) is some(seen) { overrides.push(seen.stamp) }
+  Join { pair, overrides }
 }
 
 // Returns the entry's last join by hand, unless a later one gave its line to another entry.

@@ -17,11 +17,11 @@ fn count_entry(record: Record, entry: Entry, found: Match?) -> Counted {
   some(matched) = found
     else return Counted { entry: entry.id, line: none, purchase: entry.purchase }
 
-  // The bank knows the amount best. So of the entry's corrections to it, one counts only if it was
-  // made after a join by hand. An automatic match has the bank's amount already.
+  // Whoever joins a pair accepts the bank's amount in place of the one that they can see. In an
+  // automatic match, the entry's corrected amount is the bank's already.
   from_entry = record.corrections_of(:entry(entry.id)).filter(correction => {
     correction.fix is not :amount(_)
-      or (matched.reason is :by_hand(joined) and correction.stamp > joined)
+      or (matched.reason is :by_hand(join) and not join.overrides.has(correction.stamp))
   })
 
   purchase = Purchase { ..entry.purchase, amount: matched.line.line.amount }.corrected(

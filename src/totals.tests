@@ -43,7 +43,8 @@ test "a correction to one of two identical lines leaves the other alone" {
 test "a join by hand takes the bank's amount, until that's corrected" {
   start: List<Action> = [write(ben(1), 4, 4, "Luigi's"), :statement([dinner.line])]
   fix: Action = :correct(:entry(ben(1)), :amount(40))
-  expect sums(start + [fix, join(ben(1), dinner)]) == ["1 food 4600"]
+  expect sums(start + [fix, join(ben(1), dinner, [2])]) == ["1 food 4600"]
+  expect sums(start + [fix, join(ben(1), dinner)]) == ["1 food 4000"]  // The join hadn't seen it.
   expect sums(start + [join(ben(1), dinner), fix]) == ["1 food 4000"]
   expect sums(start + [:correct(:line(dinner), :amount(23)), join(ben(1), dinner)])
     == ["1 food 2300"]
