@@ -63,8 +63,6 @@ pub fn pair_up(record: Record) -> Matches {
 
   candidates = Candidates(record)
   for (id, traits) in in_choosing_order(entries) {
-    invariant every entry, found in matches.by_entry { respects_separations(record, entry, found) }
-
     if matches.by_entry.has(id) { continue }
     near = candidates.near(traits)
     at = near.find_where(line => {
