@@ -17,3 +17,27 @@
 5. Every purchase is in the totals exactly once.
 6. Nothing that a phone has saved is lost or doubled by a crash or a bad network, and once the
    phones have synced they show the same report.
+
+## Other rules
+- Separating an entry from a line separates it from every identical line too.
+- If one partner joins a pair without having heard that the other separated it, it stays separate.
+  If the join came later, the pair is listed as doubtful until someone decides again.
+- Of two joins that share an entry or a line, the newer stands. The older never comes back.
+- Of two corrections to one field, the newer wins, even if one is to the entry and one to its line.
+  A change is always newer than those that its phone had seen, whatever the phone's clock says.
+- A line is matched by what the bank said, and an entry as corrected. So correcting an entry can end
+  an automatic match. To change what a matched purchase counts for, correct its line's amount.
+- Joining a pair by hand takes the bank's amount in place of the entry's. A correction to the line's
+  amount still counts, and so does one to the entry's that the joining phone hadn't seen.
+- Removing one half of a match leaves the other half counted. Importing doesn't restore a line.
+- A line with no entry is "uncategorized" until it's corrected. A card repayment is a line like any
+  other, and lowers the totals unless it's removed.
+- A refund is never matched with a payment automatically, or listed as doubtful with one.
+- Matching ignores case, accents, apostrophes and the words a, and, at, of and the. A word of four or
+  more letters also matches one that begins with it. Categories and cards' names ignore case.
+- A statement with a bad row is refused whole. All amounts are in one currency, with two places.
+- A step that a phone refuses ends the run, with no report. Without a `sync`, whether a phone has
+  heard of another's change depends on the seed.
+- If a phone crashes while saving a step, its owner does the step again only if it wasn't saved.
+- Fault rates stop at 90 in 100, so that a sync ends. A power cut spoils only the write in progress.
+  Damage to older data, and a phone that's wiped or restored from a backup, aren't simulated.
