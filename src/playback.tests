@@ -63,7 +63,18 @@ fn random_run(seed: Int) -> Run {
     }
 
     request = random_request(edit rng, world.record_on(at))
-    world.act(at, request)
+    started = world.now
+    world.act(at, request) catch Refusal.removed(item) {
+      // The phone crashed before it saved a join, and heard of a removal before the second try.
+      expect request is :join(pair) and pair.halves().has(item)
+      expect asked.has(:correct(item, :removed(true)))
+      expect world.events.any(event => {
+        event.tick >= started and event.phone == names[at] and event.what == :crashed_saving
+      })
+
+      continue
+    }
+
     asked.push(request)
     if request is :write(purchase) {
       number = written.count((id, _) => id.author == names[at]) + 1
@@ -119,7 +130,11 @@ fn Run.expected_category(self, each: Counted) -> Text {
   category
 }
 
-test "the rules hold after any history" (seed: Int) {
+test "the rules hold after any history" (seed: Int) { check_rules(seed) }
+
+test "the rules hold when a join is refused on its second try" { check_rules(77557931817) }
+
+fn check_rules(seed: Int) {
   run = random_run(seed)
   expect report.text(run.records[0]) == report.text(run.records[1])
 
