@@ -2,6 +2,7 @@ import ./chip { Chip }
 import ./helpers { ann, ben, first, food, visa }
 import ./journal { Flash, PowerCut }
 import ./matching
+import ./statement { Amount }
 import ./totals
 
 type Handset { phone: Phone, flash: Chip }
@@ -91,6 +92,40 @@ test "a correction beats those that its phone had seen, even if its clock is far
   his.act(:correct(:entry(ann(1)), :amount(22)), now: 5)
   exchange(edit hers, edit his)
   expect hers.phone.record.entries()[0].purchase.amount == 22
+}
+
+test "a correction beats those that its phone had seen, even after a crash, whoever made them" {
+  // A tie would go to the later name, so each partner takes a turn at correcting the other.
+  (early, late) = each(("ann", "ben"), ("ben", "ann"))
+  var ahead = Handset(early), behind = Handset(late)
+  item: Item = :entry(EntryId { author: early, number: 1 })
+  ahead.act(tesco())
+  ahead.act(:correct(item, :amount(21)), now: 1_000_000)
+  exchange(edit ahead, edit behind)
+
+  for amount in [Amount(22), 23] {
+    if each(true, false) { behind = Handset(late, behind.flash) }
+    behind.act(:correct(item, :amount(amount)), now: 5)
+    exchange(edit ahead, edit behind)
+    expect ahead.phone.record.entries()[0].purchase.amount == amount
+  }
+}
+
+test "a pair that both partners separated, more than once, can be joined by hand" {
+  var hers = Handset("ann"), his = Handset("ben")
+  pair = Pair { entry: ann(1), line }
+  hers.act(tesco())
+  hers.act(:statement([line.line]))
+  for _ in 0..2 {
+    exchange(edit hers, edit his)
+    hers.act(:separate(pair))
+    his.act(:separate(pair))
+    exchange(edit hers, edit his)
+    expect matching.pair_up(his.phone.record).by_entry.is_empty()
+
+    his.act(:join(pair))
+    expect matching.pair_up(his.phone.record).by_entry.has(ann(1))
+  }
 }
 
 test "a separation beats a later join from a phone that hadn't heard of it" {

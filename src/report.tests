@@ -53,3 +53,15 @@ test "a report has the totals, the matches and the doubtful pairs" {
 
     """
 }
+
+test "the same month in two years has two names and two totals" {
+  merged = record_of([write(ann(1), 4, 5, "Aldi"), write(ann(2), 4 + 365, 7, "Aldi")])
+  expect text(merged).cut_text("\nMatches").0 == """
+    Monthly totals
+      2027-01  food   5.00
+      2027-01  TOTAL  5.00
+      2028-01  food   7.00
+      2028-01  TOTAL  7.00
+
+    """
+}

@@ -1,5 +1,5 @@
 import ./helpers { ann, ben, first, join, record_of, second, separate, visa, write }
-import ./record { Action, LineId }
+import ./record { Action, Item, LineId }
 
 fn listed(actions: [Action]) -> List<(EntryId, LineId, Concern)> {
   merged = record_of(actions)
@@ -39,4 +39,13 @@ test "a join that lost to an unseen separation is listed until someone decides a
   expect listed(dispute) == [(ann(1), dinner, :disputed)]
   expect listed(dispute + [separate(ann(1), dinner)]) == []
   expect listed(dispute + [join(ann(1), dinner, [2])]) == []
+}
+
+test "a pair isn't listed while either half is removed" {
+  dispute = tipped() + [separate(ann(1), dinner), join(ann(1), dinner)]
+  doubtful = each(tipped(), dispute)
+  half = each(Item.entry(ann(1)), Item.line(dinner))
+  removed = doubtful + [:correct(half, :removed(true))]
+  expect listed(removed) == []
+  expect listed(removed + [:correct(half, :removed(false))]) == listed(doubtful)
 }
