@@ -17,11 +17,10 @@ fn count_entry(record: Record, entry: Entry, found: Match?) -> Counted {
   some(matched) = found
     else return Counted { entry: entry.id, line: none, purchase: entry.purchase }
 
-  // Whoever joins a pair accepts the bank's amount in place of the one that they can see. In an
-  // automatic match, the entry's corrected amount is the bank's already.
+  // Whoever joins a pair accepts the bank's amount in place of the one that they can see.
   from_entry = record.corrections_of(:entry(entry.id)).filter(correction => {
-    correction.fix is not :amount(_)
-      or (matched.reason is :by_hand(join) and not join.overrides.has(correction.stamp))
+    is_seen = matched.reason is :by_hand(join) and join.overrides.has(correction.stamp)
+    not (is_seen and correction.fix is :amount(_))
   })
 
   purchase = Purchase { ..entry.purchase, amount: matched.line.line.amount }.corrected(

@@ -30,6 +30,13 @@ test "the newest correction to either half of a match counts" {
   expect sums(shopping() + [on_entry, on_line]) == ["1 gifts 2000"]
 }
 
+test "the newest correction to an amount counts in an automatic match too" {
+  on_line: Action = :correct(:line(tesco), :amount(5))
+  on_entry: Action = :correct(:entry(ann(1)), :amount(20))
+  expect sums(shopping() + [on_entry, on_line]) == ["1 food 500"]
+  expect sums(shopping() + [on_line, on_entry]) == ["1 food 2000"]
+}
+
 test "a corrected line stays matched, and stays corrected when it's imported again" {
   fixes: List<Action> = [:correct(:line(tesco), :amount(5)), :correct(:line(tesco), :date(day(60)))]
   expect sums(shopping() + fixes + [:statement([tesco.line])]) == ["3 food 500"]
