@@ -25,18 +25,24 @@ pub fn doubts(record: Record, matches: Matches) -> List<Doubt> {
 
     traits = likeness.of_entry(entry.purchase)
     for twins in candidates.near(traits).chunks_by(line => line.id.line) {
-      // One question covers identical lines, and it's about a free one if there is one.
-      line = twins[twins.find_where(twin => not matches.by_line.has(twin.id)) else 0]
-      pair = Pair { entry: entry.id, line: line.id }
-      if record.was_separated(pair) { continue }
+      if record.was_separated(Pair { entry: entry.id, line: twins[0].id }) { continue }
 
-      alike = likeness.compare(traits, line.traits)
-      if matches.by_line.get(line.id) is some(holder) {
-        if alike == :same or is_same_payment(entry.purchase, purchases[holder]) {
-          found.push(Doubt { pair, concern: :taken_by(holder) })
-        }
-      } else if alike is :similar(differences) {
+      // One question covers identical lines, and it's about a free one if there is one.
+      alike = likeness.compare(traits, twins[0].traits)
+      if alike is :similar(differences)
+          and twins.first_where(twin => not matches.by_line.has(twin.id)) is some(free) {
+        pair = Pair { entry: entry.id, line: free.id }
         found.push(Doubt { pair, concern: :differs(differences) })
+        continue
+      }
+
+      for twin in twins {
+        holder = matches.by_line.get(twin.id) else continue
+        if alike == :same or is_same_payment(entry.purchase, purchases[holder]) {
+          pair = Pair { entry: entry.id, line: twin.id }
+          found.push(Doubt { pair, concern: :taken_by(holder) })
+          break
+        }
       }
     }
   }

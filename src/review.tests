@@ -34,6 +34,18 @@ test "a purchase that both partners wrote down is listed, whatever they called i
   expect listed(twice + [:correct(:entry(ben(1)), :removed(true))]) == []
 }
 
+test "a purchase that both wrote down is listed, whichever of two identical lines it took" {
+  both: List<Action> = [
+    write(ann(1), 3, 46, "Luigi's"),
+    write(ann(2), 4, 46, "Luigi's"),
+    :statement([dinner.line; 2]),
+  ]
+  expect listed(both + [write(ben(1), 3, 46, "dinner out")])
+    == [(ben(1), dinner, :taken_by(ann(1)))]
+  expect listed(both + [write(ben(1), 4, 46, "dinner out")])
+    == [(ben(1), second(dinner.line), :taken_by(ann(2)))]
+}
+
 test "a join that lost to an unseen separation is listed until someone decides again" {
   dispute = tipped() + [separate(ann(1), dinner), join(ann(1), dinner)]
   expect listed(dispute) == [(ann(1), dinner, :disputed)]
