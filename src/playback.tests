@@ -6,6 +6,7 @@ import ./chip { Chip }
 import ./helpers { food, record_after, visa }
 import ./journal { Flash }
 import ./matching
+import ./model { Deed, Model }
 import ./phone { Request }
 import ./record { EntryId, LineId, Pair, Purchase, Record }
 import ./statement { Amount, Line }
@@ -47,12 +48,31 @@ fn random_request(edit rng: Rng, seen: Record) -> Request {
   }
 }
 
-data Run { asked: List<Request>, written: Map<EntryId, Purchase>, records: List<Record> }
+// A phone's record, and the numbers of the deeds that have reached it.
+data View { record: Record, seen: List<Int> }
+
+data Run {
+  asked: List<Request>,
+  written: Map<EntryId, Purchase>,
+  deeds: List<Deed>,
+  before_sync: List<View>,
+  records: List<Record>,
+}
+
+// Returns the numbers of the deeds on a phone, in the order that it saved them.
+fn saved_on(world: Simulation, at: Size, deeds: [Deed]) -> List<Int> {
+  authors = simulation.saved_authors(world, at)
+  List.filled_by(authors.size, place => {
+    earlier = authors[..place].count(author => author == authors[place])
+    deeds.filter(deed => deed.author == authors[place])[earlier].number
+  })
+}
 
 fn random_run(seed: Int) -> Run {
   names: List<Text> = ["ann", "ben"]
   var rng = random.new(seed), asked = List<Request>(), written = Map<EntryId, Purchase>()
   var world = Simulation(names, Faults { loss: 30, repeats: 20, crashes: 10 }, seed)
+  var deeds = List<Deed>()
   for _ in 0..40 {
     at = rng.below(2)
     match rng.below(10) {
@@ -76,15 +96,28 @@ fn random_run(seed: Int) -> Run {
     }
 
     asked.push(request)
+    deeds.push(Deed { number: deeds.size, author: names[at], request, seen: [] })
     if request is :write(purchase) {
       number = written.count((id, _) => id.author == names[at]) + 1
       written[EntryId { author: names[at], number }] = purchase
     }
   }
 
+  before_sync = List.filled_by(2, at => {
+    View { record: world.record_on(at), seen: saved_on(world, at, deeds) }
+  })
+
   for at in 0..2 { world.set_online(at, true) }
   world.sync()
-  Run { asked, written, records: [world.record_on(0), world.record_on(1)] }
+  for at, name in names {
+    saved = saved_on(world, at, deeds)
+    expect saved.sorted() == deeds.map(deed => deed.number)
+    for place, number in saved {
+      if deeds[number].author == name { deeds[number].seen = saved[..place] }
+    }
+  }
+
+  Run { asked, written, deeds, before_sync, records: [world.record_on(0), world.record_on(1)] }
 }
 
 fn Run.was_removed(self, item: Item) -> Bool { @asked.has(:correct(item, :removed(true))) }
@@ -137,6 +170,11 @@ test "the rules hold when a join is refused on its second try" { check_rules(775
 fn check_rules(seed: Int) {
   run = random_run(seed)
   expect report.text(run.records[0]) == report.text(run.records[1])
+  expect model.rows_of(report.text(run.records[0])) == Model { deeds: run.deeds }.rows()
+  for view in run.before_sync {
+    deeds = run.deeds.filter(deed => view.seen.has(deed.number))
+    expect model.rows_of(report.text(view.record)) == Model { deeds }.rows()
+  }
 
   counted = totals.purchases(run.records[0], matching.pair_up(run.records[0]))
   entries = run.written.keys().filter(id => not run.was_removed(:entry(id)))

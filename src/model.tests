@@ -1,0 +1,256 @@
+// A slow, plain model of the rules in README.md and NOTES.md. It works from the list of what people
+// asked for, and must share no rule with the program. Its shops are whole words in capitals.
+import time
+import ./phone { Request }
+import ./record { EntryId, Item, LineId, Pair, Purchase }
+import ./statement { Amount, Line }
+
+// Deeds are numbered in the order that they were done. `seen` is those that the phone had by then.
+pub data Deed { number: Int, author: Text, request: Request, seen: List<Int> }
+
+pub data Model { deeds: List<Deed> }
+
+// Each section of a report, with one space between a row's words.
+pub data Rows { totals: List<Text>, matches: List<Text>, unmatched: List<Text>, doubts: List<Text> }
+
+data Match { pair: Pair, join: Deed? }
+
+pub fn Model.rows(self) -> Rows {
+  matches = @matches()
+  var spent = List<Purchase>(), matched = List<Text>(), unmatched = List<Text>()
+  for each in matches {
+    purchase = @joined_purchase(each)
+    suffix = if each.join is none { "" } else { " (by hand)" }
+    matched.push("{each.pair.entry} {summary(purchase)} {purchase.shop} {each.pair.line}{suffix}")
+    spent.push(purchase)
+  }
+
+  for id, purchase in @entries() {
+    if matches.any(each => each.pair.entry == id) { continue }
+    unmatched.push("{id} {summary(purchase)} {purchase.shop}")
+    spent.push(purchase)
+  }
+
+  for id in @lines() {
+    if matches.any(each => each.pair.line == id) { continue }
+    Line { date, amount, wording, .. } = id.line
+    imported = Purchase { date, amount, category: "uncategorized", shop: wording }
+    purchase = fixed(imported, @corrections([:line(id)]))
+    unmatched.push("- {summary(purchase)} - {id}")
+    spent.push(purchase)
+  }
+
+  Rows {
+    totals: total_rows(spent),
+    matches: matched.sorted(),
+    unmatched: unmatched.sorted(),
+    doubts: @doubt_rows(matches).sorted(),
+  }
+}
+
+fn summary(purchase: Purchase) -> Text { "{purchase.date} {purchase.amount} {purchase.category}" }
+
+fn month_of(purchase: Purchase) -> Text { "{purchase.date}".first_bytes(7) }
+
+fn total(spent: [Purchase]) -> Amount {
+  var sum: Amount = 0
+  for purchase in spent { sum += purchase.amount }
+  sum
+}
+
+fn total_rows(spent: [Purchase]) -> List<Text> {
+  var rows = List<Text>()
+  for month in Set.of(spent.map(month_of)).keys().sorted() {
+    in_month = spent.filter(each => month_of(each) == month)
+    for category in Set.of(in_month.map(each => each.category)).keys().sorted() {
+      rows.push("{month} {category} {total(in_month.filter(each => each.category == category))}")
+    }
+
+    rows.push("{month} TOTAL {total(in_month)}")
+  }
+
+  rows
+}
+
+fn Model.corrections(self, items: [Item]) -> List<Deed> {
+  @deeds.filter(deed => deed.request is :correct(item, _) and items.has(item))
+}
+
+fn fixed(take purchase: Purchase, corrections: [Deed]) -> Purchase {
+  for deed in corrections {
+    match deed.request {
+      :correct(_, :date(date)) => purchase.date = date
+      :correct(_, :amount(amount)) => purchase.amount = amount
+      :correct(_, :category(category)) => purchase.category = category
+      :correct(_, :shop(shop)) => purchase.shop = shop
+      else => {}
+    }
+  }
+
+  purchase
+}
+
+fn Model.is_removed(self, item: Item) -> Bool {
+  last = @corrections([item]).filter(deed => deed.request is :correct(_, :removed(_))).last()
+  last is some(deed) and deed.request is :correct(_, :removed(true))
+}
+
+// The entries that count, as corrected.
+fn Model.entries(self) -> Map<EntryId, Purchase> {
+  var entries = Map<EntryId, Purchase>(), written = Map<Text, Int>()
+  for deed in @deeds {
+    :write(purchase) = deed.request else continue
+    written.increment(deed.author)
+    id = EntryId { author: deed.author, number: written[deed.author] }
+    if not @is_removed(:entry(id)) { entries[id] = fixed(purchase, @corrections([:entry(id)])) }
+  }
+
+  entries
+}
+
+// The lines that count, oldest first.
+fn Model.lines(self) -> List<LineId> {
+  var ids = List<LineId>()
+  for deed in @deeds {
+    :statement(lines) = deed.request else continue
+    for at, line in lines {
+      ids.push_unique(LineId { line, nth: lines[..=at].count(other => other == line) })
+    }
+  }
+
+  ids.filter(id => not @is_removed(:line(id))).sorted_by(id => (id.line.date, id))
+}
+
+fn Model.separations(self, pair: Pair) -> List<Int> {
+  @deeds
+    .filter(deed => {
+      deed.request is :separate(parted)
+        and parted.entry == pair.entry
+        and parted.line.line == pair.line.line
+    })
+    .map(deed => deed.number)
+}
+
+// The joins of items that count, leaving out any that shares an item with a newer join.
+fn Model.latest_joins(self) -> List<(Pair, Deed)> {
+  var joins = List<(Pair, Deed)>()
+  for deed in @deeds {
+    :join(pair) = deed.request else continue
+    joins.retain(((older, _)) => older.entry != pair.entry and older.line != pair.line)
+    joins.push((pair, deed))
+  }
+
+  joins.filter(((pair, _)) => @entries().has(pair.entry) and @lines().has(pair.line))
+}
+
+fn shared_words(entry: Purchase, line: Line) -> Int {
+  entry.shop.words().list().count(word => line.wording.words().has(word))
+}
+
+fn differences(entry: Purchase, line: Line) -> List<Text> {
+  delay = time.days_between(entry.date, line.date)
+  var found = List<Text>()
+  if entry.amount != line.amount { found.push("the amounts differ") }
+  if shared_words(entry, line) < entry.shop.words().count() { found.push("the wording differs") }
+  if delay < 0 { found.push("the line is dated before the entry") }
+  if delay > 5 { found.push("the line is dated long after the entry") }
+  found
+}
+
+fn is_sure(entry: Purchase, line: Line) -> Bool { differences(entry, line).is_empty() }
+
+fn Model.matches(self) -> List<Match> {
+  var matches = List<Match>()
+  for (pair, deed) in @latest_joins() {
+    if @separations(pair).all(number => deed.seen.has(number)) {
+      matches.push(Match { pair, join: deed })
+    }
+  }
+
+  lines = @lines()
+  oldest_first = @entries()
+    .entry_list()
+    .sorted_by(each => (each.value.date, -each.value.shop.words().count(), each.key))
+  for entry in oldest_first {
+    for line in lines {
+      pair = Pair { entry: entry.key, line }
+      if matches.all(each => each.pair.entry != pair.entry and each.pair.line != line)
+          and is_sure(entry.value, line.line)
+          and @separations(pair).is_empty() {
+        matches.push(Match { pair, join: none })
+      }
+    }
+  }
+
+  matches
+}
+
+fn is_entry_amount(deed: Deed) -> Bool { deed.request is :correct(:entry(_), :amount(_)) }
+
+fn Model.joined_purchase(self, found: Match) -> Purchase {
+  var corrections = @corrections([:entry(found.pair.entry), :line(found.pair.line)])
+  if found.join is some(join)
+      and corrections.filter(is_entry_amount).last() is some(last)
+      and join.seen.has(last.number) {
+    corrections.retain(deed => not is_entry_amount(deed))
+  }
+
+  fixed(
+    Purchase { ..@entries()[found.pair.entry], amount: found.pair.line.line.amount },
+    corrections,
+  )
+}
+
+fn Model.doubt_rows(self, matches: [Match]) -> List<Text> {
+  entries = @entries()
+  var doubts = List<(Pair, Text)>()
+  for (pair, deed) in @latest_joins() {
+    separations = @separations(pair)
+    if separations.any(number => not deed.seen.has(number))
+        and separations.all(number => number < deed.number) {
+      doubts.push((pair, "one phone joined these while another separated them"))
+    }
+  }
+
+  // Free lines are asked about first, since identical lines raise only one question.
+  lines = @lines().sorted_by(line => matches.any(each => each.pair.line == line))
+  for entry, purchase in entries {
+    if matches.any(each => each.pair.entry == entry) { continue }
+    for line in lines {
+      pair = Pair { entry, line }
+      if not -2 <= time.days_between(purchase.date, line.line.date) <= 10
+          or not @separations(pair).is_empty()
+          or doubts.any(((asked, _)) => asked.entry == entry and asked.line.line == line.line) {
+        continue
+      }
+
+      if matches.first_where(each => each.pair.line == line) is some(taken) {
+        holder = entries[taken.pair.entry]
+        if is_sure(purchase, line.line)
+            or (holder.date == purchase.date and holder.amount == purchase.amount) {
+          question = "the line matches {taken.pair.entry}, so was this written down twice?"
+          doubts.push((pair, question))
+        }
+      } else if (purchase.amount < 0) == (line.line.amount < 0)
+          and (purchase.amount == line.line.amount or shared_words(purchase, line.line) > 0) {
+        doubts.push((pair, differences(purchase, line.line).join(", and ")))
+      }
+    }
+  }
+
+  doubts.map(((pair, why)) => {
+    Purchase { date, amount, shop, .. } = entries[pair.entry]
+    "{pair.entry} {date} {amount} {shop} {pair.line} {why}"
+  })
+}
+
+// Reads a printed report. Only the totals keep their order.
+pub fn rows_of(report: Str) -> Rows {
+  sections = report.split_text("\n\n").map(section => {
+    rows = section.lines()[1..].map(row => row.words().list().join(" "))
+    rows.filter(row => row != "none")
+  })
+
+  [totals, matches, unmatched, doubts] = sections else panic("a report has four sections")
+  Rows { totals, matches: matches.sorted(), unmatched: unmatched.sorted(), doubts: doubts.sorted() }
+}
