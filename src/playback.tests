@@ -1,51 +1,88 @@
 // Random histories on a bad network, judged by the rules in NOTES.md. What's expected is worked out
 // from the list of what people asked for, and not by the program's own functions.
 import random { Rng }
-import time
 import ./chip { Chip }
-import ./helpers { food, record_after, visa }
+import ./helpers { food, record_after }
 import ./journal { Flash }
 import ./matching
 import ./model { Deed, Model }
 import ./phone { Request }
 import ./record { EntryId, LineId, Pair, Purchase, Record }
 import ./statement { Amount, Line }
-import ./totals { Counted }
+import ./totals
 
-// There are few days, amounts and shops, so that purchases often look alike.
-const days = [30, 31, 32, 36]
-const amounts: [Amount; 2] = [3.20, 5]
-const shops = ["PRET", "TESCO"]
+// The gaps between these days straddle each edge of the matching windows. The last is in 2028.
+const all_days = [30, 31, 32, 33, 35, 36, 40, 41, 397]
+const all_amounts: [Amount; 3] = [3.20, 5, -5]
+const all_shops: List<Text> = ["PRET", "TESCO", "TESCO PETROL"]
+const all_cards: List<Text> = ["visa", "amex"]
 const categories = ["home", "work"]
+
+// A history uses few days, amounts and shops, so that its purchases often look alike.
+data Habits { days: List<Int>, amounts: List<Amount>, shops: List<Text>, cards: List<Text> }
 
 fn pick<T: Copy>(edit rng: Rng, choices: [T]) -> T { choices[rng.below(choices.size)] }
 
-fn random_line(edit rng: Rng) -> Line {
-  visa(pick(edit rng, days), pick(edit rng, amounts), pick(edit rng, shops))
+fn some_of<T: Copy>(edit rng: Rng, choices: [T], at_most: Int) -> List<T> {
+  count = rng.between(1, at_most)
+  rng.sample(choices, count)
 }
 
-fn random_request(edit rng: Rng, seen: Record) -> Request {
-  kind = rng.below(12)
-  if seen.lines().is_empty() or kind == 0 {
-    size = rng.between(1, 8)
-    return :statement(List.filled_by(size, _ => random_line(edit rng)))
+fn random_habits(edit rng: Rng) -> Habits {
+  Habits {
+    days: some_of(edit rng, all_days, 5),
+    amounts: some_of(edit rng, all_amounts, 3),
+    shops: some_of(edit rng, all_shops, 3),
+    cards: some_of(edit rng, all_cards, 2),
   }
+}
 
-  if seen.entries().is_empty() or kind <= 4 {
-    return :write(food(pick(edit rng, days), pick(edit rng, amounts), pick(edit rng, shops)))
-  }
+fn Habits.purchase(self, edit rng: Rng) -> Purchase {
+  food(pick(edit rng, @days), pick(edit rng, @amounts), pick(edit rng, @shops))
+}
 
-  // People mostly act on the matches that they can see.
+fn Habits.statement(self, edit rng: Rng) -> List<Line> {
+  card = pick(edit rng, @cards)
+  size = rng.between(1, 8)
+  List.filled_by(size, _ => {
+    bought = @purchase(edit rng)
+    Line(card, bought.date, bought.amount, bought.shop)
+  })
+}
+
+fn Habits.request(self, edit rng: Rng, seen: Record, asked: [Request]) -> Request {
+  kind = rng.below(20)
+  if seen.lines().is_empty() or kind == 0 { return :statement(@statement(edit rng)) }
+  if seen.entries().is_empty() or kind <= 4 { return :write(@purchase(edit rng)) }
+
+  // People mostly act on the matches that they can see, and on pairs that were acted on before.
   matched = matching.pair_up(seen).by_entry.map((entry, found) => Pair { entry, line: found.line })
+  decided = asked.filter_map(pair_in).filter(pair => pair.halves().all(item => seen.counts(item)))
   any_pair = Pair { entry: pick(edit rng, seen.entries()).id, line: pick(edit rng, seen.lines()) }
-  pair = pick(edit rng, matched + [any_pair])
+  pair = pick(edit rng, matched + decided + [any_pair])
   item = pick(edit rng, pair.halves())
+  other = @purchase(edit rng)
   match kind {
-    5 | 6 => :separate(pair)
-    7 | 8 => :join(pick(edit rng, [pair, any_pair]))
-    9 | 10 => :correct(item, :category(pick(edit rng, categories)))
-    else => :correct(item, :removed(true))
+    5..=7 => :separate(pair)
+    8..=10 => :join(pick(edit rng, [pair, pair, any_pair]))
+    11 | 12 => :correct(item, :category(pick(edit rng, categories)))
+    13..=15 => :correct(item, :amount(other.amount))
+    16 => :correct(item, :date(other.date))
+    17 => :correct(:entry(pair.entry), :shop(other.shop))
+    18 => :correct(item, :removed(true))
+    else => {
+      removed = asked.filter_map(removed_by).filter(each => seen.has(each))
+      :correct(pick(edit rng, removed + [item]), :removed(false))
+    }
   }
+}
+
+fn pair_in(request: Request) -> Pair? {
+  if request is :join(pair) | :separate(pair) { pair } else { none }
+}
+
+fn removed_by(request: Request) -> Item? {
+  if request is :correct(item, :removed(true)) { item } else { none }
 }
 
 // A phone's record, and the numbers of the deeds that have reached it.
@@ -57,6 +94,7 @@ data Run {
   deeds: List<Deed>,
   before_sync: List<View>,
   records: List<Record>,
+  refusals: Int,
 }
 
 // Returns the numbers of the deeds on a phone, in the order that it saved them.
@@ -69,12 +107,13 @@ fn saved_on(world: Simulation, at: Size, deeds: [Deed]) -> List<Int> {
 }
 
 fn random_run(seed: Int) -> Run {
-  names: List<Text> = ["ann", "ben"]
   var rng = random.new(seed), asked = List<Request>(), written = Map<EntryId, Purchase>()
+  names: List<Text> = if rng.chance(0.5) { ["ann", "ben"] } else { ["ann", "ben", "tablet"] }
+  habits = random_habits(edit rng)
   var world = Simulation(names, Faults { loss: 30, repeats: 20, crashes: 10 }, seed)
-  var deeds = List<Deed>()
-  for _ in 0..40 {
-    at = rng.below(2)
+  var deeds = List<Deed>(), refusals = 0
+  for _ in 0..60 {
+    at = rng.below(names.size)
     match rng.below(10) {
       0 => world.set_online(at, false)
       1 => world.set_online(at, true)
@@ -82,7 +121,7 @@ fn random_run(seed: Int) -> Run {
       else => {}
     }
 
-    request = random_request(edit rng, world.record_on(at))
+    request = habits.request(edit rng, world.record_on(at), asked)
     started = world.now
     world.act(at, request) catch Refusal.removed(item) {
       // The phone crashed before it saved a join, and heard of a removal before the second try.
@@ -92,6 +131,7 @@ fn random_run(seed: Int) -> Run {
         event.tick >= started and event.phone == names[at] and event.what == :crashed_saving
       })
 
+      refusals += 1
       continue
     }
 
@@ -103,11 +143,11 @@ fn random_run(seed: Int) -> Run {
     }
   }
 
-  before_sync = List.filled_by(2, at => {
+  before_sync = List.filled_by(names.size, at => {
     View { record: world.record_on(at), seen: saved_on(world, at, deeds) }
   })
 
-  for at in 0..2 { world.set_online(at, true) }
+  for at in 0..names.size { world.set_online(at, true) }
   world.sync()
   for at, name in names {
     saved = saved_on(world, at, deeds)
@@ -117,10 +157,14 @@ fn random_run(seed: Int) -> Run {
     }
   }
 
-  Run { asked, written, deeds, before_sync, records: [world.record_on(0), world.record_on(1)] }
+  records = List.filled_by(names.size, at => world.record_on(at))
+  Run { asked, written, deeds, before_sync, records, refusals }
 }
 
-fn Run.was_removed(self, item: Item) -> Bool { @asked.has(:correct(item, :removed(true))) }
+fn Run.was_removed(self, item: Item) -> Bool {
+  last = @asked.find_last_where(request => removed_by(request) == item) else return false
+  not @asked[last..].has(:correct(item, :removed(false)))
+}
 
 fn Run.expected_lines(self) -> List<LineId> {
   var ids = List<LineId>()
@@ -141,76 +185,60 @@ fn Run.last_separation(self, entry: EntryId, line: Line) -> Int? {
   })
 }
 
-// Each of these tests' shops is one word, so a sure match is simple.
-fn is_sure(entry: Purchase, line: Line) -> Bool {
-  entry.amount == line.amount
-    and entry.shop == line.wording
-    and 0 <= time.days_between(entry.date, line.date) <= 5
+test "the rules hold after any history" (seed: Int) { check_rules(random_run(seed)) }
+
+// The test above gets only a few seeds in a quick run, and some rules matter in few histories.
+test "the rules hold after each of 300 histories" { check_rules(random_run(each(0..300))) }
+
+test "the rules hold when a join is refused on its second try" {
+  run = random_run(941)
+  expect run.refusals > 0
+  check_rules(run)
 }
 
-fn Run.expected_category(self, each: Counted) -> Text {
-  var category = if each.entry is none { "uncategorized" } else { "food" }
-  for request in @asked {
-    :correct(item, :category(new)) = request else continue
-    is_its_own = match item {
-      :entry(id) => each.entry == id
-      :line(id) => each.line == id
-    }
-
-    if is_its_own { category = new }
+fn check_rules(run: Run) {
+  agreed = report.text(run.records[0])
+  for other in run.records[1..] {
+    expect other == run.records[0]
+    expect report.text(other) == agreed
   }
 
-  category
-}
-
-test "the rules hold after any history" (seed: Int) { check_rules(seed) }
-
-test "the rules hold when a join is refused on its second try" { check_rules(77557931817) }
-
-fn check_rules(seed: Int) {
-  run = random_run(seed)
-  expect report.text(run.records[0]) == report.text(run.records[1])
-  expect model.rows_of(report.text(run.records[0])) == Model { deeds: run.deeds }.rows()
+  expect model.rows_of(agreed) == Model { deeds: run.deeds }.rows()
   for view in run.before_sync {
     deeds = run.deeds.filter(deed => view.seen.has(deed.number))
     expect model.rows_of(report.text(view.record)) == Model { deeds }.rows()
   }
 
+  check_no_harm(run)
+}
+
+// These hold whatever the model says: nothing is lost or doubled, and no separation is ignored.
+fn check_no_harm(run: Run) {
   counted = totals.purchases(run.records[0], matching.pair_up(run.records[0]))
   entries = run.written.keys().filter(id => not run.was_removed(:entry(id)))
   expect counted.filter_map(each => copy each.entry).sorted() == entries.sorted()
   expect counted.filter_map(each => copy each.line).sorted() == run.expected_lines()
 
   for each in counted {
-    expect each.purchase.category == run.expected_category(each)
-    some(entry) = each.entry else continue
-    expect each.purchase.date == run.written[entry].date
-
-    if each.line is some(line) {
-      expect each.purchase.amount == line.line.amount
-      joined = run.asked.find_last_where(request => request == :join(Pair { entry, line }))
-      expect joined is not none or is_sure(run.written[entry], line.line)
-      if run.last_separation(entry, line.line) is some(separated) {
-        expect joined is some(at) and at > separated
-      }
-    } else {
-      // No sure match was missed.
-      for other in counted {
-        if other.entry is none
-            and other.line is some(free)
-            and is_sure(run.written[entry], free.line) {
-          expect run.last_separation(entry, free.line) is not none
-        }
-      }
+    if each.entry is some(entry)
+        and each.line is some(line)
+        and run.last_separation(entry, line.line) is some(separated) {
+      expect run.asked[separated..].has(:join(Pair { entry, line }))
     }
   }
 }
 
 test "a report doesn't depend on the order that changes arrive in" (seed: Int) {
   var rng = random.new(seed), flash = Chip()
+  habits = random_habits(edit rng)
   running = with Flash = edit flash {
-    var alone = phone.start("ann")
-    for now in 0..40 { alone.act(random_request(edit rng, alone.record), now) }
+    var alone = phone.start("ann"), asked = List<Request>()
+    for now in 0..40 {
+      request = habits.request(edit rng, alone.record, asked)
+      alone.act(request, now)
+      asked.push(request)
+    }
+
     alone
   }
 
