@@ -12,9 +12,21 @@ pub data Run { author: Text, start: Size, changes: List<Change> }
 
 pub type History { pub readonly by_author: Map<Text, List<Change>> = Map() }
 
+pub spec fn History.changes_by(self, author: Str) -> [Change] { @by_author.get(author) else [] }
+
+pub spec fn History.has(self, change: Change) -> Bool {
+  @changes_by(change.stamp.author).has(change)
+}
+
 pub fn History.new() -> History { History {} }
 
 pub fn History.add(edit self, take change: Change) {
+  claim every author: Text {
+    @changes_by(author)
+      == (old self).changes_by(author)
+        + if author == (old change).stamp.author { [old change] } else { [] }
+  }
+
   @by_author.get_or_insert(change.stamp.author, []).push(change)
 }
 

@@ -28,10 +28,17 @@ pub type Phone {
   pub readonly record: Record = Record(),
   journal: Journal,
   newest_time: Int = 0,
-  entries_written: Size = 0,
+  last_entry_number: Int = 0,
   // What each other phone last said that it has. A crash forgets this, and it's soon heard again.
   peers: Map<Text, Progress> = Map(),
 }
+  // Even after a crash, a phone knows the newest time that it has seen, and its last entry.
+  claim every change: Change {
+    if @history.has(change) { change.stamp.time <= @newest_time }
+  }
+  claim every id, _ in @record.written {
+    if id.author == @name { id.number <= @last_entry_number }
+  }
 
 // Starts a phone with whatever its flash holds.
 pub fn start(name: Str) -> Phone {
@@ -43,14 +50,28 @@ pub fn start(name: Str) -> Phone {
 
 pub fn Phone.act(edit self, request: Request, now: Int) {
   // A change is newer than all that its phone has seen, even if the phone's clock is behind.
+  claim if succeeds {
+    @history.changes_by(@name).last() is some(new)
+      and @history.changes_by(@name) == (old @history).changes_by(@name) + [new]
+      and new.stamp.author == @name
+      and every seen: Change {
+        if (old @history).has(seen) { seen.stamp < new.stamp }
+      }
+  }
+
   stamp = Stamp { time: max(now, @newest_time + 1), author: @name }
   @commit([Change { stamp, action: @action_for(request) }])
 }
 
 fn Phone.action_for(self, request: Request) -> Action {
+  // A new entry never takes the place of another.
+  claim if succeeds and result is :write(entry) {
+    entry.id.author == @name and not @record.written.has(entry.id)
+  }
+
   match request {
     :write(purchase) => {
-      :write(Entry { id: EntryId { author: @name, number: @entries_written + 1 }, purchase })
+      :write(Entry { id: EntryId { author: @name, number: @last_entry_number + 1 }, purchase })
     }
     :statement(lines) => :statement(lines)
     :correct(item, fix) => {
@@ -99,6 +120,13 @@ pub fn Phone.receive(edit self, message: Message) {
 fn Phone.commit(edit self, changes: [Change]) {
   // A phone learns nothing that it hasn't saved.
   claim before Phone.learn(_, _) { Journal.append returned _ }
+  claim @name == old @name
+  claim if succeeds {
+    every author: Text {
+      @history.changes_by(author)
+        == (old @history).changes_by(author) + changes.filter(each => each.stamp.author == author)
+    }
+  }
 
   @journal.append(changes)
   for change in changes { @learn(change) }
@@ -108,5 +136,7 @@ fn Phone.learn(edit self, change: Change) {
   @record.apply(change)
   @history.add(change)
   @newest_time = max(@newest_time, change.stamp.time)
-  if change.action is :write(_) and change.stamp.author == @name { @entries_written += 1 }
+  if change.action is :write(entry) and entry.id.author == @name {
+    @last_entry_number = max(@last_entry_number, entry.id.number)
+  }
 }
