@@ -47,7 +47,14 @@ spec fn respects_separations(record: Record, entry: EntryId, found: Match) -> Bo
     and every stamp in stamps { last.join.overrides.has(stamp) }
 }
 
+pub spec fn Matches.all_count_in(self, record: Record) -> Bool {
+  every entry, found in @by_entry {
+    record.should_count(:entry(entry)) and record.should_count(:line(found.line))
+  }
+}
+
 pub fn pair_up(record: Record) -> Matches {
+  claim result.all_count_in(record)
   claim every entry, found in result.by_entry { respects_separations(record, entry, found) }
 
   var matches = Matches {}

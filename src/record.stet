@@ -186,7 +186,23 @@ pub fn Record.has(self, item: Item) -> Bool {
   }
 }
 
-pub fn Record.counts(self, item: Item) -> Bool { @has(item) and not @is_removed(item) }
+// An item belongs in the totals if it was written or imported, and isn't removed.
+pub spec fn Record.should_count(self, item: Item) -> Bool {
+  if @corrections.get((item, :removed)) is some(last) and last.fix is :removed(true) {
+    return false
+  }
+
+  match item {
+    :entry(id) => @written.has(id)
+    :line(id) => @repeats.get(id.line) is some(count) and 1 <= id.nth <= count
+  }
+}
+
+pub fn Record.counts(self, item: Item) -> Bool {
+  claim result == @should_count(item)
+
+  @has(item) and not @is_removed(item)
+}
 
 fn Record.is_removed(self, item: Item) -> Bool {
   @corrections.get((item, :removed)) is some(correction) and correction.fix == :removed(true)
@@ -198,8 +214,17 @@ pub fn Record.corrections_of(self, item: Item) -> List<Correction> {
 
 // Returns the entries that haven't been removed, as corrected, oldest first.
 pub fn Record.entries(self) -> List<Entry> {
+  claim every id: EntryId {
+    result.count(entry => entry.id == id) == Int(@should_count(:entry(id)))
+  }
+
   var entries = List<Entry>()
   for id, written in @written {
+    invariant every other: EntryId {
+      entries.count(entry => entry.id == other)
+        == Int(@should_count(:entry(other)) and not _rest.has(other))
+    }
+
     if @is_removed(:entry(id)) { continue }
     entries.push(Entry { id, purchase: written.corrected(@corrections_of(:entry(id))) })
   }
@@ -210,10 +235,25 @@ pub fn Record.entries(self) -> List<Entry> {
 
 // Returns the lines that haven't been removed, oldest first.
 pub fn Record.lines(self) -> List<LineId> {
+  claim every id: LineId {
+    result.count(line => line == id) == Int(@should_count(:line(id)))
+  }
+
   var lines = List<LineId>()
   for line, count in @repeats {
-    for nth in 1..=count {
-      id = LineId { line, nth }
+    invariant every id: LineId {
+      lines.count(each => each == id) == Int(@should_count(:line(id)) and not _rest.has(id.line))
+    }
+
+    spec before = lines
+    for earlier in 0..count {
+      invariant every id: LineId {
+        lines.count(each => each == id)
+          == before.count(each => each == id)
+            + Int(@should_count(:line(id)) and id.line == line and id.nth <= earlier)
+      }
+
+      id = LineId { line, nth: earlier + 1 }
       if not @is_removed(:line(id)) { lines.push(id) }
     }
   }

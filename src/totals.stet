@@ -7,13 +7,59 @@ pub data Counted { entry: EntryId?, line: LineId?, purchase: Purchase }
 
 // Returns the entries' purchases, and then those of the lines that have no entry.
 pub fn purchases(record: Record, matches: Matches) -> List<Counted> {
-  written =
-    record.entries().map(entry => count_entry(record, entry, matches.by_entry.get(entry.id)))
+  proved require matches.all_count_in(record)
+
+  // Each entry and each line that counts is in exactly one purchase, and any other is in none.
+  claim every id: EntryId {
+    result.count(each => each.entry == id) == Int(record.should_count(:entry(id)))
+  }
+
+  claim every id: LineId {
+    result.count(each => each.line == id) == Int(record.should_count(:line(id)))
+  }
+
+  // There are no other purchases, and an entry shares one with just the line that it matches.
+  claim every each in result {
+    if each.entry is some(id) {
+      each.line == matches.by_entry.get(id)?.line
+    } else {
+      each.line is not none
+    }
+  }
+
+  entries = record.entries()
+  written = entries.map(entry => count_entry(record, entry, matches.by_entry.get(entry.id)))
   unmatched = record.lines().filter(line => not matches.by_line.has(line))
-  written + unmatched.map(line => count_line(record, line))
+  imported = unmatched.map(line => count_line(record, line))
+
+  prove every id: EntryId {
+    written.count(each => each.entry == id) == entries.count(entry => entry.id == id)
+  }
+
+  prove every id: EntryId { imported.count(each => each.entry == id) == 0 }
+  prove every id: LineId {
+    if matches.by_line.get(id) is some(holder) {
+      written.count(each => each.line == id) == entries.count(entry => entry.id == holder)
+    } else {
+      written.count(each => each.line == id) == 0
+    }
+  }
+
+  prove every id: LineId {
+    imported.count(each => each.line == id) == unmatched.count(line => line == id)
+  }
+
+  prove every id: LineId {
+    unmatched.count(line => line == id)
+      == Int(record.should_count(:line(id)) and not matches.by_line.has(id))
+  }
+
+  written + imported
 }
 
 fn count_entry(record: Record, entry: Entry, found: Match?) -> Counted {
+  claim result.entry == entry.id and result.line == found?.line
+
   some(matched) = found
     else return Counted { entry: entry.id, line: none, purchase: entry.purchase }
 
@@ -30,6 +76,8 @@ fn count_entry(record: Record, entry: Entry, found: Match?) -> Counted {
 }
 
 fn count_line(record: Record, id: LineId) -> Counted {
+  claim result.entry is none and result.line == id
+
   imported = Purchase {
     date: id.line.date,
     amount: id.line.amount,
