@@ -2,6 +2,7 @@
 //
 // A phone saves a change before it shows it, sends it or acknowledges it. So whatever another phone
 // has heard from this one is still true after a crash.
+import ./agreement
 import ./history { History, Progress, Run }
 import ./journal { Journal }
 import ./record { Action, Change, Entry, EntryId, Fix, Item, Pair, Purchase, Record, Stamp }
@@ -32,6 +33,8 @@ pub type Phone {
   // What each other phone last said that it has. A crash forgets this, and it's soon heard again.
   peers: Map<Text, Progress> = Map(),
 }
+  claim agreement.is_record_of(@record, @history)
+
   // Even after a crash, a phone knows the newest time that it has seen, and its last entry.
   claim every change: Change {
     if @history.has(change) { change.stamp.time <= @newest_time }
@@ -135,8 +138,29 @@ fn Phone.commit(edit self, changes: [Change]) {
 fn Phone.learn(edit self, change: Change) {
   @record.apply(change)
   @history.add(change)
+  prove every other: Change {
+    @history.has(other) == ((old @history).has(other) or other == change)
+  }
+
+  prove @history.has(change)
+  prove agreement.has_entries_of(@record, @history)
+  prove agreement.has_lines_of(@record, @history)
+  prove agreement.has_corrections_of(@record, @history)
+  prove agreement.has_separations_of(@record, @history)
+  prove agreement.has_entry_joins_of(@record, @history)
+  prove agreement.has_line_joins_of(@record, @history)
   @newest_time = max(@newest_time, change.stamp.time)
   if change.action is :write(entry) and entry.id.author == @name {
     @last_entry_number = max(@last_entry_number, entry.id.number)
   }
+}
+
+// Phones with the same changes have the same record, whatever order the changes came in. The claims
+// on `act` and `action_for` are why a phone never makes a change that clashes.
+pub proof fn same_changes_same_record(a: Phone, b: Phone) {
+  require every change: Change { a.history.has(change) == b.history.has(change) }
+  require agreement.has_no_clash(a.history)
+  claim a.record == b.record
+
+  agreement.only_one_record_fits(a.record, b.record, a.history, b.history)
 }

@@ -73,6 +73,8 @@ pub type Record {
   pub readonly newest_line_join: Map<LineId, Stamp> = Map(),
 }
   claim every entry, last in @newest_entry_join { last.join.pair.entry == entry }
+  claim every _, count in @repeats { count > 0 }
+  claim every _, stamps in @separations { not stamps.is_empty() }
 
 pub fn Record.new() -> Record { Record {} }
 
@@ -94,6 +96,15 @@ pub fn Record.apply(edit self, change: Change) {
     @separations.get(key) is some(kept) and every stamp in stamps { kept.has(stamp) }
   }
 
+  claim every key, stamps in @separations {
+    every stamp in stamps {
+      ((old @separations).get(key) is some(had) and had.has(stamp))
+        or (change.action is :separate(pair)
+          and key == (pair.entry, pair.line.line)
+          and stamp == change.stamp)
+    }
+  }
+
   // A correction is kept, unless there's a newer one for the same field of the same item.
   claim if change.action is :correct(item, fix) {
     @corrections.get((item, fix.field())) is some(kept)
@@ -105,6 +116,29 @@ pub fn Record.apply(edit self, change: Change) {
       or (change.action is :correct(item, fix)
         and key == (item, fix.field())
         and change.stamp > kept.stamp)
+  }
+
+  // Each entry and each line keeps its newest join.
+  claim every entry: EntryId {
+    kept = (old @newest_entry_join).get(entry)
+    if change.action is :join(join)
+        and join.pair.entry == entry
+        and not (kept is some(last) and last.stamp >= change.stamp) {
+      @newest_entry_join.get(entry) == StampedJoin { stamp: change.stamp, join }
+    } else {
+      @newest_entry_join.get(entry) == kept
+    }
+  }
+
+  claim every line: LineId {
+    kept = (old @newest_line_join).get(line)
+    if change.action is :join(join)
+        and join.pair.line == line
+        and not (kept is some(last) and last >= change.stamp) {
+      @newest_line_join.get(line) == change.stamp
+    } else {
+      @newest_line_join.get(line) == kept
+    }
   }
 
   match change.action {
