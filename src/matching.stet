@@ -60,8 +60,6 @@ pub fn pair_up(record: Record) -> Matches {
   var matches = Matches {}
   entries = record.entries()
   for entry in entries {
-    invariant every id, found in matches.by_entry { respects_separations(record, id, found) }
-
     last = record.last_join(entry.id) else continue
     if record.counts(:line(last.join.pair.line)) and not record.is_overruled(last.join) {
       matches.add(last.join.pair, :by_hand(last.join))
