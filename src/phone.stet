@@ -102,6 +102,8 @@ fn Phone.action_for(self, request: Request) -> Action {
 // A phone sends this again and again, which is all the retrying that there is. Until it has heard
 // from the peer, it only says what it has.
 pub fn Phone.message_for(self, peer: Str) -> Message {
+  claim history.are_from(result.runs, @history)
+
   runs = if @peers.get(peer) is some(progress) {
     @history.runs_after(progress, max_run_changes)
   } else {
@@ -113,10 +115,18 @@ pub fn Phone.message_for(self, peer: Str) -> Message {
 
 // The message may be late, out of order or a repeat.
 pub fn Phone.receive(edit self, message: Message) {
+  // Nothing is lost. And if `made` is all that anyone has done, nothing is doubled or skipped.
+  claim (old @history).is_start_of(@history)
+  claim every made: History {
+    if (old @history).is_start_of(made) and history.are_from(message.runs, made) {
+      @history.is_start_of(made)
+    }
+  }
+
   edit known = @peers.get_or_insert(message.from, Map())
   for author, count in message.progress { known[author] = max(count, known.get(author) else 0) }
 
-  unseen = message.runs.flat_map(run => copy @history.unseen(run))
+  unseen = @history.unseen(message.runs)
   if not unseen.is_empty() { @commit(unseen) }
 }
 
@@ -124,6 +134,7 @@ fn Phone.commit(edit self, changes: [Change]) {
   // A phone learns nothing that it hasn't saved.
   claim before Phone.learn(_, _) { Journal.append returned _ }
   claim @name == old @name
+  claim if fails { identical(@history, old @history) }
   claim if succeeds {
     every author: Text {
       @history.changes_by(author)
