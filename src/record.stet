@@ -73,6 +73,7 @@ pub type Record {
   pub readonly newest_line_join: Map<LineId, Stamp> = Map(),
 }
   claim every entry, last in @newest_entry_join { last.join.pair.entry == entry }
+  claim every key, kept in @corrections { kept.fix.field() == key.1 }
   claim every _, count in @repeats { count > 0 }
   claim every _, stamps in @separations { not stamps.is_empty() }
 
@@ -195,9 +196,33 @@ pub fn Fix.field(self) -> Field {
   }
 }
 
+pub spec fn Purchase.shows(self, fix: Fix) -> Bool {
+  match fix {
+    :date(date) => @date == date
+    :amount(amount) => @amount == amount
+    :category(category) => @category == category
+    :shop(shop) => @shop == shop
+    :removed(_) => true
+  }
+}
+
+// The purchase shows this correction, or one of the others that's to the same field and no older.
+pub spec fn Purchase.respects(self, correction: Correction, others: [Correction]) -> Bool {
+  any other in others {
+    other.fix.field() == correction.fix.field()
+      and other.stamp >= correction.stamp
+      and @shows(other.fix)
+  }
+}
+
 // Where two corrections are to the same field, the newer one wins.
 pub fn Purchase.corrected(take self, corrections: [Correction]) -> Purchase {
-  for correction in corrections.sorted_by(each => each.stamp) {
+  claim every correction in corrections { result.respects(correction, corrections) }
+
+  oldest_first = corrections.sorted_by(each => each.stamp)
+  for at, correction in oldest_first {
+    invariant every done in oldest_first[..at] { @respects(done, oldest_first[..at]) }
+
     match correction.fix {
       :date(date) => @date = date
       :amount(amount) => @amount = amount
@@ -243,7 +268,17 @@ fn Record.is_removed(self, item: Item) -> Bool {
 }
 
 pub fn Record.corrections_of(self, item: Item) -> List<Correction> {
+  claim every each: Correction {
+    result.has(each) == (@corrections.get((item, each.fix.field())) == each)
+  }
+
   Field.all.filter_map(field => copy @corrections.get((item, field)))
+}
+
+pub spec fn Entry.is_corrected_by(self, record: Record) -> Bool {
+  every field: Field {
+    if record.corrections.get((:entry(@id), field)) is some(kept) { @purchase.shows(kept.fix) }
+  }
 }
 
 // Returns the entries that haven't been removed, as corrected, oldest first.
@@ -252,15 +287,28 @@ pub fn Record.entries(self) -> List<Entry> {
     result.count(entry => entry.id == id) == Int(@should_count(:entry(id)))
   }
 
+  claim every entry in result { entry.is_corrected_by(self) }
+
   var entries = List<Entry>()
   for id, written in @written {
+    invariant every entry in entries { entry.is_corrected_by(self) }
     invariant every other: EntryId {
       entries.count(entry => entry.id == other)
         == Int(@should_count(:entry(other)) and not _rest.has(other))
     }
 
     if @is_removed(:entry(id)) { continue }
-    entries.push(Entry { id, purchase: written.corrected(@corrections_of(:entry(id))) })
+    corrections = @corrections_of(:entry(id))
+    entry = Entry { id, purchase: written.corrected(corrections) }
+    prove every field: Field {
+      if @corrections.get((:entry(id), field)) is some(kept) {
+        corrections.has(kept)
+          and entry.purchase.respects(kept, corrections)
+          and entry.purchase.shows(kept.fix)
+      }
+    }
+
+    entries.push(entry)
   }
 
   entries.sort_by(entry => (entry.purchase.date, entry.id))

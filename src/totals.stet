@@ -1,9 +1,37 @@
 // Turns a record and its matches into purchases, and adds those up.
 import ./matching { Match, Matches }
-import ./record { Entry, EntryId, LineId, Purchase, Record }
+import ./record { Correction, Entry, EntryId, Field, LineId, Purchase, Record }
 
 // A purchase as it's counted, with the entry and the line that it comes from.
 pub data Counted { entry: EntryId?, line: LineId?, purchase: Purchase }
+
+// Each field of a purchase shows the newer of the corrections to its entry and its line.
+spec fn shows_corrections(each: Counted, record: Record, found: Match?) -> Bool {
+  every field: Field { shows_newest(each, field, record, found) }
+}
+
+spec fn shows_newest(each: Counted, field: Field, record: Record, found: Match?) -> Bool {
+  var on_entry: Correction? = none, on_line: Correction? = none
+  if each.entry is some(id) { on_entry = record.corrections.get((:entry(id), field)) }
+  if each.line is some(id) { on_line = record.corrections.get((:line(id), field)) }
+  if on_entry is some(kept) and found is some(matched) and is_set_aside(kept, matched) {
+    on_entry = none
+  }
+
+  match (on_entry, on_line) {
+    (some(a), some(b)) => (a.stamp >= b.stamp and each.purchase.shows(a.fix))
+      or (b.stamp >= a.stamp and each.purchase.shows(b.fix))
+    (some(only), none) | (none, some(only)) => each.purchase.shows(only.fix)
+    (none, none) => true
+  }
+}
+
+// A join by hand sets aside only a correction to the entry's amount that its phone had seen.
+spec fn is_set_aside(on_entry: Correction, found: Match) -> Bool {
+  on_entry.fix is :amount(_)
+    and found.reason is :by_hand(join)
+    and join.overrides.has(on_entry.stamp)
+}
 
 // Returns the entries' purchases, and then those of the lines that have no entry.
 pub fn purchases(record: Record, matches: Matches) -> List<Counted> {
@@ -25,6 +53,14 @@ pub fn purchases(record: Record, matches: Matches) -> List<Counted> {
     } else {
       each.line is not none
     }
+  }
+
+  claim every each in result {
+    shows_corrections(
+      each,
+      record,
+      if each.entry is some(id) { matches.by_entry.get(id) } else { none },
+    )
   }
 
   entries = record.entries()
@@ -59,6 +95,7 @@ pub fn purchases(record: Record, matches: Matches) -> List<Counted> {
 
 fn count_entry(record: Record, entry: Entry, found: Match?) -> Counted {
   claim result.entry == entry.id and result.line == found?.line
+  claim if entry.is_corrected_by(record) { shows_corrections(result, record, found) }
 
   some(matched) = found
     else return Counted { entry: entry.id, line: none, purchase: entry.purchase }
@@ -69,14 +106,34 @@ fn count_entry(record: Record, entry: Entry, found: Match?) -> Counted {
     not (is_seen and correction.fix is :amount(_))
   })
 
-  purchase = Purchase { ..entry.purchase, amount: matched.line.line.amount }.corrected(
-    from_entry + record.corrections_of(:line(matched.line))
-  )
+  both = from_entry + record.corrections_of(:line(matched.line))
+  purchase = Purchase { ..entry.purchase, amount: matched.line.line.amount }.corrected(both)
+
+  prove every field: Field {
+    if record.corrections.get((:line(matched.line), field)) is some(kept) {
+      both.has(kept) and purchase.respects(kept, both)
+    }
+  }
+
+  prove every field: Field {
+    if record.corrections.get((:entry(entry.id), field)) is some(kept)
+        and not is_set_aside(kept, matched) {
+      both.has(kept) and purchase.respects(kept, both)
+    }
+  }
+
+  prove every kept in both {
+    record.corrections.get((:line(matched.line), kept.fix.field())) == kept
+      or (record.corrections.get((:entry(entry.id), kept.fix.field())) == kept
+        and not is_set_aside(kept, matched))
+  }
+
   Counted { entry: entry.id, line: matched.line, purchase }
 }
 
 fn count_line(record: Record, id: LineId) -> Counted {
   claim result.entry is none and result.line == id
+  claim shows_corrections(result, record, none)
 
   imported = Purchase {
     date: id.line.date,
