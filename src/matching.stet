@@ -26,9 +26,11 @@ fn Matches.add(edit self, pair: Pair, reason: Reason) {
 pub data Candidate { id: LineId, traits: Traits }
 
 // The record's lines, oldest first.
-pub type Candidates { all: List<Candidate> }
+pub type Candidates { pub readonly all: List<Candidate> }
 
 pub fn Candidates.new(record: Record) -> Candidates {
+  claim every line in result.all { record.should_count(:line(line.id)) }
+
   Candidates { all: record.lines().map(id => Candidate { id, traits: likeness.of_line(id.line) }) }
 }
 

@@ -355,6 +355,9 @@ pub fn Record.separations_of(self, pair: Pair) -> List<Stamp> {
 }
 
 pub fn Record.new_join(self, pair: Pair) -> Join {
+  // However often a pair was separated, a phone that knows of it can join the pair again.
+  claim result.pair == pair and not @is_overruled(result)
+
   var overrides = @separations_of(pair)
   if @corrections.get((:entry(pair.entry), :amount)) is some(seen) { overrides.push(seen.stamp) }
   Join { pair, overrides }
@@ -368,8 +371,10 @@ pub fn Record.last_join(self, entry: EntryId) -> StampedJoin? {
 
 // A separation beats a join that was made without knowing of it, whichever came first.
 pub fn Record.is_overruled(self, join: Join) -> Bool {
-  claim if not result and @separations.get((join.pair.entry, join.pair.line.line)) is some(stamps) {
-    every stamp in stamps { join.overrides.has(stamp) }
+  claim if @separations.get((join.pair.entry, join.pair.line.line)) is some(stamps) {
+    result == any stamp in stamps { not join.overrides.has(stamp) }
+  } else {
+    not result
   }
 
   @separations_of(join.pair).any(stamp => not join.overrides.has(stamp))

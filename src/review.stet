@@ -10,13 +10,26 @@ pub type Concern =
 
 pub data Doubt { pair: Pair, concern: Concern }
 
+// Nobody is asked about an item that's removed, or again about a pair that they separated.
+spec fn is_open(doubt: Doubt, record: Record) -> Bool {
+  Pair { entry, line } = doubt.pair
+  record.should_count(:entry(entry))
+    and record.should_count(:line(line))
+    and (doubt.concern is :disputed or not record.separations.has((entry, line.line)))
+}
+
 pub fn doubts(record: Record, matches: Matches) -> List<Doubt> {
+  claim every doubt in result { is_open(doubt, record) }
+
   entries = record.entries()
   purchases = Map.of(entries, entry => (entry.id, entry.purchase))
   candidates = Candidates(record)
 
   var found = List<Doubt>()
   for entry in entries {
+    invariant every doubt in found { is_open(doubt, record) }
+
+    prove record.should_count(:entry(entry.id))
     if disputed_pair(record, entry.id) is some(pair) {
       found.push(Doubt { pair, concern: :disputed })
     }
@@ -24,7 +37,14 @@ pub fn doubts(record: Record, matches: Matches) -> List<Doubt> {
     if matches.by_entry.has(entry.id) { continue }
 
     traits = likeness.of_entry(entry.purchase)
-    for twins in candidates.near(traits).chunks_by(line => line.id.line) {
+    near = candidates.near(traits)
+    prove every line in near { record.should_count(:line(line.id)) }
+    for twins in near.chunks_by(line => line.id.line) {
+      invariant every doubt in found { is_open(doubt, record) }
+
+      prove every twin in twins { near.has(twin) }
+      prove every twin in twins { record.should_count(:line(twin.id)) }
+      prove every twin in twins { twin.id.line == twins[0].id.line }
       if record.was_separated(Pair { entry: entry.id, line: twins[0].id }) { continue }
 
       // One question covers identical lines, and it's about a free one if there is one.
@@ -37,6 +57,8 @@ pub fn doubts(record: Record, matches: Matches) -> List<Doubt> {
       }
 
       for twin in twins {
+        invariant every doubt in found { is_open(doubt, record) }
+
         holder = matches.by_line.get(twin.id) else continue
         if alike == :same or is_same_payment(entry.purchase, purchases[holder]) {
           pair = Pair { entry: entry.id, line: twin.id }
