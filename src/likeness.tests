@@ -22,6 +22,16 @@ test "a shop is recognized in the bank's wording" {
   expect by_wording("Магнит", "МАГНИТ 12") == :same
 }
 
+test "a word of four letters matches one that begins with it, on either side" {
+  expect by_wording("Pret", "PRETAMANGER") == :same
+  expect by_wording("Waitrose", "WAIT 114") == :same
+  expect by_wording("Waitrose", "WAI 114") == :similar([:wording])
+}
+
+test "small words are ignored" {
+  expect by_wording("lunch {each("a", "and", "at", "of", "the")} Leon", "LEON LUNCH") == :same
+}
+
 test "wording that merely looks alike is only similar" {
   expect by_wording("Pret coffee", "COSTA COFFEE") == :similar([:wording])
   expect by_wording("Bar", "BARNES BOOKS") == :similar([:wording])

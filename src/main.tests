@@ -39,6 +39,30 @@ test "a phone's own report has only what has reached it" with scenarios {
   })
 }
 
+test "a phone that's left offline reports on its own, and syncs at the end" with scenarios {
+  (away, other) = each(("ann", "ben"), ("ben", "ann"))
+  steps = "{away} offline\n{away} write 2027-01-04 9 food Aldi\n{away} report\n{other} report\n"
+  with_story("phones ann ben\n{steps}", () => {
+    reports = run_command("story.txt").stdout.split_text("== On ").list()[1..]
+    expect reports.map(report => report.contains("2027-01  TOTAL  9.00")) == [true, false, true]
+  })
+}
+
+test "a crash in a story restarts that phone with what it had saved" with scenarios {
+  with_story("phones ann ben\nben write 2027-01-04 9 food Aldi\nben crash\n", () => {
+    trace = run_command("story.txt --trace --loss 0 --repeats 0 --crashes 0").stderr.lines()
+    events = trace.filter(line => line.starts_with("tick ") and not line.contains("sends"))
+    expect events.filter_map(line => line.cut_text(": ").1) == [
+      "ann starts with 0 changes",
+      "ben starts with 0 changes",
+      "ben saves its owner's change",
+      "ben crashes",
+      "ben starts with 1 change",
+      "ann gets 1 change from ben",
+    ]
+  })
+}
+
 test "the trace and the summary go to standard error" with scenarios {
   with_story("phones ann ben", () => {
     expect run_command("story.txt --trace --loss 0 --repeats 0 --crashes 0").stderr == """
@@ -59,6 +83,15 @@ test "a step that a phone refuses ends the run" with scenarios {
       1,
       "story.txt:4: ben's phone doesn't have the entry ann-1. If another phone has it, sync first",
     )
+  })
+}
+
+test "joining a removed line ends the run" with scenarios {
+  line = "visa 2027-01-07 10.99 NETFLIX.COM"
+  steps = "ann import visa january.csv\nann write 2027-01-04 9 fun Film\nann remove {line}"
+  with_story("phones ann ben\n{steps}\nann join ann-1 {line}\n", () => {
+    expect run_command("story.txt january.csv")
+      == failure(1, "story.txt:5: the line {line} has been removed. Restore it first")
   })
 }
 

@@ -2,6 +2,7 @@ import ./chip { Chip }
 import ./helpers { ann, ben, first, food, visa }
 import ./journal { Flash, PowerCut }
 import ./matching
+import ./record { LineId }
 import ./statement { Amount }
 import ./totals
 
@@ -170,4 +171,25 @@ test "a phone refuses to act on what it doesn't have" {
   )
   hers.act(:correct(:entry(ann(1)), :removed(true)))
   expect hers.act(:join(pair)) fails Refusal.removed(:entry(ann(1)))
+}
+
+test "a phone has only the copies of a line that were imported" {
+  var hers = Handset("ann")
+  hers.act(:statement([line.line]))
+  item: Item = :line(LineId { ..line, nth: each(0, 2) })
+  expect hers.act(:correct(item, :removed(true))) fails Refusal.unknown(item)
+}
+
+test "a pair with a removed half can't be joined, but can be separated for when it's restored" {
+  var hers = Handset("ann")
+  pair = Pair { entry: ann(1), line }
+  half = each(pair.halves())
+  hers.act(tesco())
+  hers.act(:statement([line.line]))
+  hers.act(:correct(half, :removed(true)))
+  expect hers.act(:join(pair)) fails Refusal.removed(half)
+
+  hers.act(:separate(pair))
+  hers.act(:correct(half, :removed(false)))
+  expect matching.pair_up(hers.phone.record).by_entry.is_empty()
 }

@@ -52,6 +52,16 @@ test "an offline phone hears nothing and tells nothing, and keeps its entries" (
   expect shops(edit world, 1) == ["ben-1 Lidl"]
 }
 
+test "a phone that goes offline after syncing hears nothing more" (seed: Int) {
+  var world = Simulation(["ann", "ben"], Faults { loss: 0, repeats: 0, crashes: 0 }, seed)
+  world.act(0, :write(food(1, 1, "Aldi")))
+  world.sync()
+  world.set_online(0, false)
+  world.act(1, :write(food(1, 1, "Lidl")))
+  for _ in 0..30 { world.tick() }
+  expect shops(edit world, 0) == ["ann-1 Aldi"]
+}
+
 test "a seed repeats a run exactly" (seed: Int) {
   runs = List.filled_by(2, _ => {
     var world = Simulation(["ann", "ben"], stormy, seed)
