@@ -187,6 +187,13 @@ fn Record.add_join(edit self, new: StampedJoin) {
 }
 
 pub fn Fix.field(self) -> Field {
+  // The claims about corrections call this, and would miss one kind replacing another.
+  claim (self, result) is (:date(_), :date)
+    | (:amount(_), :amount)
+    | (:category(_), :category)
+    | (:shop(_), :shop)
+    | (:removed(_), :removed)
+
   match self {
     :date(_) => :date
     :amount(_) => :amount
