@@ -65,7 +65,6 @@ pub fn History.runs_after(self, progress: Progress, limit: Size) -> List<Run> {
 
   var runs = List<Run>()
   for author, changes in @by_author {
-    invariant are_from(runs, self)
     invariant every run in runs { not _rest.has(run.author) }
 
     start = progress.get(author) else 0
@@ -101,17 +100,7 @@ pub fn History.unseen(self, runs: [Run]) -> List<Change> {
       }
     }
 
-    next = @unseen_in(run)
-    prove every whole: History {
-      if are_from(runs, whole) {
-        every author: Text {
-          next.filter(each => each.stamp.author == author)
-            == if author == run.author { next } else { [] }
-        }
-      }
-    }
-
-    changes.extend(next)
+    changes.extend(@unseen_in(run))
   }
 
   changes

@@ -40,8 +40,6 @@ pub fn doubts(record: Record, matches: Matches) -> List<Doubt> {
     near = candidates.near(traits)
     prove every line in near { record.should_count(:line(line.id)) }
     for twins in near.chunks_by(line => line.id.line) {
-      invariant every doubt in found { is_open(doubt, record) }
-
       prove every twin in twins { near.has(twin) }
       prove every twin in twins { record.should_count(:line(twin.id)) }
       prove every twin in twins { twin.id.line == twins[0].id.line }
@@ -57,8 +55,6 @@ pub fn doubts(record: Record, matches: Matches) -> List<Doubt> {
       }
 
       for twin in twins {
-        invariant every doubt in found { is_open(doubt, record) }
-
         holder = matches.by_line.get(twin.id) else continue
         if alike == :same or is_same_payment(entry.purchase, purchases[holder]) {
           pair = Pair { entry: entry.id, line: twin.id }

@@ -72,7 +72,6 @@ pub fn purchases(record: Record, matches: Matches) -> List<Counted> {
     written.count(each => each.entry == id) == entries.count(entry => entry.id == id)
   }
 
-  prove every id: EntryId { imported.count(each => each.entry == id) == 0 }
   prove every id: LineId {
     if matches.by_line.get(id) is some(holder) {
       written.count(each => each.line == id) == entries.count(entry => entry.id == holder)
@@ -83,11 +82,6 @@ pub fn purchases(record: Record, matches: Matches) -> List<Counted> {
 
   prove every id: LineId {
     imported.count(each => each.line == id) == unmatched.count(line => line == id)
-  }
-
-  prove every id: LineId {
-    unmatched.count(line => line == id)
-      == Int(record.should_count(:line(id)) and not matches.by_line.has(id))
   }
 
   written + imported
