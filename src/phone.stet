@@ -62,15 +62,27 @@ pub fn Phone.act(edit self, request: Request, now: Int) {
       }
   }
 
+  claim if succeeds and @history.changes_by(@name).last() is some(new) {
+    is_fresh(new.action, @name, old @record)
+  }
+
+  claim before Phone.learn(_, _) { Journal.append returned _ }
+
   stamp = Stamp { time: max(now, @newest_time + 1), author: @name }
   @commit([Change { stamp, action: @action_for(request) }])
 }
 
-fn Phone.action_for(self, request: Request) -> Action {
-  // A new entry never takes the place of another.
-  claim if succeeds and result is :write(entry) {
-    entry.id.author == @name and not @record.written.has(entry.id)
+// A new entry never takes the place of another, and no separation that's known beats a new join.
+spec fn is_fresh(action: Action, author: Str, record: Record) -> Bool {
+  match action {
+    :write(entry) => entry.id.author == author and not record.written.has(entry.id)
+    :join(join) => not record.is_overruled(join)
+    else => true
   }
+}
+
+fn Phone.action_for(self, request: Request) -> Action {
+  claim if succeeds { is_fresh(result, @name, @record) }
 
   match request {
     :write(purchase) => {
@@ -123,6 +135,8 @@ pub fn Phone.receive(edit self, message: Message) {
     }
   }
 
+  claim before Phone.learn(_, _) { Journal.append returned _ }
+
   edit known = @peers.get_or_insert(message.from, Map())
   for author, count in message.progress { known[author] = max(count, known.get(author) else 0) }
 
@@ -167,7 +181,7 @@ fn Phone.learn(edit self, change: Change) {
 }
 
 // Phones with the same changes have the same record, whatever order the changes came in. The claims
-// on `act` and `action_for` are why a phone never makes a change that clashes.
+// on `act` are why a phone never makes a change that clashes.
 pub proof fn same_changes_same_record(a: Phone, b: Phone) {
   require every change: Change { a.history.has(change) == b.history.has(change) }
   require agreement.has_no_clash(a.history)
