@@ -7,6 +7,8 @@
   lines on different cards are different purchases, so both partners have to use the same name.
 - **Both partners write down one purchase.** Entries are never merged with each other. Both count
   until someone removes one. If a line fits both, the spare entry is listed for review.
+- **Both partners join a separated pair.** If the later join was made without hearing of the
+  separation, it replaces the earlier one that had heard. The pair stays apart, listed as doubtful.
 
 ## Rules that must always hold
 1. A statement line counts once, however many overlapping statements we import, on either phone.

@@ -50,20 +50,44 @@ order and among any others. Spending is positive, and refunds are negative.
 to a journal, and then swaps changes with the others. Matches are worked out afresh, and never synced.
 
 ## What's proved and what's tested
-Proved:
-- An import raises a line's count to the number of times that it's in that statement, if that's
-  more, and nothing else changes the count. Reading statements, and listing the lines that were
-  counted, are only tested.
-- An entry matches at most one line, and a line at most one entry.
-- A phone's record never forgets a separation, and the pair is never matched automatically again,
-  even through an identical line. Finding the right matches and doubtful pairs is only tested.
-- The record keeps a correction until a newer one is made to the same field of the same item.
-  Applying corrections to purchases is only tested.
-- Each category's monthly total is the sum of its purchases. That each entry and line is in exactly
-  one purchase is only tested, and so are the TOTAL rows and the printing.
+Proved, with where each proof stops:
+- **Imports.** An import raises a line's count to the number of times that it's in that statement,
+  if that's more, and nothing else changes the count. Reading statements, and ignoring their case
+  and spacing, are only tested.
+- **Counting once.** Each entry, and each counted copy of a line, is in exactly one purchase, or in
+  none if it's removed. There are no other purchases.
+- **Matches.** An entry matches at most one line, and a line at most one entry. Finding the right
+  matches is only tested.
+- **Separations.** A phone's record never forgets a separation, and the pair is never matched
+  automatically again, even through an identical line. A join by hand overrides every separation
+  that its phone has, and counts only if it overrides them all. That it then makes the match is only
+  tested.
+- **Corrections.** The record keeps a correction until a newer one is made to the same field of the
+  same item. A purchase shows the newer of its entry's and its line's, leaving out a correction to
+  the entry's amount that a join by hand overrides. Which one a join overrides, and the fields that
+  nobody corrected, are only tested.
+- **Totals.** Each category's monthly total is the sum of its purchases. The TOTAL rows and the
+  printing are only tested.
+- **Doubtful pairs.** None has a removed half, and a separated pair is listed only as disputed.
+  Finding the right ones is only tested.
+- **Stamps.** A change is newer than all that its phone has, whatever the clock says, and a new
+  entry gets a number that the phone doesn't have.
+- **Syncing.** A phone takes in a change only once its flash has reported it saved. A message that's
+  late, repeated or out of order never makes it lose, double or skip one. That every change arrives
+  in the end is only tested.
+- **Agreeing.** Phones with the same changes have the same record, in whatever order they came. This
+  assumes that no two changes share a stamp or an entry's number, which follows from the rule for
+  stamps so long as a phone gets back all that it saved. That the same record prints the same report
+  is tested, and checked at the end of every run.
 
-Tested, on random histories with crashes, torn writes and a bad network: nothing that a phone has
-saved is lost or doubled, and the phones end with the same report. Every run checks the last of those.
+Only tested: that a phone gets back all that it saved, after a crash or a torn write; reading
+stories; and the simulation itself.
+
+Random histories try every kind of request on two or three phones, with two cards, crashes, torn
+writes and a bad network. Each change has to reach each phone's flash exactly once, and every row of
+the reports, before the last sync and after it, has to agree with a plain model (src/model.tests).
+Their phones share one clock and their shops are simple, so wrong clocks and odd wording are tested
+only by examples.
 
 Ten years of spending (9,360 entries and 12,480 lines) plays in half a second with `--crashes 0`, and
 in about 13 seconds by default, since a phone rereads its journal after each of some 600 crashes.
