@@ -157,10 +157,25 @@ fn Phone.commit(edit self, changes: [Change]) {
   }
 
   @journal.append(changes)
-  for change in changes { @learn(change) }
+  for at, change in changes {
+    // The prover can find this by itself, but only after a long search.
+    invariant every author: Text {
+      @history.changes_by(author)
+        == (old @history).changes_by(author)
+          + changes[..at].filter(each => each.stamp.author == author)
+    }
+
+    @learn(change)
+  }
 }
 
 fn Phone.learn(edit self, change: Change) {
+  claim every author: Text {
+    @history.changes_by(author)
+      == (old @history).changes_by(author)
+        + if author == change.stamp.author { [change] } else { [] }
+  }
+
   @record.apply(change)
   @history.add(change)
   prove every other: Change {
