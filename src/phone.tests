@@ -161,6 +161,34 @@ test "a join replaces a corrected amount only if its phone had seen the correcti
   expect counted.map(one => "{one.purchase.amount}") == [if has_seen { "20.00" } else { "12.00" }]
 }
 
+test "a join that undid a separation stands when the other partner joins the pair too" {
+  var hers = Handset("ann"), his = Handset("ben")
+  pair = Pair { entry: ann(1), line }
+  hers.act(tesco())
+  hers.act(:statement([line.line]))
+  exchange(edit hers, edit his)
+  hers.act(:separate(pair), now: 10)
+  hers.act(:join(pair), now: 20)
+  his.act(:join(pair), now: each(5, 15, 30))
+  exchange(edit hers, edit his)
+  expect matching.pair_up(his.phone.record).by_entry.has(ann(1))
+}
+
+test "a join that replaced a corrected amount stands when the other partner joins the pair too" {
+  var hers = Handset("ann"), his = Handset("ben")
+  pair = Pair { entry: ann(1), line }
+  hers.act(tesco())
+  hers.act(:statement([line.line]))
+  exchange(edit hers, edit his)
+  hers.act(:correct(:entry(ann(1)), :amount(12)), now: 10)
+  hers.act(:join(pair), now: 20)
+  his.act(:join(pair), now: each(5, 15, 30))
+  exchange(edit hers, edit his)
+
+  counted = totals.purchases(his.phone.record, matching.pair_up(his.phone.record))
+  expect counted.map(one => "{one.purchase.amount}") == ["20.00"]
+}
+
 test "a phone refuses to act on what it doesn't have" {
   var hers = Handset("ann")
   pair = Pair { entry: ann(1), line }
