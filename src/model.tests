@@ -13,14 +13,14 @@ pub data Model { deeds: List<Deed> }
 // Each section of a report, with one space between a row's words.
 pub data Rows { totals: List<Text>, matches: List<Text>, unmatched: List<Text>, doubts: List<Text> }
 
-data Match { pair: Pair, join: Deed? }
+data Match { pair: Pair, is_by_hand: Bool }
 
 pub fn Model.rows(self) -> Rows {
   matches = @matches()
   var spent = List<Purchase>(), matched = List<Text>(), unmatched = List<Text>()
   for each in matches {
     purchase = @joined_purchase(each)
-    suffix = if each.join is none { "" } else { " (by hand)" }
+    suffix = if each.is_by_hand { " (by hand)" } else { "" }
     matched.push("{each.pair.entry} {summary(purchase)} {purchase.shop} {each.pair.line}{suffix}")
     spent.push(purchase)
   }
@@ -143,6 +143,11 @@ fn Model.latest_joins(self) -> List<(Pair, Deed)> {
   joins.filter(((pair, _)) => @entries().has(pair.entry) and @lines().has(pair.line))
 }
 
+// Someone who knew of the deed went on to join the pair.
+fn Model.was_joined_despite(self, pair: Pair, number: Int) -> Bool {
+  @deeds.any(deed => deed.request == :join(pair) and deed.seen.has(number))
+}
+
 fn shared_words(entry: Purchase, line: Line) -> Int {
   entry.shop.words().list().count(word => line.wording.words().has(word))
 }
@@ -161,9 +166,9 @@ fn is_sure(entry: Purchase, line: Line) -> Bool { differences(entry, line).is_em
 
 fn Model.matches(self) -> List<Match> {
   var matches = List<Match>()
-  for (pair, deed) in @latest_joins() {
-    if @separations(pair).all(number => deed.seen.has(number)) {
-      matches.push(Match { pair, join: deed })
+  for (pair, _) in @latest_joins() {
+    if @separations(pair).all(number => @was_joined_despite(pair, number)) {
+      matches.push(Match { pair, is_by_hand: true })
     }
   }
 
@@ -177,7 +182,7 @@ fn Model.matches(self) -> List<Match> {
       if matches.all(each => each.pair.entry != pair.entry and each.pair.line != line)
           and is_sure(entry.value, line.line)
           and @separations(pair).is_empty() {
-        matches.push(Match { pair, join: none })
+        matches.push(Match { pair, is_by_hand: false })
       }
     }
   }
@@ -189,9 +194,9 @@ fn is_entry_amount(deed: Deed) -> Bool { deed.request is :correct(:entry(_), :am
 
 fn Model.joined_purchase(self, found: Match) -> Purchase {
   var corrections = @corrections([:entry(found.pair.entry), :line(found.pair.line)])
-  if found.join is some(join)
+  if found.is_by_hand
       and corrections.filter(is_entry_amount).last() is some(last)
-      and join.seen.has(last.number) {
+      and @was_joined_despite(found.pair, last.number) {
     corrections.retain(deed => not is_entry_amount(deed))
   }
 
@@ -206,7 +211,7 @@ fn Model.doubt_rows(self, matches: [Match]) -> List<Text> {
   var doubts = List<(Pair, Text)>()
   for (pair, deed) in @latest_joins() {
     separations = @separations(pair)
-    if separations.any(number => not deed.seen.has(number))
+    if separations.any(number => not @was_joined_despite(pair, number))
         and separations.all(number => number < deed.number) {
       doubts.push((pair, "one phone joined these while another separated them"))
     }

@@ -189,6 +189,27 @@ test "a join that replaced a corrected amount stands when the other partner join
   expect counted.map(one => "{one.purchase.amount}") == ["20.00"]
 }
 
+test "partners who both end by joining a pair get it joined at the bank's amount, however they sync" {
+  var hers = Handset("ann"), his = Handset("ben")
+  pair = Pair { entry: ann(1), line }
+  hers.act(tesco())
+  hers.act(:statement([line.line]))
+  exchange(edit hers, edit his)
+
+  requests: List<Request> = [:join(pair), :separate(pair), :correct(:entry(ann(1)), :amount(12))]
+  for now in 10..13 {
+    edit either = if each(true, false) { hers } else { his }
+    either.act(each(requests), now)
+    if each(true, false) { exchange(edit hers, edit his) }
+  }
+
+  hers.act(:join(pair), now: each(20, 40))
+  his.act(:join(pair), now: 30)
+  exchange(edit hers, edit his)
+  counted = totals.purchases(his.phone.record, matching.pair_up(his.phone.record))
+  expect counted.map(one => "{one.purchase.amount}") == ["20.00"]
+}
+
 test "a phone refuses to act on what it doesn't have" {
   var hers = Handset("ann")
   pair = Pair { entry: ann(1), line }
