@@ -7,8 +7,6 @@
   lines on different cards are different purchases, so both partners have to use the same name.
 - **Both partners write down one purchase.** Entries are never merged with each other. Both count
   until someone removes one. If a line fits both, the spare entry is listed for review.
-- **Both partners join a separated pair.** If the later join was made without hearing of the
-  separation, it replaces the earlier one that had heard. The pair stays apart, listed as doubtful.
 
 ## Rules that must always hold
 1. A statement line counts once, however many overlapping statements we import, on either phone.
@@ -24,13 +22,14 @@
 - Separating an entry from a line separates it from every identical line too.
 - If one partner joins a pair without having heard that the other separated it, it stays separate.
   If the join came later, the pair is listed as doubtful until someone decides again.
+- Joins of the same pair add up: what one of them has overridden, a later one doesn't bring back.
 - Of two joins that share an entry or a line, the newer stands. The older never comes back.
 - Of two corrections to one field, the newer wins, even if one is to the entry and one to its line.
   A change is always newer than those that its phone had seen, whatever the phone's clock says.
 - A line is matched by what the bank said, and an entry as corrected. So correcting an entry can end
   an automatic match. To change what a matched purchase counts for, correct its line's amount.
 - Joining a pair by hand takes the bank's amount in place of the entry's. A correction to the line's
-  amount still counts, and so does one to the entry's that the joining phone hadn't seen.
+  amount still counts, and so does one to the entry's that no joining phone had seen.
 - Removing one half of a match leaves the other half counted. Importing doesn't restore a line.
 - A line with no entry is "uncategorized" until it's corrected. A card repayment is a line like any
   other, and lowers the totals unless it's removed.

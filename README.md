@@ -60,8 +60,8 @@ Proved, with where each proof stops:
   matches is only tested.
 - **Separations.** A phone's record never forgets a separation, and the pair is never matched
   automatically again, even through an identical line. A join by hand overrides every separation
-  that its phone has, and counts only if it overrides them all. That it then makes the match is only
-  tested.
+  that its phone has, for good, and counts only once the pair's joins have overridden them all. That
+  it then makes the match is only tested.
 - **Corrections.** The record keeps a correction until a newer one is made to the same field of the
   same item. A purchase shows the newer of its entry's and its line's, leaving out a correction to
   the entry's amount that a join by hand overrides. Which one a join overrides, and the fields that

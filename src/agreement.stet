@@ -13,6 +13,7 @@ pub spec fn is_record_of(record: Record, history: History) -> Bool {
     and has_separations_of(record, history)
     and has_entry_joins_of(record, history)
     and has_line_joins_of(record, history)
+    and has_overrides_of(record, history)
 }
 
 pub spec fn has_entries_of(record: Record, history: History) -> Bool {
@@ -94,7 +95,12 @@ pub spec fn has_entry_joins_of(record: Record, history: History) -> Bool {
   }
 
   none_made_up = every _, last in record.newest_entry_join {
-    history.has(Change { stamp: last.stamp, action: :join(last.join) })
+    any change: Change {
+      history.has(change)
+        and change.stamp == last.stamp
+        and change.action is :join(join)
+        and join.pair == last.pair
+    }
   }
 
   none_left_out and none_made_up
@@ -113,6 +119,25 @@ pub spec fn has_line_joins_of(record: Record, history: History) -> Bool {
         and change.stamp == stamp
         and change.action is :join(join)
         and join.pair.line == line
+    }
+  }
+
+  none_left_out and none_made_up
+}
+
+pub spec fn has_overrides_of(record: Record, history: History) -> Bool {
+  none_left_out = every change: Change {
+    if history.has(change) and change.action is :join(join) {
+      every stamp in join.overrides { record.overridden.has((join.pair, stamp)) }
+    }
+  }
+
+  none_made_up = every key in record.overridden {
+    any change: Change {
+      history.has(change)
+        and change.action is :join(join)
+        and join.pair == key.0
+        and join.overrides.has(key.1)
     }
   }
 
@@ -143,4 +168,5 @@ pub proof fn only_one_record_fits(a: Record, b: Record, of_a: History, of_b: His
   prove a.separations == b.separations
   prove a.newest_entry_join == b.newest_entry_join
   prove a.newest_line_join == b.newest_line_join
+  prove a.overridden == b.overridden
 }

@@ -3,9 +3,9 @@
 // Matches are never saved or sent. Each phone works them out from its record, so two phones can't
 // make matches that conflict when they sync.
 import ./likeness { Traits }
-import ./record { Entry, EntryId, Join, LineId, Pair, Record }
+import ./record { Entry, EntryId, LineId, Pair, Record }
 
-pub type Reason = automatic | by_hand(Join)
+pub type Reason = automatic | by_hand
 pub data Match { line: LineId, reason: Reason }
 
 pub type Matches {
@@ -40,13 +40,14 @@ pub fn Candidates.near(self, entry: Traits) -> [Candidate] {
   later[..later.partition_point(line => line.traits.day - entry.day <= likeness.max_delay)]
 }
 
-// A pair that was separated is matched only by hand, by a phone that knew of every separation.
+// A pair that was separated is matched only by hand, and only if each separation was overridden.
 spec fn respects_separations(record: Record, entry: EntryId, found: Match) -> Bool {
   stamps = record.separations.get((entry, found.line.line)) else return true
-  found.reason is :by_hand(_)
+  pair = Pair { entry, line: found.line }
+  found.reason is :by_hand
     and record.newest_entry_join.get(entry) is some(last)
-    and last.join.pair == Pair { entry, line: found.line }
-    and every stamp in stamps { last.join.overrides.has(stamp) }
+    and last.pair == pair
+    and every stamp in stamps { record.overridden.has((pair, stamp)) }
 }
 
 pub spec fn Matches.all_count_in(self, record: Record) -> Bool {
@@ -63,8 +64,8 @@ pub fn pair_up(record: Record) -> Matches {
   entries = record.entries()
   for entry in entries {
     last = record.last_join(entry.id) else continue
-    if record.counts(:line(last.join.pair.line)) and not record.is_overruled(last.join) {
-      matches.add(last.join.pair, :by_hand(last.join))
+    if record.counts(:line(last.pair.line)) and not record.is_kept_apart(last.pair) {
+      matches.add(last.pair, :by_hand)
     }
   }
 

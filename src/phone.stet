@@ -76,7 +76,7 @@ pub fn Phone.act(edit self, request: Request, now: Int) {
 spec fn is_fresh(action: Action, author: Str, record: Record) -> Bool {
   match action {
     :write(entry) => entry.id.author == author and not record.written.has(entry.id)
-    :join(join) => not record.is_overruled(join)
+    :join(join) => join.overrides_separations_in(record)
     else => true
   }
 }
@@ -189,6 +189,7 @@ fn Phone.learn(edit self, change: Change) {
   prove agreement.has_separations_of(@record, @history)
   prove agreement.has_entry_joins_of(@record, @history)
   prove agreement.has_line_joins_of(@record, @history)
+  prove agreement.has_overrides_of(@record, @history)
   @newest_time = max(@newest_time, change.stamp.time)
   if change.action is :write(entry) and entry.id.author == @name {
     @last_entry_number = max(@last_entry_number, entry.id.number)

@@ -47,7 +47,7 @@ pub fn Pair.halves(self) -> [Item; 2] { [:entry(@entry), :line(@line)] }
 // A pair that someone joined by hand. It overrides only what its phone had seen: the separations of
 // the pair, and the correction to the entry's amount, which the bank's amount replaces.
 pub data Join { pair: Pair, overrides: List<Stamp> }
-pub data StampedJoin { stamp: Stamp, join: Join }
+pub data StampedJoin { stamp: Stamp, pair: Pair }
 
 pub type Action =
   | write(Entry)
@@ -71,8 +71,10 @@ pub type Record {
   pub readonly separations: Map<(EntryId, Line), Set<Stamp>> = Map(),
   pub readonly newest_entry_join: Map<EntryId, StampedJoin> = Map(),
   pub readonly newest_line_join: Map<LineId, Stamp> = Map(),
+  // What any join of each pair has overridden. The newest join may be from a phone that knew less.
+  pub readonly overridden: Set<(Pair, Stamp)> = Set(),
 }
-  claim every entry, last in @newest_entry_join { last.join.pair.entry == entry }
+  claim every entry, last in @newest_entry_join { last.pair.entry == entry }
   claim every key, kept in @corrections { kept.fix.field() == key.1 }
   claim every _, count in @repeats { count > 0 }
   claim every _, stamps in @separations { not stamps.is_empty() }
@@ -125,7 +127,7 @@ pub fn Record.apply(edit self, change: Change) {
     if change.action is :join(join)
         and join.pair.entry == entry
         and not (kept is some(last) and last.stamp >= change.stamp) {
-      @newest_entry_join.get(entry) == StampedJoin { stamp: change.stamp, join }
+      @newest_entry_join.get(entry) == StampedJoin { stamp: change.stamp, pair: join.pair }
     } else {
       @newest_entry_join.get(entry) == kept
     }
@@ -142,13 +144,23 @@ pub fn Record.apply(edit self, change: Change) {
     }
   }
 
+  // Only a join overrides anything, and what it overrides stays overridden.
+  claim every key: (Pair, Stamp) {
+    @overridden.has(key)
+      == ((old @overridden).has(key)
+        or (change.action is :join(join) and join.pair == key.0 and join.overrides.has(key.1)))
+  }
+
   match change.action {
     :write(entry) => @written[entry.id] = entry.purchase
     :statement(lines) => add_statement(edit @repeats, lines)
     :correct(item, fix) => {
       add_correction(edit @corrections, item, Correction { stamp: change.stamp, fix })
     }
-    :join(join) => @add_join(StampedJoin { stamp: change.stamp, join })
+    :join(join) => {
+      @add_join(StampedJoin { stamp: change.stamp, pair: join.pair })
+      add_overrides(edit @overridden, join)
+    }
     :separate(pair) => {
       @separations.get_or_insert((pair.entry, pair.line.line), Set()).add(change.stamp)
     }
@@ -179,11 +191,22 @@ fn add_correction(edit corrections: Map<(Item, Field), Correction>, item: Item, 
 }
 
 fn Record.add_join(edit self, new: StampedJoin) {
-  pair = new.join.pair
+  pair = new.pair
   edit of_entry = @newest_entry_join.get_or_insert(pair.entry, new)
   if of_entry.stamp < new.stamp { of_entry = new }
   edit of_line = @newest_line_join.get_or_insert(pair.line, new.stamp)
   if of_line < new.stamp { of_line = new.stamp }
+}
+
+fn add_overrides(edit overridden: Set<(Pair, Stamp)>, join: Join) {
+  for at, stamp in join.overrides {
+    invariant every key: (Pair, Stamp) {
+      overridden.has(key)
+        == ((old overridden).has(key) or (key.0 == join.pair and join.overrides[..at].has(key.1)))
+    }
+
+    overridden.add((join.pair, stamp))
+  }
 }
 
 pub fn Fix.field(self) -> Field {
@@ -361,9 +384,14 @@ pub fn Record.separations_of(self, pair: Pair) -> List<Stamp> {
   stamps.keys()
 }
 
+pub spec fn Join.overrides_separations_in(self, record: Record) -> Bool {
+  stamps = record.separations.get((@pair.entry, @pair.line.line)) else return true
+  every stamp in stamps { @overrides.has(stamp) }
+}
+
 pub fn Record.new_join(self, pair: Pair) -> Join {
   // However often a pair was separated, a phone that knows of it can join the pair again.
-  claim result.pair == pair and not @is_overruled(result)
+  claim result.pair == pair and result.overrides_separations_in(self)
 
   var overrides = @separations_of(pair)
   if @corrections.get((:entry(pair.entry), :amount)) is some(seen) { overrides.push(seen.stamp) }
@@ -373,16 +401,16 @@ pub fn Record.new_join(self, pair: Pair) -> Join {
 // Returns the entry's last join by hand, unless a later one gave its line to another entry.
 pub fn Record.last_join(self, entry: EntryId) -> StampedJoin? {
   last = try @newest_entry_join.get(entry)
-  if @newest_line_join.get(last.join.pair.line) == last.stamp { last } else { none }
+  if @newest_line_join.get(last.pair.line) == last.stamp { last } else { none }
 }
 
-// A separation beats a join that was made without knowing of it, whichever came first.
-pub fn Record.is_overruled(self, join: Join) -> Bool {
-  claim if @separations.get((join.pair.entry, join.pair.line.line)) is some(stamps) {
-    result == any stamp in stamps { not join.overrides.has(stamp) }
+// A separation beats every join that was made without knowing of it, whichever came first.
+pub fn Record.is_kept_apart(self, pair: Pair) -> Bool {
+  claim if @separations.get((pair.entry, pair.line.line)) is some(stamps) {
+    result == any stamp in stamps { not @overridden.has((pair, stamp)) }
   } else {
     not result
   }
 
-  @separations_of(join.pair).any(stamp => not join.overrides.has(stamp))
+  @separations_of(pair).any(stamp => not @overridden.has((pair, stamp)))
 }

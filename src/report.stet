@@ -62,7 +62,7 @@ fn purchase_row(counted: Counted, matches: Matches) -> Row {
   line = counted.line.map(id => "{id}") else ""
   some(entry) = counted.entry else return ["-", "{date}", "{amount}", category, "-", line]
 
-  is_by_hand = matches.by_entry.get(entry) is some(found) and found.reason is :by_hand(_)
+  is_by_hand = matches.by_entry.get(entry) is some(found) and found.reason is :by_hand
   [
     "{entry}",
     "{date}",

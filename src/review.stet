@@ -73,9 +73,9 @@ fn is_same_payment(a: Purchase, b: Purchase) -> Bool { a.date == b.date and a.am
 // Returns the entry's pair if the last thing done to it was a join that didn't take effect.
 fn disputed_pair(record: Record, entry: EntryId) -> Pair? {
   last = try record.last_join(entry)
-  pair = last.join.pair
+  pair = last.pair
   is_last_word = record.separations_of(pair).all(stamp => stamp < last.stamp)
-  if is_last_word and record.is_overruled(last.join) and record.counts(:line(pair.line)) {
+  if is_last_word and record.is_kept_apart(pair) and record.counts(:line(pair.line)) {
     pair
   } else {
     none

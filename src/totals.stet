@@ -1,6 +1,6 @@
 // Turns a record and its matches into purchases, and adds those up.
 import ./matching { Match, Matches }
-import ./record { Correction, Entry, EntryId, Field, LineId, Purchase, Record }
+import ./record { Correction, Entry, EntryId, Field, LineId, Pair, Purchase, Record }
 
 // A purchase as it's counted, with the entry and the line that it comes from.
 pub data Counted { entry: EntryId?, line: LineId?, purchase: Purchase }
@@ -14,7 +14,10 @@ spec fn shows_newest(each: Counted, field: Field, record: Record, found: Match?)
   var on_entry: Correction? = none, on_line: Correction? = none
   if each.entry is some(id) { on_entry = record.corrections.get((:entry(id), field)) }
   if each.line is some(id) { on_line = record.corrections.get((:line(id), field)) }
-  if on_entry is some(kept) and found is some(matched) and is_set_aside(kept, matched) {
+  if on_entry is some(kept)
+      and each.entry is some(id)
+      and found is some(matched)
+      and is_set_aside(kept, id, matched, record) {
     on_entry = none
   }
 
@@ -27,10 +30,10 @@ spec fn shows_newest(each: Counted, field: Field, record: Record, found: Match?)
 }
 
 // A join by hand sets aside only a correction to the entry's amount that its phone had seen.
-spec fn is_set_aside(on_entry: Correction, found: Match) -> Bool {
+spec fn is_set_aside(on_entry: Correction, entry: EntryId, found: Match, record: Record) -> Bool {
   on_entry.fix is :amount(_)
-    and found.reason is :by_hand(join)
-    and join.overrides.has(on_entry.stamp)
+    and found.reason is :by_hand
+    and record.overridden.has((Pair { entry, line: found.line }, on_entry.stamp))
 }
 
 // Returns the entries' purchases, and then those of the lines that have no entry.
@@ -95,8 +98,9 @@ fn count_entry(record: Record, entry: Entry, found: Match?) -> Counted {
     else return Counted { entry: entry.id, line: none, purchase: entry.purchase }
 
   // Whoever joins a pair accepts the bank's amount in place of the one that they can see.
+  pair = Pair { entry: entry.id, line: matched.line }
   from_entry = record.corrections_of(:entry(entry.id)).filter(correction => {
-    is_seen = matched.reason is :by_hand(join) and join.overrides.has(correction.stamp)
+    is_seen = matched.reason is :by_hand and record.overridden.has((pair, correction.stamp))
     not (is_seen and correction.fix is :amount(_))
   })
 
@@ -111,7 +115,7 @@ fn count_entry(record: Record, entry: Entry, found: Match?) -> Counted {
 
   prove every field: Field {
     if record.corrections.get((:entry(entry.id), field)) is some(kept)
-        and not is_set_aside(kept, matched) {
+        and not is_set_aside(kept, entry.id, matched, record) {
       both.has(kept) and purchase.respects(kept, both)
     }
   }
@@ -119,7 +123,7 @@ fn count_entry(record: Record, entry: Entry, found: Match?) -> Counted {
   prove every kept in both {
     record.corrections.get((:line(matched.line), kept.fix.field())) == kept
       or (record.corrections.get((:entry(entry.id), kept.fix.field())) == kept
-        and not is_set_aside(kept, matched))
+        and not is_set_aside(kept, entry.id, matched, record))
   }
 
   Counted { entry: entry.id, line: matched.line, purchase }
