@@ -46,6 +46,11 @@ test "a purchase that both wrote down is listed, whichever of two identical line
     == [(ben(1), second(dinner.line), :taken_by(ann(2)))]
 }
 
+test "a purchase that both wrote down is still listed once one of them is joined by hand" {
+  twice = tipped() + [write(ben(1), 4, each(40, 46), "dinner out"), join(ann(1), dinner)]
+  expect listed(twice) == [(ben(1), dinner, :taken_by(ann(1)))]
+}
+
 test "a join that lost to an unseen separation is listed until someone decides again" {
   dispute = tipped() + [separate(ann(1), dinner), join(ann(1), dinner)]
   expect listed(dispute) == [(ann(1), dinner, :disputed)]
