@@ -232,7 +232,8 @@ fn Model.doubt_rows(self, matches: [Match]) -> List<Text> {
       if matches.first_where(each => each.pair.line == line) is some(taken) {
         holder = entries[taken.pair.entry]
         if is_sure(purchase, line.line)
-            or (holder.date == purchase.date and holder.amount == purchase.amount) {
+            or (holder.date == purchase.date
+              and [holder.amount, line.line.amount].has(purchase.amount)) {
           question = "the line matches {taken.pair.entry}, so was this written down twice?"
           doubts.push((pair, question))
         }

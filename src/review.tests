@@ -1,5 +1,6 @@
 import ./helpers { ann, ben, first, join, record_of, second, separate, visa, write }
 import ./record { Action, Item, LineId }
+import ./statement { Amount }
 
 fn listed(actions: [Action]) -> List<(EntryId, LineId, Concern)> {
   merged = record_of(actions)
@@ -49,6 +50,20 @@ test "a purchase that both wrote down is listed, whichever of two identical line
 test "a purchase that both wrote down is still listed once one of them is joined by hand" {
   twice = tipped() + [write(ben(1), 4, each(40, 46), "dinner out"), join(ann(1), dinner)]
   expect listed(twice) == [(ben(1), dinner, :taken_by(ann(1)))]
+}
+
+test "whatever takes a line, a second entry for that day and the bank's amount stays in question" {
+  (on, shops) = (5 - each(-2..11), ["Luigi's", "dinner out"])
+  both: List<Action> = [
+    write(ann(1), on, each(Amount(40), 46, 50), each(shops)),
+    write(ben(1), on, 46, each(shops)),
+    :statement([dinner.line]),
+  ]
+  joins: List<Action> = if each(true, false) { [join(ann(1), dinner)] } else { [] }
+  merged = record_of(both + joins)
+  matches = matching.pair_up(merged)
+  expect matches.by_entry.has(ben(1))
+    or doubts(merged, matches).any(doubt => doubt.pair == Pair { entry: ben(1), line: dinner })
 }
 
 test "a join that lost to an unseen separation is listed until someone decides again" {
