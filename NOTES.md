@@ -34,8 +34,10 @@
 - A line with no entry is "uncategorized" until it's corrected. A card repayment is a line like any
   other, and lowers the totals unless it's removed.
 - A spare entry is listed for review if it would have matched a line that's taken, or if it has the
-  date and amount of the entry that took a nearby one. Identical lines raise one question.
-- A refund is never matched with a payment automatically, or listed as doubtful with one.
+  date of the entry that took a nearby one, and that entry's amount or the line's. Identical lines
+  raise one question.
+- A refund is never matched with a payment automatically, or listed as doubtful with one, unless
+  someone has joined the two kinds by hand.
 - Matching ignores case, accents, apostrophes and the words a, and, at, of and the. A word of four or
   more letters also matches one that begins with it. Categories and cards' names ignore case.
 - A statement with a bad row is refused whole. All amounts are in one currency, with two places.

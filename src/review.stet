@@ -2,6 +2,7 @@
 import ./likeness { Difference }
 import ./matching { Candidate, Candidates, Matches }
 import ./record { Entry, EntryId, Pair, Purchase, Record }
+import ./statement { Line }
 
 pub type Concern =
   | differs(List<Difference>)
@@ -56,7 +57,7 @@ pub fn doubts(record: Record, matches: Matches) -> List<Doubt> {
 
       for twin in twins {
         holder = matches.by_line.get(twin.id) else continue
-        if alike == :same or is_same_payment(entry.purchase, purchases[holder]) {
+        if alike == :same or is_same_payment(entry.purchase, purchases[holder], twin.id.line) {
           pair = Pair { entry: entry.id, line: twin.id }
           found.push(Doubt { pair, concern: :taken_by(holder) })
           break
@@ -68,7 +69,10 @@ pub fn doubts(record: Record, matches: Matches) -> List<Doubt> {
   found
 }
 
-fn is_same_payment(a: Purchase, b: Purchase) -> Bool { a.date == b.date and a.amount == b.amount }
+// The holder's amount differs from its line's if they were joined by hand.
+fn is_same_payment(spare: Purchase, holder: Purchase, line: Line) -> Bool {
+  spare.date == holder.date and (spare.amount == holder.amount or spare.amount == line.amount)
+}
 
 // Returns the entry's pair if the last thing done to it was a join that didn't take effect.
 fn disputed_pair(record: Record, entry: EntryId) -> Pair? {
