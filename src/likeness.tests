@@ -39,6 +39,12 @@ test "wording that merely looks alike is only similar" {
   expect by_wording("?", "") == :similar([:wording])
 }
 
+test "shops whose names differ in their vowel signs aren't the same" {
+  expect by_wording("किराना", "कोरोना") == :similar([:wording])
+  expect by_wording("ปู", "ปี") == :similar([:wording])
+  expect by_wording("किराना", "शर्मा किराना स्टोर") == :same
+}
+
 test "a line comes up to five days after its entry, even in the next month" {
   expect by_delay(each(-300, -3, 11, 365)) == :unrelated
   expect by_delay(each(-2, -1)) == :similar([:line_is_early])
