@@ -20,6 +20,7 @@ test "a shop is recognized in the bank's wording" {
   expect by_wording("Waterstones", "WATERSTON 114") == :same
   expect by_wording("M&S", "M&S SIMPLY FOOD") == :same
   expect by_wording("Магнит", "МАГНИТ 12") == :same
+  expect by_wording("\u{2615}\u{fe0f}Pret", "PRET A MANGER") == :same
 }
 
 test "a word of four letters matches one that begins with it, on either side" {
@@ -43,6 +44,17 @@ test "shops whose names differ in their vowel signs aren't the same" {
   expect by_wording("किराना", "कोरोना") == :similar([:wording])
   expect by_wording("ปู", "ปี") == :similar([:wording])
   expect by_wording("किराना", "शर्मा किराना स्टोर") == :same
+}
+
+test "every mark on a letter tells two names apart, unless it's an accent or invisible" {
+  ranges = unicode.category_ranges(each("Mn", "Mc")) else panic("these are the kinds of mark")
+  for range in ranges.chunks(2) {
+    for code in range[0]..=range[1] {
+      mark = Char.of(u32(code)) else panic("a mark is a character")
+      is_ignored = text_search.fold("क{mark}") == "क" or unicode.is_default_ignorable(mark)
+      expect (by_wording("क{mark}", "क") == :same) == is_ignored
+    }
+  }
 }
 
 test "a line comes up to five days after its entry, even in the next month" {
