@@ -2,7 +2,7 @@
 import text_search
 import unicode
 import ./record { Purchase }
-import ./statement { Amount, Line }
+import ./statement { Amount, Line, is_in_word }
 
 // A card payment takes up to five days to reach the statement.
 const max_sure_delay = 5
@@ -64,7 +64,7 @@ pub fn compare(entry: Traits, line: Traits) -> Likeness {
 fn words_of(text: Str) -> List<Text> {
   plain = text_search.fold(text).replace("'", "").replace("’", "")
   unicode
-    .split_where(plain, c => not (unicode.is_letter(c) or unicode.is_digit(c)))
+    .split_where(plain, c => not is_in_word(c))
     .map(word => Text(word))
     .filter(word => not word.is_empty() and not filler_words.has(word))
 }

@@ -28,6 +28,12 @@ pub fn tidy(text: Str) -> Text {
   words.filter(word => not word.is_empty()).join(" ")
 }
 
+// Many scripts write their vowels as marks, and those are part of a word.
+pub fn is_in_word(c: Char) -> Bool {
+  is_mark = unicode.category(c) is :nonspacing_mark | :spacing_mark
+  unicode.is_letter(c) or unicode.is_digit(c) or (is_mark and not unicode.is_default_ignorable(c))
+}
+
 pub data Unreadable { message: Text }
 
 // Reads a CSV statement, whose columns include date, description and amount.

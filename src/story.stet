@@ -4,7 +4,7 @@ import time { Date }
 import unicode
 import ./phone { Request }
 import ./record { EntryId, Fix, Item, LineId, Pair, Purchase }
-import ./statement { Amount, Line, Unreadable, tidy }
+import ./statement { Amount, Line, Unreadable, is_in_word, tidy }
 
 // A phone is identified by its position in `names`.
 pub type Step = sync | on(phone: Size, Deed)
@@ -48,7 +48,7 @@ fn parse_names(words: [Text]) -> List<Text> {
   ["phones", _, _, ..] = words else fail problem(needs_phones)
   names = words[1..]
   for at, name in names {
-    if name.is_empty() or not name.char_list().all(c => unicode.is_letter(c) or c.is_digit()) {
+    if name.is_empty() or not name.char_list().all(is_in_word) {
       fail problem("a phone's name has only letters and digits")
     }
 

@@ -62,6 +62,10 @@ test "a story has to name its phones" {
   expect mistake("phones ann b-n") == "1: a phone's name has only letters and digits"
 }
 
+test "a phone's name may have vowel signs" {
+  expect read("phones राम सीता").names == ["राम", "सीता"]
+}
+
 test "a mistake is reported with its line" {
   (line, start) = each(
     ("cat offline", "there's no phone called cat"),
