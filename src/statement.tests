@@ -22,6 +22,13 @@ test "case, spacing and the encoding of accents don't make a different line" {
     == parse("VISA", header + "2027-01-04,CAFÉ NERO,3.20\n")
 }
 
+test "a sharp s in capitals doesn't make a different line, or a different card" {
+  expect parse("visa", header + "2027-01-04,Hauptstraße,3.20\n")
+    == parse("visa", header + "2027-01-04,HAUPTSTRA{each("SS", "ẞ")}E,3.20\n")
+  row = header + "2027-01-04,PRET,3.20\n"
+  expect parse("Groß", row) == parse("GROSS", row)
+}
+
 test "a line that's spelled as it's kept is the same line" (card: Text, wording: Text, date: Date) {
   line = Line(card, date, 1, wording)
   expect Line(line.card, date, 1, line.wording) == line
