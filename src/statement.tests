@@ -29,6 +29,17 @@ test "a sharp s in capitals doesn't make a different line, or a different card" 
   expect parse("Groß", row) == parse("GROSS", row)
 }
 
+test "no letter's case makes a different line, or a different card" {
+  date = Date { year: 2027, month: 1, day: 4 }
+  for code in 0..0x2_0000 {
+    letter = Char.of(u32(code)) else continue
+    word = "a{letter}"
+    for other in [unicode.upper(word), unicode.lower(word)] {
+      expect Line(other, date, 1, other) == Line(word, date, 1, word)
+    }
+  }
+}
+
 test "a line that's spelled as it's kept is the same line" (card: Text, wording: Text, date: Date) {
   line = Line(card, date, 1, wording)
   expect Line(line.card, date, 1, line.wording) == line
