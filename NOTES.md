@@ -39,7 +39,8 @@
 - A refund is never matched with a payment automatically, or listed as doubtful with one, unless
   someone has joined the two kinds by hand.
 - Matching ignores case, accents, apostrophes and the words a, and, at, of and the. A word of four or
-  more letters also matches one that begins with it. Categories and cards' names ignore case.
+  more letters also matches one that begins with it. Cards' names ignore case.
+- A category is kept in lower case, so Food is food, but Fußball and FUSSBALL are two.
 - A statement with a bad row is refused whole. All amounts are in one currency, with two places.
 - A step that a phone refuses ends the run, with no report. Without a `sync`, whether a phone has
   heard of another's change depends on the seed.

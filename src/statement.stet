@@ -13,13 +13,11 @@ Line is Ordered
 
 // Banks change the case and the spacing of a line from one export to the next, so neither counts.
 pub fn Line.new(card: Str, date: Date, amount: Amount, wording: Str) -> Line {
-  Line {
-    date,
-    card: unicode.lower(tidy(card)),
-    amount,
-    wording: tidy(unicode.upper(tidy(wording))),
-  }
+  Line { date, card: tidy(unicode.lower(capitals(card))), amount, wording: capitals(wording) }
 }
+
+// Changing the case alone isn't enough, since ß and ẞ have different capitals.
+fn capitals(text: Str) -> Text { tidy(unicode.upper(unicode.fold_full(tidy(text)))) }
 
 // Returns the text in one normal form, on one line, with a single space between its words.
 pub fn tidy(text: Str) -> Text {
