@@ -12,6 +12,11 @@ test "columns are found by name, and others are ignored" {
     == ["visa|2027-01-04|-3.20|A, B"]
 }
 
+test "a statement may have two columns called Currency" {
+  text = "Date,Description,Amount,Currency,Balance,Currency\n2027-01-04,PRET,3.20,GBP,96.80,GBP\n"
+  expect parse("visa", text) == parse("visa", header + "2027-01-04,PRET,3.20\n")
+}
+
 test "identical rows are all kept" {
   lines = parse("visa", header + "2027-01-04,PRET,3.20\n2027-01-04,PRET,3.20\n")
   expect lines.size == 2 and lines[0] == lines[1]
