@@ -1,3 +1,5 @@
+import random
+
 const header = "date,description,amount\n"
 
 fn problem(text: Str) -> Text {
@@ -15,6 +17,24 @@ test "columns are found by name, and others are ignored" {
 test "a statement may have two columns called Currency" {
   text = "Date,Description,Amount,Currency,Balance,Currency\n2027-01-04,PRET,3.20,GBP,96.80,GBP\n"
   expect parse("visa", text) == parse("visa", header + "2027-01-04,PRET,3.20\n")
+}
+
+test "other columns change nothing, whatever they're called and wherever they are" (seed: Int) {
+  var rng = random.new(seed)
+  var columns = List<(Str, Str)>()
+  columns.extend([("date", "2027-01-04"), ("description", "PRET"), ("amount", "3.20")])
+  for _ in 0..rng.below(6) {
+    columns.push((["", " ", "note", "Note", "amount due"][rng.below(5)], "9"))
+  }
+
+  rng.shuffle(edit columns)
+  (names, cells) = (columns.map(each => each.0).join(","), columns.map(each => each.1).join(","))
+  expect parse("visa", "{names}\n{cells}\n") == parse("visa", header + "2027-01-04,PRET,3.20\n")
+}
+
+test "a statement is refused if it's unclear which column to read" {
+  name = each("date", "Description", " AMOUNT")
+  expect problem("date,description,amount,{name}\n") == "two columns have the same name, on line 1"
 }
 
 test "identical rows are all kept" {
@@ -58,6 +78,6 @@ test "a statement with a mistake is refused whole" {
     == "line 3: expected a date such as 2027-01-31"
   expect problem(header + "2027-01-04,A,{each("", "1.005", "£1", "99999999999999999999")}\n")
     == "line 2: expected an amount such as 12.50"
-  expect problem(header + "2027-01-04,A\n")
+  expect problem(header + "2027-01-04,A{each("", ",1,000.00")}\n")
     == "a row has a different number of cells than the header, on line 2"
 }
