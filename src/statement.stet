@@ -40,14 +40,19 @@ pub fn parse(card: Str, text: Str) -> List<Line> {
 }
 
 fn parse_rows(card: Str, text: Str) -> List<Line> {
-  var reader = csv.named_reader(text, ',')
-  reader.rename_columns(name => name.trim().lower_ascii())
-  date_column = find_column(reader.names, "date")
-  amount_column = find_column(reader.names, "amount")
-  wording_column = find_column(reader.names, "description")
+  // A named_reader would refuse a repeated name, even among the columns that aren't used.
+  var reader = csv.reader(text, ',')
+  names = if reader.next() { reader.row.map(name => name.trim().lower_ascii()) } else { [] }
+  date_column = find_column(names, reader.line, "date")
+  amount_column = find_column(names, reader.line, "amount")
+  wording_column = find_column(names, reader.line, "description")
 
   var lines = List<Line>()
   while reader.next() {
+    if reader.row.size != names.size {
+      fail csv.ParseError { line: reader.line, kind: :wrong_cell_count }
+    }
+
     date = Date.parse(reader.row[date_column].trim())
       else fail Unreadable { message: "line {reader.line}: expected a date such as 2027-01-31" }
     amount = Amount.read(reader.row[amount_column].trim())
@@ -58,7 +63,11 @@ fn parse_rows(card: Str, text: Str) -> List<Line> {
   lines
 }
 
-fn find_column(names: [Text], wanted: Str) -> Int {
+fn find_column(names: [Text], line: Size, wanted: Str) -> Int {
+  if names.count(name => name == wanted) > 1 {
+    fail csv.ParseError { line, kind: :duplicate_column }
+  }
+
   names.find_where(name => name == wanted)
     else fail Unreadable { message: "there's no {wanted} column" }
 }
