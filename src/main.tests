@@ -95,6 +95,14 @@ test "joining a removed line ends the run" with scenarios {
   })
 }
 
+test "a story may name a statement just as the command line does" with scenarios {
+  with_story("phones ann ben\nann import visa bank/march.csv\n", () => {
+    write_file("bank/march.csv", "date,description,amount\n2027-03-01,ALDI,9\n")
+    result = run_command("story.txt bank/march.csv")
+    expect result.exit_code == 0 and result.stdout.contains("2027-03  uncategorized  9.00")
+  })
+}
+
 test "bad files and options are reported" with scenarios {
   with_story(example, () => {
     expect run_command("story.txt february.csv")
