@@ -103,6 +103,16 @@ test "a story may name a statement just as the command line does" with scenarios
   })
 }
 
+test "a statement goes by its name or its path, and never by another folder's" with scenarios {
+  folders = ["", "./", "bank/", "bank/2027/"]
+  (given, written) = (each(folders), each(folders))
+  with_story("phones ann ben\nann import visa {written}march.csv\n", () => {
+    write_file("{given.trim_prefix("./")}march.csv", january)
+    is_known = written == "" or written == given
+    expect run_command("story.txt {given}march.csv").exit_code == if is_known { 0 } else { 1 }
+  })
+}
+
 test "bad files and options are reported" with scenarios {
   with_story(example, () => {
     expect run_command("story.txt february.csv")
