@@ -41,6 +41,8 @@
 - Matching ignores case, accents, apostrophes and the words a, and, at, of and the. A word of four or
   more letters also matches one that begins with it. Cards' names ignore case.
 - A category is kept in lower case, so Food is food, but Fußball and FUSSBALL are two.
+- A story names a statement as the command line does, or without its folder. So two statements can't
+  have one name, even in different folders.
 - A statement with a bad row is refused whole. All amounts are in one currency, with two places.
 - A step that a phone refuses ends the run, with no report. Without a `sync`, whether a phone has
   heard of another's change depends on the seed.

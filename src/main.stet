@@ -21,14 +21,16 @@ Options is cli.Cli { story as "STORY", statements as "STATEMENT" }
 
 data SameName { name: Text }
 
-// A story names a statement without its folder.
+// A story names a statement as the command line does, or without its folder.
 fn read_statements(files: [cli.File]) -> Map<Text, Text> {
   var texts = Map<Text, Text>()
   for file in files {
     (whole, after_folder) = file.text().cut_last('/')
     name = after_folder else whole
     if texts.has(name) { fail SameName { name } }
-    texts[name] = io.read_text(file.path())
+    text = io.read_text(file.path())
+    texts[name] = text
+    texts[file.text()] = text
   }
 
   texts
