@@ -51,6 +51,8 @@ to a journal, and then swaps changes with the others. Matches are worked out afr
 
 ## What's proved and what's tested
 Proved, with where each proof stops:
+- **Requests.** The change that a phone makes is the one that was asked for, with the same purchase,
+  lines, correction or pair. Which requests it refuses is only tested.
 - **Imports.** An import raises a line's count to the number of times that it's in that statement,
   if that's more, and nothing else changes the count. Reading statements, and ignoring their case
   and spacing, are only tested.

@@ -63,13 +63,24 @@ pub fn Phone.act(edit self, request: Request, now: Int) {
   }
 
   claim if succeeds and @history.changes_by(@name).last() is some(new) {
-    is_fresh(new.action, @name, old @record)
+    carries_out(new.action, request) and is_fresh(new.action, @name, old @record)
   }
 
   claim before Phone.learn(_, _) { Journal.append returned _ }
 
   stamp = Stamp { time: max(now, @newest_time + 1), author: @name }
   @commit([Change { stamp, action: @action_for(request) }])
+}
+
+// What's saved is just what the person asked for.
+spec fn carries_out(action: Action, request: Request) -> Bool {
+  match request {
+    :write(purchase) => action is :write(entry) and entry.purchase == purchase
+    :statement(lines) => action == :statement(lines)
+    :correct(item, fix) => action == :correct(item, fix)
+    :join(pair) => action is :join(join) and join.pair == pair
+    :separate(pair) => action == :separate(pair)
+  }
 }
 
 // A new entry never takes the place of another, and no separation that's known beats a new join.
@@ -82,7 +93,9 @@ spec fn is_fresh(action: Action, author: Str, record: Record) -> Bool {
 }
 
 fn Phone.action_for(self, request: Request) -> Action {
-  claim if succeeds { is_fresh(result, @name, @record) }
+  claim if succeeds {
+    carries_out(result, request) and is_fresh(result, @name, @record)
+  }
 
   match request {
     :write(purchase) => {
