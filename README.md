@@ -74,9 +74,9 @@ Proved, with where each proof stops:
   Finding the right ones is only tested.
 - **Stamps.** A change is newer than all that its phone has, whatever the clock says, and a new
   entry gets a number that the phone doesn't have.
-- **Syncing.** A phone takes in a change only once its flash has reported it saved. A message that's
-  late, repeated or out of order never makes it lose, double or skip one. That every change arrives
-  in the end is only tested.
+- **Syncing.** A phone takes in a change only once it has written that change to its flash, and the
+  flash has reported it saved. A message that's late, repeated or out of order never makes it lose,
+  double or skip one. That every change arrives in the end is only tested.
 - **Agreeing.** Phones with the same changes have the same record, in whatever order they came. This
   assumes that no two changes share a stamp or an entry's number, which follows from the rule for
   stamps so long as a phone gets back all that it saved. That the same record prints the same report

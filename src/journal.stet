@@ -45,6 +45,15 @@ fn first_batch(frames: [u8]) -> [u8]? {
 pub fn Journal.append(edit self, changes: [Change]) {
   claim if succeeds { Flash.write returned :saved }
 
+  // It writes these changes, after those that it has and never over them.
+  claim before Flash.write(at, contents) {
+    at == old @end
+      and contents.size >= header_size
+      and contents[header_size..] == bytes.encode(changes)
+  }
+
+  claim if succeeds { @end == old @end + header_size + bytes.encode(changes).size }
+
   batch = bytes.encode(changes)
   checked = concat([u64(batch.size).be_bytes(), batch])
   frame = concat([crc.crc32(0, checked).be_bytes(), checked])

@@ -66,7 +66,9 @@ pub fn Phone.act(edit self, request: Request, now: Int) {
     carries_out(new.action, request) and is_fresh(new.action, @name, old @record)
   }
 
-  claim before Phone.learn(_, _) { Journal.append returned _ }
+  claim before Phone.learn(_, change) {
+    any Journal.append(_, saved) returned _ { saved.has(change) }
+  }
 
   stamp = Stamp { time: max(now, @newest_time + 1), author: @name }
   @commit([Change { stamp, action: @action_for(request) }])
@@ -148,7 +150,9 @@ pub fn Phone.receive(edit self, message: Message) {
     }
   }
 
-  claim before Phone.learn(_, _) { Journal.append returned _ }
+  claim before Phone.learn(_, change) {
+    any Journal.append(_, saved) returned _ { saved.has(change) }
+  }
 
   edit known = @peers.get_or_insert(message.from, Map())
   for author, count in message.progress { known[author] = max(count, known.get(author) else 0) }
@@ -159,7 +163,10 @@ pub fn Phone.receive(edit self, message: Message) {
 
 fn Phone.commit(edit self, changes: [Change]) {
   // A phone learns nothing that it hasn't saved.
-  claim before Phone.learn(_, _) { Journal.append returned _ }
+  claim before Phone.learn(_, change) {
+    any Journal.append(_, saved) returned _ { saved.has(change) }
+  }
+
   claim @name == old @name
   claim if fails { identical(@history, old @history) }
   claim if succeeds {
