@@ -16,9 +16,9 @@ pub type Matches {
   claim every entry, found in @by_entry { @by_line.get(found.line) == entry }
   claim every line, entry in @by_line { @by_entry.get(entry) is some(found) and found.line == line }
 
-// Does nothing if either half is already matched.
 fn Matches.add(edit self, pair: Pair, reason: Reason) {
-  if @by_entry.has(pair.entry) or @by_line.has(pair.line) { return }
+  require not @by_entry.has(pair.entry) and not @by_line.has(pair.line)
+
   @by_entry[pair.entry] = Match { line: pair.line, reason }
   @by_line[pair.line] = pair.entry
 }
