@@ -2,11 +2,25 @@
 
 ## Open questions
 - **Two statements that split one day.** If each holds one of two identical purchases, they look
-  like an overlap, and count once. Statements are taken to cover whole days.
+  like an overlap, and count once. Statements are taken to cover whole days. Telling the two apart
+  would take a reference number from the bank.
 - **Which card is it?** A statement doesn't say, so whoever imports it names the card. Identical
   lines on different cards are different purchases, so both partners have to use the same name.
+  If they don't, every line counts twice, with no warning. Should cards be declared, as phones are?
 - **Both partners write down one purchase.** Entries are never merged with each other. Both count
-  until someone removes one. If a line fits both, the spare entry is listed for review.
+  until someone removes one. If a line fits both, the spare entry is listed for review. Nothing is
+  listed for cash, or if the spare is only like the taken line: 40.00 before a tip, against 46.00.
+  Should it be? That would also question more purchases that merely look alike.
+- **A typo's fix can replace a line's corrected amount.** Ann corrects a 46.00 line to her 23.00
+  share. Ben, offline, then fixes his entry from 64.00 to 46.00. They match, and count as 46.00, since
+  the newer correction wins. That strains rule 4. Should the line's amount always win in an automatic
+  match? Correcting the entry could then never take back a correction to its line.
+- **A join that loses still replaces an older one.** Ann separates an entry from one line and joins it
+  to another. Ben, offline, then joins it to the first. Neither join stands, and only Ben's pair is
+  listed as disputed, so Ann has to join hers again. Should hers stand meanwhile?
+- **Both partners settle one thing offline.** If each joins an entry to the first of two identical
+  lines, the older join is lost, and doesn't move to the second line. If each removes a different half
+  of a doubtful pair, the purchase leaves the totals with no warning. Should a sync mend or list these?
 
 ## Rules that must always hold
 1. A statement line counts once, however many overlapping statements we import, on either phone.
