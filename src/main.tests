@@ -123,3 +123,95 @@ test "bad files and options are reported" with scenarios {
     expect run_command("story.txt --loss 91") == failure(2, "--loss must be 0 to 90 (see --help)")
   })
 }
+
+// Plays a story with these statements, each given by its name and its rows.
+fn expect_reports(text: Str, statements: [(Str, Str)], expected: Str) {
+  with_story(text, () => {
+    for (name, rows) in statements { write_file("./{name}", "date,description,amount\n{rows}") }
+    result = run_command("story.txt {statements.map(each => each.0).join(" ")}")
+    expect result.exit_code == 0
+    expect result.stdout == expected
+  })
+}
+
+const dinner = "2027-01-18,LUIGIS TRATTORIA,46.00\n"
+
+test "fixing an entry's typo offline leaves its line's corrected amount" with scenarios {
+  text = """
+    phones ann ben
+    ben write 2027-01-16 64.00 eating-out Luigis
+    ann import visa d.csv
+    sync
+    ben offline
+    ann correct visa 2027-01-18 46.00 'LUIGIS TRATTORIA' amount 23.00
+    ben correct ben-1 amount 46.00
+    """
+
+  expect_reports(text, [("d.csv", dinner)], """
+    == On every phone, after syncing ==
+
+    Monthly totals
+      2027-01  eating-out  23.00
+      2027-01  TOTAL       23.00
+
+    Matches
+      ben-1  2027-01-16  23.00  eating-out  Luigis  visa 2027-01-18 46.00 'LUIGIS TRATTORIA'
+
+    Unmatched
+      none
+
+    Doubtful pairs, counted as two purchases for now
+      none
+
+    """)
+}
+
+test "a joined line's corrected amount outlasts a typo's fix, but not a new amount" with scenarios {
+  text = """
+    phones ann ben
+    ben write 2027-01-16 64.00 eating-out Luigis
+    ann import visa d.csv
+    sync
+    ben offline
+    ann join ben-1 visa 2027-01-18 46.00 'LUIGIS TRATTORIA'
+    ann correct visa 2027-01-18 46.00 'LUIGIS TRATTORIA' amount 23.00
+    ben correct ben-1 amount 46.00
+    ben online
+    sync
+    ann report
+    ann correct ben-1 amount 30.00
+    """
+
+  expect_reports(text, [("d.csv", dinner)], """
+    == On ann's phone, at line 11 ==
+
+    Monthly totals
+      2027-01  eating-out  23.00
+      2027-01  TOTAL       23.00
+
+    Matches
+      ben-1  2027-01-16  23.00  eating-out  Luigis  visa 2027-01-18 46.00 'LUIGIS TRATTORIA' (by hand)
+
+    Unmatched
+      none
+
+    Doubtful pairs, counted as two purchases for now
+      none
+
+    == On every phone, after syncing ==
+
+    Monthly totals
+      2027-01  eating-out  30.00
+      2027-01  TOTAL       30.00
+
+    Matches
+      ben-1  2027-01-16  30.00  eating-out  Luigis  visa 2027-01-18 46.00 'LUIGIS TRATTORIA' (by hand)
+
+    Unmatched
+      none
+
+    Doubtful pairs, counted as two purchases for now
+      none
+
+    """)
+}
