@@ -185,6 +185,14 @@ fn Run.last_separation(self, entry: EntryId, line: Line) -> Int? {
   })
 }
 
+fn Run.last_amount(self, line: LineId) -> Amount? {
+  amounts = @asked.filter_map(request => {
+    if request is :correct(:line(id), :amount(amount)) and id == line { some(amount) } else { none }
+  })
+
+  copy amounts.last()
+}
+
 test "the rules hold after any history" (seed: Int) { check_rules(random_run(seed)) }
 
 // The test above gets only a few seeds in a quick run, and some rules matter in few histories.
@@ -212,7 +220,8 @@ fn check_rules(run: Run) {
   check_no_harm(run)
 }
 
-// These hold whatever the model says: nothing is lost or doubled, and no separation is ignored.
+// These hold whatever the model says: nothing is lost or doubled, no separation is ignored, and a
+// line's corrected amount doesn't slip back to the bank's.
 fn check_no_harm(run: Run) {
   counted = totals.purchases(run.records[0], matching.pair_up(run.records[0]))
   entries = run.written.keys().filter(id => not run.was_removed(:entry(id)))
@@ -224,6 +233,10 @@ fn check_no_harm(run: Run) {
         and each.line is some(line)
         and run.last_separation(entry, line.line) is some(separated) {
       expect run.asked[separated..].has(:join(Pair { entry, line }))
+    }
+
+    if each.line is some(line) and run.last_amount(line) is some(amount) {
+      expect each.purchase.amount == amount or each.purchase.amount != line.line.amount
     }
   }
 }

@@ -36,6 +36,13 @@ spec fn is_set_aside(on_entry: Correction, entry: EntryId, found: Match, record:
     and record.overridden.has((Pair { entry, line: found.line }, on_entry.stamp))
 }
 
+// Once a line's amount is corrected, only correcting the line brings back the bank's amount.
+spec fn keeps_line_amount(each: Counted, record: Record) -> Bool {
+  id = each.line else return true
+  on_line = record.corrections.get((:line(id), :amount)) else return true
+  each.purchase.shows(on_line.fix) or each.purchase.amount != id.line.amount
+}
+
 // Returns the entries' purchases, and then those of the lines that have no entry.
 pub fn purchases(record: Record, matches: Matches) -> List<Counted> {
   proved require matches.all_count_in(record)
@@ -65,6 +72,8 @@ pub fn purchases(record: Record, matches: Matches) -> List<Counted> {
       if each.entry is some(id) { matches.by_entry.get(id) } else { none },
     )
   }
+
+  claim every each in result { keeps_line_amount(each, record) }
 
   entries = record.entries()
   written = entries.map(entry => count_entry(record, entry, matches.by_entry.get(entry.id)))
