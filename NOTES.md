@@ -11,10 +11,6 @@
   until someone removes one. If a line fits both, the spare entry is listed for review. Nothing is
   listed for cash, or if the spare is only like the taken line: 40.00 before a tip, against 46.00.
   Should it be? That would also question more purchases that merely look alike.
-- **A typo's fix can replace a line's corrected amount.** Ann corrects a 46.00 line to her 23.00
-  share. Ben, offline, then fixes his entry from 64.00 to 46.00. They match, and count as 46.00, since
-  the newer correction wins. That strains rule 4. Should the line's amount always win in an automatic
-  match? Correcting the entry could then never take back a correction to its line.
 - **A join that loses still replaces an older one.** Ann separates an entry from one line and joins it
   to another. Ben, offline, then joins it to the first. Neither join stands, and only Ben's pair is
   listed as disputed, so Ann has to join hers again. Should hers stand meanwhile?
@@ -31,6 +27,7 @@
 5. Every purchase is in the totals exactly once.
 6. Nothing that a phone has saved is lost or doubled by a crash or a bad network, and once the
    phones have synced they show the same report.
+7. What we set a line's amount to isn't undone by someone bringing its entry into line with the bank.
 
 ## Other rules
 - Separating an entry from a line separates it from every identical line too.
@@ -40,6 +37,8 @@
 - Of two joins that share an entry or a line, the newer stands. The older never comes back.
 - Of two corrections to one field, the newer wins, even if one is to the entry and one to its line.
   A change is always newer than those that its phone had seen, whatever the phone's clock says.
+- But giving an entry the amount that the bank printed never replaces a correction to its line's
+  amount, however the two were matched. To take back a line's correction, correct the line.
 - A line is matched by what the bank said, and an entry as corrected. So correcting an entry can end
   an automatic match. To change what a matched purchase counts for, correct its line's amount.
 - Joining a pair by hand takes the bank's amount in place of the entry's. A correction to the line's

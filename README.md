@@ -66,8 +66,9 @@ Proved, with where each proof stops:
   it then makes the match is only tested.
 - **Corrections.** The record keeps a correction until a newer one is made to the same field of the
   same item. A purchase shows the newer of its entry's and its line's, leaving out a correction to
-  the entry's amount that a join by hand overrides. Which one a join overrides, and the fields that
-  nobody corrected, are only tested.
+  the entry's amount that a join by hand overrides, or that only repeats the bank's. So once a line's
+  amount is corrected, its purchase goes back to the bank's amount only if the line is corrected to
+  that. Which correction a join overrides, and the fields that nobody corrected, are only tested.
 - **Totals.** Each category's monthly total is the sum of its purchases. The TOTAL rows and the
   printing are only tested.
 - **Doubtful pairs.** None has a removed half, and a separated pair is listed only as disputed.

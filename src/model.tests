@@ -194,10 +194,12 @@ fn is_entry_amount(deed: Deed) -> Bool { deed.request is :correct(:entry(_), :am
 
 fn Model.joined_purchase(self, found: Match) -> Purchase {
   var corrections = @corrections([:entry(found.pair.entry), :line(found.pair.line)])
-  if found.is_by_hand
-      and corrections.filter(is_entry_amount).last() is some(last)
-      and @was_joined_despite(found.pair, last.number) {
-    corrections.retain(deed => not is_entry_amount(deed))
+  if corrections.filter(is_entry_amount).last() is some(last) {
+    as_printed: Request = :correct(:entry(found.pair.entry), :amount(found.pair.line.line.amount))
+    if last.request == as_printed
+        or (found.is_by_hand and @was_joined_despite(found.pair, last.number)) {
+      corrections.retain(deed => not is_entry_amount(deed))
+    }
   }
 
   fixed(

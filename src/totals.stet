@@ -29,11 +29,13 @@ spec fn shows_newest(each: Counted, field: Field, record: Record, found: Match?)
   }
 }
 
-// A join by hand sets aside only a correction to the entry's amount that its phone had seen.
+// Only a correction to the entry's amount is set aside: one that a join by hand had seen, or one
+// that gives the bank's amount when the line's has been corrected.
 spec fn is_set_aside(on_entry: Correction, entry: EntryId, found: Match, record: Record) -> Bool {
-  on_entry.fix is :amount(_)
-    and found.reason is :by_hand
-    and record.overridden.has((Pair { entry, line: found.line }, on_entry.stamp))
+  :amount(amount) = on_entry.fix else return false
+  (found.reason is :by_hand
+      and record.overridden.has((Pair { entry, line: found.line }, on_entry.stamp)))
+    or (amount == found.line.line.amount and record.corrections.has((:line(found.line), :amount)))
 }
 
 // Once a line's amount is corrected, only correcting the line brings back the bank's amount.
@@ -106,11 +108,14 @@ fn count_entry(record: Record, entry: Entry, found: Match?) -> Counted {
   some(matched) = found
     else return Counted { entry: entry.id, line: none, purchase: entry.purchase }
 
-  // Whoever joins a pair accepts the bank's amount in place of the one that they can see.
+  // Whoever joins a pair accepts the bank's amount in place of the one that they can see. Whoever
+  // gives an entry the bank's amount is only mending the entry, so the line's correction stands.
   pair = Pair { entry: entry.id, line: matched.line }
+  is_line_corrected = record.corrections.has((:line(matched.line), :amount))
   from_entry = record.corrections_of(:entry(entry.id)).filter(correction => {
+    :amount(amount) = correction.fix else return true
     is_seen = matched.reason is :by_hand and record.overridden.has((pair, correction.stamp))
-    not (is_seen and correction.fix is :amount(_))
+    not (is_seen or (is_line_corrected and amount == matched.line.line.amount))
   })
 
   both = from_entry + record.corrections_of(:line(matched.line))

@@ -30,11 +30,22 @@ test "the newest correction to either half of a match counts" {
   expect sums(shopping() + [on_entry, on_line]) == ["1 gifts 2000"]
 }
 
-test "the newest correction to an amount counts in an automatic match too" {
+test "giving an entry the bank's amount leaves its line's correction, however they're matched" {
+  matched = each(shopping(), shopping() + [join(ann(1), tesco)])
   on_line: Action = :correct(:line(tesco), :amount(5))
   on_entry: Action = :correct(:entry(ann(1)), :amount(20))
-  expect sums(shopping() + [on_entry, on_line]) == ["1 food 500"]
-  expect sums(shopping() + [on_line, on_entry]) == ["1 food 2000"]
+  expect sums(matched + [on_entry, on_line]) == ["1 food 500"]
+  expect sums(matched + [on_line, on_entry]) == ["1 food 500"]
+  expect sums(matched + [on_line, on_entry, :correct(:line(tesco), :amount(20))]) == ["1 food 2000"]
+}
+
+test "an entry's other amounts replace its line's correction if they're newer" {
+  joined = shopping() + [join(ann(1), tesco)]
+  on_line: Action = :correct(:line(tesco), :amount(5))
+  on_entry: Action = :correct(:entry(ann(1)), :amount(7))
+  expect sums(joined + [on_entry, on_line]) == ["1 food 500"]
+  expect sums(joined + [on_line, on_entry]) == ["1 food 700"]
+  expect sums(joined + [on_line, on_entry, :correct(:entry(ann(1)), :amount(20))]) == ["1 food 500"]
 }
 
 test "a corrected line stays matched, and stays corrected when it's imported again" {
