@@ -215,3 +215,78 @@ test "a joined line's corrected amount outlasts a typo's fix, but not a new amou
 
     """)
 }
+
+const nothing_spent = """
+  Monthly totals
+    none
+
+  Matches
+    none
+
+  Unmatched
+    none
+
+  Doubtful pairs, counted as two purchases for now
+    none
+  """
+
+test "removing a different half of a doubtful pair on each phone raises a warning" with scenarios {
+  text = """
+    phones ann ben
+    ann write 2027-01-16 40.00 eating-out Luigis
+    ann import visa d.csv
+    sync
+    ben offline
+    ann remove ann-1
+    ben remove visa 2027-01-18 46.00 'LUIGIS TRATTORIA'
+    """
+
+  expect_reports(text, [("d.csv", dinner)], """
+    == On every phone, after syncing ==
+
+    {nothing_spent}
+
+    Warnings
+      ann removed ann-1 and ben removed visa 2027-01-18 46.00 'LUIGIS TRATTORIA', so is this purchase missing?
+
+    """)
+}
+
+test "separating two removed halves, or removing both, ends their warning" with scenarios {
+  text = """
+    phones ann ben
+    ann write 2027-01-16 40.00 eating-out Luigis
+    ben write 2027-01-04 2.80 transport Tube
+    ann import visa d.csv
+    ann import visa t.csv
+    sync
+    ben offline
+    ann remove ann-1
+    ann remove visa 2027-01-05 2.80 'TFL TRAVEL CH' copy 2
+    ann remove visa 2027-01-05 2.80 'TFL TRAVEL CH' copy 3
+    ben remove visa 2027-01-18 46.00 'LUIGIS TRATTORIA'
+    ben remove ben-1
+    ben remove visa 2027-01-05 2.80 'TFL TRAVEL CH'
+    ben online
+    sync
+    ben report
+    ben separate ben-1 visa 2027-01-05 2.80 'TFL TRAVEL CH' copy 2
+    ben remove ann-1
+    """
+
+  fares = "2027-01-05,TFL TRAVEL CH,2.80\n".repeat(3)
+  expect_reports(text, [("d.csv", dinner), ("t.csv", fares)], """
+    == On ben's phone, at line 16 ==
+
+    {nothing_spent}
+
+    Warnings
+      ben removed ben-1 and ann removed visa 2027-01-05 2.80 'TFL TRAVEL CH' copy 2, so is this purchase missing?
+      ann removed ann-1 and ben removed visa 2027-01-18 46.00 'LUIGIS TRATTORIA', so is this purchase missing?
+
+    == On every phone, after syncing ==
+
+    {nothing_spent}
+
+    """)
+}
