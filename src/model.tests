@@ -11,7 +11,13 @@ pub data Deed { number: Int, author: Text, request: Request, seen: List<Int> }
 pub data Model { deeds: List<Deed> }
 
 // Each section of a report, with one space between a row's words.
-pub data Rows { totals: List<Text>, matches: List<Text>, unmatched: List<Text>, doubts: List<Text> }
+pub data Rows {
+  totals: List<Text>,
+  matches: List<Text>,
+  unmatched: List<Text>,
+  doubts: List<Text>,
+  warnings: List<Text>,
+}
 
 data Match { pair: Pair, is_by_hand: Bool }
 
@@ -45,6 +51,7 @@ pub fn Model.rows(self) -> Rows {
     matches: matched.sorted(),
     unmatched: unmatched.sorted(),
     doubts: @doubt_rows(matches).sorted(),
+    warnings: @removal_rows(),
   }
 }
 
@@ -90,26 +97,31 @@ fn fixed(take purchase: Purchase, corrections: [Deed]) -> Purchase {
   purchase
 }
 
-fn Model.is_removed(self, item: Item) -> Bool {
-  last = @corrections([item]).filter(deed => deed.request is :correct(_, :removed(_))).last()
-  last is some(deed) and deed.request is :correct(_, :removed(true))
+fn Model.remover(self, item: Item) -> Text? {
+  deeds = @corrections([item]).filter(deed => deed.request is :correct(_, :removed(_)))
+  last = try deeds.last()
+  if last.request is :correct(_, :removed(true)) { last.author } else { none }
 }
 
-// The entries that count, as corrected.
-fn Model.entries(self) -> Map<EntryId, Purchase> {
+fn Model.is_removed(self, item: Item) -> Bool { @remover(item) is not none }
+
+// The entries that count, or else those that are removed, as corrected.
+fn Model.entries(self, removed: Bool = false) -> Map<EntryId, Purchase> {
   var entries = Map<EntryId, Purchase>(), written = Map<Text, Int>()
   for deed in @deeds {
     :write(purchase) = deed.request else continue
     written.increment(deed.author)
     id = EntryId { author: deed.author, number: written[deed.author] }
-    if not @is_removed(:entry(id)) { entries[id] = fixed(purchase, @corrections([:entry(id)])) }
+    if @is_removed(:entry(id)) == removed {
+      entries[id] = fixed(purchase, @corrections([:entry(id)]))
+    }
   }
 
   entries
 }
 
-// The lines that count, oldest first.
-fn Model.lines(self) -> List<LineId> {
+// The lines that count, or else those that are removed, oldest first.
+fn Model.lines(self, removed: Bool = false) -> List<LineId> {
   var ids = List<LineId>()
   for deed in @deeds {
     :statement(lines) = deed.request else continue
@@ -118,7 +130,7 @@ fn Model.lines(self) -> List<LineId> {
     }
   }
 
-  ids.filter(id => not @is_removed(:line(id))).sorted_by(id => (id.line.date, id))
+  ids.filter(id => @is_removed(:line(id)) == removed).sorted_by(id => (id.line.date, id))
 }
 
 fn Model.separations(self, pair: Pair) -> List<Int> {
@@ -163,6 +175,12 @@ fn differences(entry: Purchase, line: Line) -> List<Text> {
 }
 
 fn is_sure(entry: Purchase, line: Line) -> Bool { differences(entry, line).is_empty() }
+
+fn is_alike(entry: Purchase, line: Line) -> Bool {
+  -2 <= time.days_between(entry.date, line.date) <= 10
+    and (entry.amount < 0) == (line.amount < 0)
+    and (entry.amount == line.amount or shared_words(entry, line) > 0)
+}
 
 fn Model.matches(self) -> List<Match> {
   var matches = List<Match>()
@@ -239,8 +257,7 @@ fn Model.doubt_rows(self, matches: [Match]) -> List<Text> {
           question = "the line matches {taken.pair.entry}, so was this written down twice?"
           doubts.push((pair, question))
         }
-      } else if (purchase.amount < 0) == (line.line.amount < 0)
-          and (purchase.amount == line.line.amount or shared_words(purchase, line.line) > 0) {
+      } else if is_alike(purchase, line.line) {
         doubts.push((pair, differences(purchase, line.line).join(", and ")))
       }
     }
@@ -252,13 +269,41 @@ fn Model.doubt_rows(self, matches: [Match]) -> List<Text> {
   })
 }
 
-// Reads a printed report. Only the totals keep their order.
+fn Model.removal_rows(self) -> List<Text> {
+  var rows = List<Text>(), warned = List<(EntryId, Line)>()
+  lines = @lines(removed: true)
+  for entry in @entries(removed: true).entry_list().sorted_by(each => (each.value.date, each.key)) {
+    for line in lines {
+      if @remover(:entry(entry.key)) is some(one)
+          and @remover(:line(line)) is some(other)
+          and one != other
+          and @separations(Pair { entry: entry.key, line }).is_empty()
+          and is_alike(entry.value, line.line)
+          and not warned.has((entry.key, line.line)) {
+        warned.push((entry.key, line.line))
+        rows.push(
+          "{one} removed {entry.key} and {other} removed {line}, so is this purchase missing?"
+        )
+      }
+    }
+  }
+
+  rows
+}
+
+// Reads a printed report. Only the totals and the warnings keep their order.
 pub fn rows_of(report: Str) -> Rows {
   sections = report.split_text("\n\n").map(section => {
     rows = section.lines()[1..].map(row => row.words().list().join(" "))
     rows.filter(row => row != "none")
   })
 
-  [totals, matches, unmatched, doubts] = sections else panic("a report has four sections")
-  Rows { totals, matches: matches.sorted(), unmatched: unmatched.sorted(), doubts: doubts.sorted() }
+  [totals, matches, unmatched, doubts, ..] = sections else panic("a report has four sections")
+  Rows {
+    totals,
+    matches: matches.sorted(),
+    unmatched: unmatched.sorted(),
+    doubts: doubts.sorted(),
+    warnings: sections[4..].join([]),
+  }
 }

@@ -7,7 +7,8 @@ import ./journal { Flash }
 import ./matching
 import ./model { Deed, Model }
 import ./phone { Request }
-import ./record { EntryId, LineId, Pair, Purchase, Record }
+import ./record { Change, EntryId, LineId, Pair, Purchase, Record, Stamp }
+import ./review
 import ./statement { Amount, Line }
 import ./totals
 
@@ -239,6 +240,58 @@ fn check_no_harm(run: Run) {
       expect each.purchase.amount == amount or each.purchase.amount != line.line.amount
     }
   }
+}
+
+// A removal that's newer than all of a random history's changes.
+fn late_removal(author: Str, item: Item) -> Change {
+  Change { stamp: Stamp { time: 1_000_000, author }, action: :correct(item, :removed(true)) }
+}
+
+test "no doubtful purchase vanishes unmentioned when each partner removes a different half" {
+  synced = random_run(each(0..100)).records[0]
+  matches = matching.pair_up(synced)
+  for doubt in review.doubts(synced, matches) {
+    // The ticket rules out a warning about a pair that has ever been separated.
+    if doubt.concern is :disputed { continue }
+
+    Pair { entry, line } = doubt.pair
+    var after = copy synced
+    after.apply(late_removal("ann", :entry(entry)))
+    after.apply(late_removal("ben", :line(line)))
+
+    // The warning may name an earlier copy of the line.
+    start = "ann removed {entry} and "
+    name = "{LineId { ..line, nth: 1 }}"
+    warnings = model.rows_of(report.text(after)).warnings
+    if warnings.any(row => row.starts_with(start) and row.contains(name)) { continue }
+
+    // Only a join by hand can put an entry in question with a line that's nothing like it. The
+    // joined entry then still counts for the purchase.
+    expect doubt.concern is :taken_by(holder)
+      and matches.by_entry[holder].reason == :by_hand
+      and after.counts(:entry(holder))
+  }
+}
+
+// A random history removes too little to raise many warnings.
+test "the report agrees with the model after each phone removes many items" {
+  seed = each(0..100)
+  run = random_run(seed)
+  var rng = random.new(seed), after = copy run.records[0], deeds = run.deeds
+  entries = after.entries().map(entry => Item.entry(entry.id))
+  for item in entries + after.lines().map(id => Item.line(id)) {
+    if rng.chance(0.3) { continue }
+    author = pick(edit rng, run.deeds).author
+    after.apply(late_removal(author, item))
+    deeds.push(Deed {
+      number: deeds.size,
+      author,
+      request: :correct(item, :removed(true)),
+      seen: [],
+    })
+  }
+
+  expect model.rows_of(report.text(after)) == Model { deeds }.rows()
 }
 
 test "a report doesn't depend on the order that changes arrive in" (seed: Int) {
