@@ -15,8 +15,13 @@
   to another. Ben, offline, then joins it to the first. Neither join stands, and only Ben's pair is
   listed as disputed, so Ann has to join hers again. Should hers stand meanwhile?
 - **Both partners settle one thing offline.** If each joins an entry to the first of two identical
-  lines, the older join is lost, and doesn't move to the second line. If each removes a different half
-  of a doubtful pair, the purchase leaves the totals with no warning. Should a sync mend or list these?
+  lines, the older join is lost, and doesn't move to the second line. Should a sync mend or list this?
+- **Should every doubtful pair raise a warning when we each remove a half?** Rule 8 asks for that, but
+  the warning's own rule leaves out two kinds, and the program follows it.
+  - A pair that one of us separated while the other joined it is listed as doubtful. It has been
+    separated, so it raises no warning, and here the purchase does vanish.
+  - A spare entry can be listed only because it's like the entry that was joined to the line by hand.
+    If it's nothing like the line, it raises no warning. The joined entry still counts.
 
 ## Rules that must always hold
 1. A statement line counts once, however many overlapping statements we import, on either phone.
@@ -26,8 +31,10 @@
 4. A correction stays until one of us changes it. No import or sync undoes it.
 5. Every purchase is in the totals exactly once.
 6. Nothing that a phone has saved is lost or doubled by a crash or a bad network, and once the
-   phones have synced they show the same report.
+   phones have synced they show the same report, with the same warnings.
 7. What we set a line's amount to isn't undone by someone bringing its entry into line with the bank.
+8. If we each remove a different half of a doubtful pair, the report says so. The open question above
+   has the two exceptions.
 
 ## Other rules
 - Separating an entry from a line separates it from every identical line too.
@@ -44,6 +51,8 @@
 - Joining a pair by hand takes the bank's amount in place of the entry's. A correction to the line's
   amount still counts, and so does one to the entry's that no joining phone had seen.
 - Removing one half of a match leaves the other half counted. Importing doesn't restore a line.
+- A warning about two removals compares the entry as corrected, and the line as the bank printed it.
+  It doesn't ask whether they were joined by hand, or whether another item still counts for them.
 - A line with no entry is "uncategorized" until it's corrected. A card repayment is a line like any
   other, and lowers the totals unless it's removed.
 - A spare entry is listed for review if it would have matched a line that's taken, or if it has the

@@ -3,8 +3,8 @@
 Two partners log their spending offline, and each sometimes imports the same card statement. Their
 phones merge it all into one record, counting a purchase once and keeping lookalikes apart. This
 command plays a *story* of what each person does, on simulated phones that crash and a network that
-loses, repeats and reorders messages. It prints monthly category totals, the matches made and the
-doubtful pairs to review.
+loses, repeats and reorders messages. It prints monthly category totals, the matches made, the
+doubtful pairs to review and any warnings.
 
     stet build
     tmp/main example/story.txt example/*.csv
@@ -48,6 +48,15 @@ order and among any others. Spending is positive, and refunds are negative.
 
 [NOTES.md](NOTES.md) has the finer points. A phone's rules are in src/phone.stet: it saves each change
 to a journal, and then swaps changes with the others. Matches are worked out afresh, and never synced.
+
+## Warnings
+A report ends with a `Warnings` section if there's a sign that the totals are wrong. A warning changes
+no total, match or doubtful pair, and the exit code is still 0.
+- **"Is this purchase missing?"** An entry and a line were last removed on different phones, nobody
+  has ever separated them, and their dates, amounts and words would make them a match or a doubtful
+  pair. To end the warning, restore a half, separate the two, or remove both on one phone. These are
+  in order of the entry and then the line, oldest first. Identical lines raise one warning for an
+  entry, which names the first copy that qualifies.
 
 ## What's proved and what's tested
 Proved, with where each proof stops:

@@ -3,7 +3,7 @@
 // Matches are never saved or sent. Each phone works them out from its record, so two phones can't
 // make matches that conflict when they sync.
 import ./likeness { Traits }
-import ./record { Entry, EntryId, LineId, Pair, Record }
+import ./record { Entry, EntryId, LineId, Pair, Record, Status }
 
 pub type Reason = automatic | by_hand
 pub data Match { line: LineId, reason: Reason }
@@ -25,13 +25,14 @@ fn Matches.add(edit self, pair: Pair, reason: Reason) {
 
 pub data Candidate { id: LineId, traits: Traits }
 
-// The record's lines, oldest first.
+// The record's lines that have one status, oldest first.
 pub type Candidates { pub readonly all: List<Candidate> }
 
-pub fn Candidates.new(record: Record) -> Candidates {
-  claim every line in result.all { record.should_count(:line(line.id)) }
+pub fn Candidates.new(record: Record, status: Status = :counted) -> Candidates {
+  claim every line in result.all { record.has_status(:line(line.id), status) }
 
-  Candidates { all: record.lines().map(id => Candidate { id, traits: likeness.of_line(id.line) }) }
+  lines = record.lines(status)
+  Candidates { all: lines.map(id => Candidate { id, traits: likeness.of_line(id.line) }) }
 }
 
 // Returns the lines whose dates are close enough for them to resemble the entry.

@@ -287,6 +287,16 @@ pub spec fn Record.should_count(self, item: Item) -> Bool {
   }
 }
 
+pub type Status = counted | removed
+
+// A phone may hear of a removal before it hears of the item, which has no status until then.
+pub spec fn Record.has_status(self, item: Item, status: Status) -> Bool {
+  match status {
+    :counted => @should_count(item)
+    :removed => @has(item) and not @should_count(item)
+  }
+}
+
 pub fn Record.counts(self, item: Item) -> Bool {
   claim result == @should_count(item)
 
@@ -295,6 +305,17 @@ pub fn Record.counts(self, item: Item) -> Bool {
 
 fn Record.is_removed(self, item: Item) -> Bool {
   @corrections.get((item, :removed)) is some(correction) and correction.fix == :removed(true)
+}
+
+fn Record.status_of(self, item: Item) -> Status {
+  if @is_removed(item) { :removed } else { :counted }
+}
+
+// Returns the phone that last removed the item.
+pub fn Record.remover_of(self, item: Item) -> Text {
+  require @is_removed(item)
+
+  @corrections[(item, :removed)].stamp.author
 }
 
 pub fn Record.corrections_of(self, item: Item) -> List<Correction> {
@@ -311,10 +332,10 @@ pub spec fn Entry.is_corrected_by(self, record: Record) -> Bool {
   }
 }
 
-// Returns the entries that haven't been removed, as corrected, oldest first.
-pub fn Record.entries(self) -> List<Entry> {
+// Returns the entries that have this status, as corrected, oldest first.
+pub fn Record.entries(self, status: Status = :counted) -> List<Entry> {
   claim every id: EntryId {
-    result.count(entry => entry.id == id) == Int(@should_count(:entry(id)))
+    result.count(entry => entry.id == id) == Int(@has_status(:entry(id), status))
   }
 
   claim every entry in result { entry.is_corrected_by(self) }
@@ -324,10 +345,10 @@ pub fn Record.entries(self) -> List<Entry> {
     invariant every entry in entries { entry.is_corrected_by(self) }
     invariant every other: EntryId {
       entries.count(entry => entry.id == other)
-        == Int(@should_count(:entry(other)) and not _rest.has(other))
+        == Int(@has_status(:entry(other), status) and not _rest.has(other))
     }
 
-    if @is_removed(:entry(id)) { continue }
+    if @status_of(:entry(id)) != status { continue }
     corrections = @corrections_of(:entry(id))
     entry = Entry { id, purchase: written.corrected(corrections) }
     prove every field: Field {
@@ -345,16 +366,17 @@ pub fn Record.entries(self) -> List<Entry> {
   entries
 }
 
-// Returns the lines that haven't been removed, oldest first.
-pub fn Record.lines(self) -> List<LineId> {
+// Returns the lines that have this status, oldest first.
+pub fn Record.lines(self, status: Status = :counted) -> List<LineId> {
   claim every id: LineId {
-    result.count(line => line == id) == Int(@should_count(:line(id)))
+    result.count(line => line == id) == Int(@has_status(:line(id), status))
   }
 
   var lines = List<LineId>()
   for line, count in @repeats {
     invariant every id: LineId {
-      lines.count(each => each == id) == Int(@should_count(:line(id)) and not _rest.has(id.line))
+      lines.count(each => each == id)
+        == Int(@has_status(:line(id), status) and not _rest.has(id.line))
     }
 
     spec before = lines
@@ -362,11 +384,11 @@ pub fn Record.lines(self) -> List<LineId> {
       invariant every id: LineId {
         lines.count(each => each == id)
           == before.count(each => each == id)
-            + Int(@should_count(:line(id)) and id.line == line and id.nth <= earlier)
+            + Int(@has_status(:line(id), status) and id.line == line and id.nth <= earlier)
       }
 
       id = LineId { line, nth: earlier + 1 }
-      if not @is_removed(:line(id)) { lines.push(id) }
+      if @status_of(:line(id)) == status { lines.push(id) }
     }
   }
 

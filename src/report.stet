@@ -1,9 +1,10 @@
-// Writes a record's totals, matches and doubtful pairs as text.
+// Writes a record's totals, matches, doubtful pairs and warnings as text.
 import unicode { Align }
 import ./matching { Matches }
 import ./record { Purchase, Record }
 import ./review { Concern }
 import ./totals { Cents, Counted }
+import ./warnings
 
 type Row = List<Text>
 
@@ -18,7 +19,7 @@ pub fn text(record: Record) -> Text {
     .sorted_by(each => each.purchase.date)
     .map(each => purchase_row(each, matches))
 
-  [
+  var sections: List<Text> = [
     section("Monthly totals", total_rows(counted), [:left, :left, :right]),
     section("Matches", matched, purchase_columns),
     section("Unmatched", unmatched, purchase_columns),
@@ -27,7 +28,11 @@ pub fn text(record: Record) -> Text {
       doubt_rows(record, matches),
       purchase_columns,
     ),
-  ].join("\n")
+  ]
+
+  warned = warning_rows(record)
+  if not warned.is_empty() { sections.push(section("Warnings", warned, [])) }
+  sections.join("\n")
 }
 
 fn is_matched(counted: Counted) -> Bool { counted.entry is not none and counted.line is not none }
@@ -95,4 +100,15 @@ fn explain(concern: Concern) -> Text {
     :taken_by(holder) => "the line matches {holder}, so was this written down twice?"
     :disputed => "one phone joined these while another separated them"
   }
+}
+
+fn warning_rows(record: Record) -> List<Row> {
+  var rows = List<Row>()
+  for missing in warnings.missing_purchases(record) {
+    of_entry = "{missing.entry_remover} removed {missing.pair.entry}"
+    of_line = "{missing.line_remover} removed {missing.pair.line}"
+    rows.push(["{of_entry} and {of_line}, so is this purchase missing?"])
+  }
+
+  rows
 }

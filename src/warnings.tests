@@ -1,0 +1,57 @@
+import ./helpers { ann, day, first, join, record_after, separate, visa, write }
+import ./record { Action, Change, Item, Stamp }
+
+// Each action is done on the named phone, after those before it.
+fn record_by(deeds: [(Str, Action)]) -> Record {
+  record_after(List.filled_by(deeds.size, at => {
+    Change { stamp: Stamp { time: at, author: deeds[at].0 }, action: deeds[at].1 }
+  }))
+}
+
+fn remove(item: Item) -> Action { :correct(item, :removed(true)) }
+
+const dinner = first(visa(5, 46, "LUIGIS"))
+
+fn is_missing_after(later: [(Str, Action)]) -> Bool {
+  both_removed: List<(Str, Action)> = [
+    ("ann", write(ann(1), 4, 40, "Luigi's")),
+    ("ann", :statement([dinner.line])),
+    ("ann", remove(:entry(ann(1)))),
+    ("ben", remove(:line(dinner))),
+  ]
+
+  not missing_purchases(record_by(both_removed + later)).is_empty()
+}
+
+test "restoring a half, or one partner removing both, ends the warning" {
+  expect is_missing_after([])
+  (half, remover, other) =
+    each((Item.entry(ann(1)), "ann", "ben"), (Item.line(dinner), "ben", "ann"))
+  expect not is_missing_after([(each(remover, other), :correct(half, :removed(false)))])
+  expect not is_missing_after([(other, remove(half))])
+  expect is_missing_after([(other, remove(half)), (remover, remove(half))])
+}
+
+test "a pair that was ever separated raises no warning" {
+  expect not is_missing_after([("ann", separate(ann(1), dinner))])
+  expect not is_missing_after([
+    ("ann", separate(ann(1), dinner)),
+    ("ben", join(ann(1), dinner, [4])),
+  ])
+}
+
+test "a removed entry is compared as corrected, and a removed line as the bank printed it" {
+  expect not is_missing_after([("ann", :correct(:entry(ann(1)), :date(day(40))))])
+  expect is_missing_after([("ann", :correct(:line(dinner), :date(day(40))))])
+}
+
+test "a removal that arrives before its item raises no warning yet" {
+  only_half = each(write(ann(1), 4, 40, "Luigi's"), Action.statement([dinner.line]))
+  early = record_by([
+    ("tablet", only_half),
+    ("ann", remove(:entry(ann(1)))),
+    ("ben", remove(:line(dinner))),
+  ])
+
+  expect missing_purchases(early) == []
+}
