@@ -290,3 +290,84 @@ test "separating two removed halves, or removing both, ends their warning" with 
 
     """)
 }
+
+test "a statement that's imported under two cards' names raises a warning" with scenarios {
+  text = "phones ann ben\nann import visa j.csv\nben import barclaycard j.csv\n"
+  rows = """
+    2027-01-05,TESCO STORES,54.30
+    2027-01-07,NETFLIX.COM,10.99
+    2027-01-12,PRET A MANGER,3.20
+
+    """
+
+  expect_reports(text, [("j.csv", rows)], """
+    == On every phone, after syncing ==
+
+    Monthly totals
+      2027-01  uncategorized  136.98
+      2027-01  TOTAL          136.98
+
+    Matches
+      none
+
+    Unmatched
+      -  2027-01-05  54.30  uncategorized  -  barclaycard 2027-01-05 54.30 'TESCO STORES'
+      -  2027-01-05  54.30  uncategorized  -  visa 2027-01-05 54.30 'TESCO STORES'
+      -  2027-01-07  10.99  uncategorized  -  barclaycard 2027-01-07 10.99 NETFLIX.COM
+      -  2027-01-07  10.99  uncategorized  -  visa 2027-01-07 10.99 NETFLIX.COM
+      -  2027-01-12   3.20  uncategorized  -  barclaycard 2027-01-12 3.20 'PRET A MANGER'
+      -  2027-01-12   3.20  uncategorized  -  visa 2027-01-12 3.20 'PRET A MANGER'
+
+    Doubtful pairs, counted as two purchases for now
+      none
+
+    Warnings
+      the cards barclaycard and visa have 3 lines in common, so are they one card?
+
+    """)
+}
+
+test "two cards share only the copies that both still count, and come before removals"
+    with scenarios {
+  text = """
+    phones ann ben
+    ann import visa four.csv
+    ben import 'Joint Card' three.csv
+    ben import amex three.csv
+    ben remove amex 2027-01-05 2.80 TFL
+    ann write 2027-01-05 2.80 transport Tube
+    sync
+    ann remove ann-1
+    """
+
+  (four, three) = ("2027-01-05,TFL,2.80\n".repeat(4), "2027-01-05,tfl,2.80\n".repeat(3))
+  expect_reports(text, [("four.csv", four), ("three.csv", three)], """
+    == On every phone, after syncing ==
+
+    Monthly totals
+      2027-01  uncategorized  25.20
+      2027-01  TOTAL          25.20
+
+    Matches
+      none
+
+    Unmatched
+      -  2027-01-05  2.80  uncategorized  -  amex 2027-01-05 2.80 TFL copy 2
+      -  2027-01-05  2.80  uncategorized  -  amex 2027-01-05 2.80 TFL copy 3
+      -  2027-01-05  2.80  uncategorized  -  'joint card' 2027-01-05 2.80 TFL
+      -  2027-01-05  2.80  uncategorized  -  'joint card' 2027-01-05 2.80 TFL copy 2
+      -  2027-01-05  2.80  uncategorized  -  'joint card' 2027-01-05 2.80 TFL copy 3
+      -  2027-01-05  2.80  uncategorized  -  visa 2027-01-05 2.80 TFL
+      -  2027-01-05  2.80  uncategorized  -  visa 2027-01-05 2.80 TFL copy 2
+      -  2027-01-05  2.80  uncategorized  -  visa 2027-01-05 2.80 TFL copy 3
+      -  2027-01-05  2.80  uncategorized  -  visa 2027-01-05 2.80 TFL copy 4
+
+    Doubtful pairs, counted as two purchases for now
+      none
+
+    Warnings
+      the cards 'joint card' and visa have 3 lines in common, so are they one card?
+      ann removed ann-1 and ben removed amex 2027-01-05 2.80 TFL, so is this purchase missing?
+
+    """)
+}
