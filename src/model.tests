@@ -51,7 +51,7 @@ pub fn Model.rows(self) -> Rows {
     matches: matched.sorted(),
     unmatched: unmatched.sorted(),
     doubts: @doubt_rows(matches).sorted(),
-    warnings: @removal_rows(),
+    warnings: @card_rows() + @removal_rows(),
   }
 }
 
@@ -268,6 +268,32 @@ fn Model.doubt_rows(self, matches: [Match]) -> List<Text> {
     "{pair.entry} {date} {amount} {shop} {pair.line} {why}"
   })
 }
+
+// Each line on one card crosses off a line on the other that's the same but for its card.
+fn Model.card_rows(self) -> List<Text> {
+  lines = @lines().map(id => copy id.line)
+  cards = Set.of(lines.map(line => copy line.card)).keys().sorted()
+  var rows = List<Text>()
+  for at, one in cards {
+    for other in cards[at + 1..] {
+      var left = copy lines, common = 0
+      for line in lines.filter(line => line.card == one) {
+        place = left.find_where(each => each == Line { ..line, card: other }) else continue
+        _ = left.remove(place)
+        common += 1
+      }
+
+      if common >= 3 {
+        names = "{printed(one)} and {printed(other)}"
+        rows.push("the cards {names} have {common} lines in common, so are they one card?")
+      }
+    }
+  }
+
+  rows
+}
+
+fn printed(card: Str) -> Text { if card.contains(" ") { "'{card}'" } else { card } }
 
 fn Model.removal_rows(self) -> List<Text> {
   var rows = List<Text>(), warned = List<(EntryId, Line)>()

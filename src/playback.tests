@@ -2,12 +2,12 @@
 // from the list of what people asked for, and not by the program's own functions.
 import random { Rng }
 import ./chip { Chip }
-import ./helpers { food, record_after }
+import ./helpers { food, record_after, record_of }
 import ./journal { Flash }
 import ./matching
 import ./model { Deed, Model }
 import ./phone { Request }
-import ./record { Change, EntryId, LineId, Pair, Purchase, Record, Stamp }
+import ./record { Action, Change, EntryId, Fix, LineId, Pair, Purchase, Record, Stamp }
 import ./review
 import ./statement { Amount, Line }
 import ./totals
@@ -292,6 +292,40 @@ test "the report agrees with the model after each phone removes many items" {
   }
 
   expect model.rows_of(report.text(after)) == Model { deeds }.rows()
+}
+
+test "no three lines are doubled unmentioned when a statement is imported under two names" {
+  var rng = random.new(each(0..100))
+  habits = random_habits(edit rng)
+  lines = habits.statement(edit rng)
+  imports = all_cards.map(card => Action.statement(lines.map(line => Line { ..line, card })))
+  warnings = model.rows_of(report.text(record_of(imports))).warnings
+  question = "the cards amex and visa have {lines.size} lines in common, so are they one card?"
+  expect warnings == if lines.size < 3 { [] } else { [question] }
+}
+
+// A random history imports too little, on too few cards, to try the warnings' order.
+test "the report agrees with the model when many cards overlap, in any order of arrival" {
+  var rng = random.new(each(0..100))
+  habits = Habits { ..random_habits(edit rng), cards: all_cards + ["joint card", "Barclaycard"] }
+  var deeds = List<Deed>(), changes = List<Change>()
+  for number in 0..30 {
+    lines = record_after(changes).lines()
+    fix = pick(edit rng, [Fix.removed(true), Fix.amount(1), Fix.date(helpers.day(1))])
+    (request, action): (Request, Action) = if lines.is_empty() or rng.chance(0.5) {
+      statement = habits.statement(edit rng)
+      (:statement(statement), :statement(statement))
+    } else {
+      item = Item.line(pick(edit rng, lines))
+      (:correct(item, fix), :correct(item, fix))
+    }
+
+    deeds.push(Deed { number, author: "ann", request, seen: [] })
+    changes.push(Change { stamp: helpers.stamp(number), action })
+  }
+
+  rng.shuffle(edit changes)
+  expect model.rows_of(report.text(record_after(changes))) == Model { deeds }.rows()
 }
 
 test "a report doesn't depend on the order that changes arrive in" (seed: Int) {
