@@ -4,9 +4,6 @@
 - **Two statements that split one day.** If each holds one of two identical purchases, they look
   like an overlap, and count once. Statements are taken to cover whole days. Telling the two apart
   would take a reference number from the bank.
-- **Which card is it?** A statement doesn't say, so whoever imports it names the card. Identical
-  lines on different cards are different purchases, so both partners have to use the same name.
-  If they don't, every line counts twice, with no warning. Should cards be declared, as phones are?
 - **Both partners write down one purchase.** Entries are never merged with each other. Both count
   until someone removes one. If a line fits both, the spare entry is listed for review. Nothing is
   listed for cash, or if the spare is only like the taken line: 40.00 before a tip, against 46.00.
@@ -53,6 +50,7 @@
 - Removing one half of a match leaves the other half counted. Importing doesn't restore a line.
 - A warning about two removals compares the entry as corrected, and the line as the bank printed it.
   It doesn't ask whether they were joined by hand, or whether another item still counts for them.
+- Two cards' lines are compared as the bank printed them, whatever has been corrected since.
 - A line with no entry is "uncategorized" until it's corrected. A card repayment is a line like any
   other, and lowers the totals unless it's removed.
 - A spare entry is listed for review if it would have matched a line that's taken, or if it has the

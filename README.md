@@ -52,6 +52,11 @@ to a journal, and then swaps changes with the others. Matches are worked out afr
 ## Warnings
 A report ends with a `Warnings` section if there's a sign that the totals are wrong. A warning changes
 no total, match or doubtful pair, and the exit code is still 0.
+- **"Are they one card?"** Two cards have three or more lines in common, by date, amount and wording.
+  A statement doesn't say which card it's for, so both partners have to use one name, or its lines
+  count twice. Removed lines are left out, and identical lines count as many times as the card with
+  fewer of them has them. This is only a hint: two real cards can raise it, and a smaller overlap
+  raises none. These come first, in order of the cards' names.
 - **"Is this purchase missing?"** An entry and a line were last removed on different phones, nobody
   has ever separated them, and their dates, amounts and words would make them a match or a doubtful
   pair. To end the warning, restore a half, separate the two, or remove both on one phone. These are

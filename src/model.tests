@@ -293,7 +293,9 @@ fn Model.card_rows(self) -> List<Text> {
   rows
 }
 
-fn printed(card: Str) -> Text { if card.contains(" ") { "'{card}'" } else { card } }
+fn printed(card: Str) -> Text {
+  if card.contains(" ") { "'{card}'" } else { card }
+}
 
 fn Model.removal_rows(self) -> List<Text> {
   var rows = List<Text>(), warned = List<(EntryId, Line)>()

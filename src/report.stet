@@ -1,4 +1,5 @@
 // Writes a record's totals, matches, doubtful pairs and warnings as text.
+import shlex
 import unicode { Align }
 import ./matching { Matches }
 import ./record { Purchase, Record }
@@ -104,6 +105,11 @@ fn explain(concern: Concern) -> Text {
 
 fn warning_rows(record: Record) -> List<Row> {
   var rows = List<Row>()
+  for overlap in warnings.overlaps(record) {
+    cards = "the cards {shlex.quote(overlap.first)} and {shlex.quote(overlap.second)}"
+    rows.push(["{cards} have {overlap.common_lines} lines in common, so are they one card?"])
+  }
+
   for missing in warnings.missing_purchases(record) {
     of_entry = "{missing.entry_remover} removed {missing.pair.entry}"
     of_line = "{missing.line_remover} removed {missing.pair.line}"

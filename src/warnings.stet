@@ -1,7 +1,40 @@
 // Finds signs that the totals are wrong, where only a person can tell. A warning changes no total.
+import time { Date }
 import ./likeness
 import ./matching { Candidates }
 import ./record { Pair, Record }
+import ./statement { Amount, Line }
+
+// Two real cards may well have a fare or a subscription in common.
+const min_common_lines = 3
+
+// Two cards that may be one card under two names. The names are in order.
+pub data Overlap { first: Text, second: Text, common_lines: Int }
+
+// They're in order of their cards' names.
+pub fn overlaps(record: Record) -> List<Overlap> {
+  var copies = Map<(Date, Amount, Text), Map<Text, Int>>()
+  for id in record.lines() {
+    Line { date, card, amount, wording } = id.line
+    copies.get_or_insert((date, amount, wording), Map()).increment(card)
+  }
+
+  var common = Map<(Text, Text), Int>()
+  for _, by_card in copies {
+    for first, on_first in by_card {
+      for second, on_second in by_card {
+        if first < second {
+          common.get_or_insert((first, second), 0) += min(on_first, on_second)
+        }
+      }
+    }
+  }
+
+  common
+    .map(((first, second), common_lines) => Overlap { first, second, common_lines })
+    .filter(each => each.common_lines >= min_common_lines)
+    .sorted_by(each => (each.first, each.second))
+}
 
 // Each phone removed one half, so each may have been relying on the other half to count.
 pub data MissingPurchase { pair: Pair, entry_remover: Text, line_remover: Text }
