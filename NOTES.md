@@ -1,18 +1,6 @@
 # Notes
 
 ## Open questions
-- **Two statements that split one day.** If each holds one of two identical purchases, they look
-  like an overlap, and count once. Statements are taken to cover whole days. Telling the two apart
-  would take a reference number from the bank.
-- **Both partners write down one purchase.** Entries are never merged with each other. Both count
-  until someone removes one. If a line fits both, the spare entry is listed for review. Nothing is
-  listed for cash, or if the spare is only like the taken line: 40.00 before a tip, against 46.00.
-  Should it be? That would also question more purchases that merely look alike.
-- **A join that loses still replaces an older one.** Ann separates an entry from one line and joins it
-  to another. Ben, offline, then joins it to the first. Neither join stands, and only Ben's pair is
-  listed as disputed, so Ann has to join hers again. Should hers stand meanwhile?
-- **Both partners settle one thing offline.** If each joins an entry to the first of two identical
-  lines, the older join is lost, and doesn't move to the second line. Should a sync mend or list this?
 - **Should every doubtful pair raise a warning when we each remove a half?** Rule 8 asks for that, but
   the warning's own rule leaves out two kinds, and the program follows it.
   - A pair that one of us separated while the other joined it is listed as doubtful. It has been
@@ -34,11 +22,15 @@
    has the two exceptions.
 
 ## Other rules
+- Statements cover whole days. If two split a day, and each holds one of two identical purchases,
+  those count once.
+- Two entries are never merged. If we both write down one purchase, both count until one is removed.
 - Separating an entry from a line separates it from every identical line too.
 - If one partner joins a pair without having heard that the other separated it, it stays separate.
   If the join came later, the pair is listed as doubtful until someone decides again.
 - Joins of the same pair add up: what one of them has overridden, a later one doesn't bring back.
-- Of two joins that share an entry or a line, the newer stands. The older never comes back.
+- Of two joins that share an entry or a line, the newer stands. The older never comes back, even if
+  the newer loses to a separation, and it doesn't move to an identical line.
 - Of two corrections to one field, the newer wins, even if one is to the entry and one to its line.
   A change is always newer than those that its phone had seen, whatever the phone's clock says.
 - But giving an entry the amount that the bank printed never replaces a correction to its line's
@@ -55,7 +47,8 @@
   other, and lowers the totals unless it's removed.
 - A spare entry is listed for review if it would have matched a line that's taken, or if it has the
   date of the entry that took a nearby one, and that entry's amount or the line's. Identical lines
-  raise one question.
+  raise one question. No other spare entry is listed: not one for cash, or one that's only like the
+  taken line, as 40.00 before a tip is like 46.00.
 - A refund is never matched with a payment automatically, or listed as doubtful with one, unless
   someone has joined the two kinds by hand.
 - Matching ignores case, accents, apostrophes and the words a, and, at, of and the. A word of four or
