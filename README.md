@@ -11,8 +11,8 @@ doubtful pairs to review and any warnings.
     tmp/main example/story.txt example/*.csv --seed 7 --loss 60 --repeats 30 --crashes 20 --trace
 
 Both runs print [example/report.txt](example/report.txt). The trace, and a count of the faults, go to
-standard error. The exit code is 1 for a mistake in a story or a statement, and 2 for a bad option
-or a file that can't be read. Nothing is kept between runs.
+standard error. The exit code is 1 for a mistake in a story or a statement, and 2 for a bad option,
+a file that can't be read or a report that can't be written. Nothing is kept between runs.
 
 ## Stories
 A story has one step to a line, as in [example/story.txt](example/story.txt). Quotes and `#`

@@ -12,3 +12,11 @@ code=0
 "$PROGRAM" "$example/story.txt" 2> err || code=$?
 test "$code" = 1
 grep -q "january.csv isn't among the statements" err
+
+# Not every system has a device that's always full.
+if [ -c /dev/full ]; then
+  code=0
+  "$PROGRAM" "$example/story.txt" "$example"/*.csv > /dev/full 2> err || code=$?
+  test "$code" = 2
+  grep -q "the disk is full" err
+fi
