@@ -87,6 +87,10 @@ Proved, with where each proof stops:
   printing are only tested.
 - **Doubtful pairs.** None has a removed half, and a separated pair is listed only as disputed.
   Finding the right ones is only tested.
+- **Warnings.** A warning about removals names an entry and a line that were never separated, and the
+  two different phones that last removed them. Every such pair that's alike gets a warning, about that
+  line or an identical one. What counts as alike, that no other pair gets one, which copy is named,
+  the order, and all of the warning about cards are only tested.
 - **Stamps.** A change is newer than all that its phone has, whatever the clock says, and a new
   entry gets a number that the phone doesn't have.
 - **Syncing.** A phone takes in a change only once it has written that change to its flash, and the
@@ -94,8 +98,8 @@ Proved, with where each proof stops:
   double or skip one. That every change arrives in the end is only tested.
 - **Agreeing.** Phones with the same changes have the same record, in whatever order they came. This
   assumes that no two changes share a stamp or an entry's number, which follows from the rule for
-  stamps so long as a phone gets back all that it saved. That the same record prints the same report
-  is tested, and checked at the end of every run.
+  stamps so long as a phone gets back all that it saved. That the same record prints the same report,
+  with the same warnings, is tested, and checked at the end of every run.
 
 Only tested: that a phone gets back all that it saved, after a crash or a torn write; reading
 stories; and the simulation itself.

@@ -1,5 +1,6 @@
 // How much a handwritten entry resembles a statement line.
 import text_search
+import time { DayNumber }
 import unicode
 import ./record { Purchase }
 import ./statement { Amount, Line, is_in_word }
@@ -17,7 +18,7 @@ const min_prefix_chars = 4
 const filler_words: List<Text> = ["a", "and", "at", "of", "the"]
 
 // The parts of an entry or a line that are compared, worked out once.
-pub data Traits { day: Int, amount: Amount, words: List<Text> }
+pub data Traits { day: DayNumber, amount: Amount, words: List<Text> }
 
 pub fn of_entry(purchase: Purchase) -> Traits {
   Traits {
@@ -41,6 +42,8 @@ pub table Difference | text: Str {
 }
 
 pub fn compare(entry: Traits, line: Traits) -> Likeness {
+  claim result == :unrelated or min_delay <= line.day - entry.day <= max_delay
+
   delay = line.day - entry.day
   if not min_delay <= delay <= max_delay { return :unrelated }
 

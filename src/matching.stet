@@ -27,9 +27,18 @@ pub data Candidate { id: LineId, traits: Traits }
 
 // The record's lines that have one status, oldest first.
 pub type Candidates { pub readonly all: List<Candidate> }
+  claim every at, line in @all {
+    every earlier in 0..at { @all[earlier].traits.day <= line.traits.day }
+  }
 
 pub fn Candidates.new(record: Record, status: Status = :counted) -> Candidates {
   claim every line in result.all { record.has_status(:line(line.id), status) }
+  claim every line in result.all { line.traits == likeness.of_line(line.id.line) }
+  claim every id: LineId {
+    if record.has_status(:line(id), status) {
+      any line in result.all { line.id == id }
+    }
+  }
 
   lines = record.lines(status)
   Candidates { all: lines.map(id => Candidate { id, traits: likeness.of_line(id.line) }) }
@@ -37,8 +46,24 @@ pub fn Candidates.new(record: Record, status: Status = :counted) -> Candidates {
 
 // Returns the lines whose dates are close enough for them to resemble the entry.
 pub fn Candidates.near(self, entry: Traits) -> [Candidate] {
-  later = @all[@all.partition_point(line => line.traits.day - entry.day < likeness.min_delay)..]
-  later[..later.partition_point(line => line.traits.day - entry.day <= likeness.max_delay)]
+  claim every line in @all {
+    if likeness.min_delay <= line.traits.day - entry.day <= likeness.max_delay { result.has(line) }
+  }
+
+  start = @all.partition_point(line => line.traits.day - entry.day < likeness.min_delay)
+  later = @all[start..]
+  prove every at, line in later {
+    every earlier in 0..at { later[earlier].traits.day <= line.traits.day }
+  }
+
+  size = later.partition_point(line => line.traits.day - entry.day <= likeness.max_delay)
+  prove every at, line in @all {
+    if likeness.min_delay <= line.traits.day - entry.day <= likeness.max_delay {
+      start <= at < start + size and later[..size][at - start] == line
+    }
+  }
+
+  later[..size]
 }
 
 // A pair that was separated is matched only by hand, and only if each separation was overridden.

@@ -372,6 +372,10 @@ pub fn Record.lines(self, status: Status = :counted) -> List<LineId> {
     result.count(line => line == id) == Int(@has_status(:line(id), status))
   }
 
+  claim every at, id in result {
+    every earlier in 0..at { result[earlier].line.date <= id.line.date }
+  }
+
   var lines = List<LineId>()
   for line, count in @repeats {
     invariant every id: LineId {
