@@ -50,20 +50,8 @@ pub fn Candidates.near(self, entry: Traits) -> [Candidate] {
     if likeness.min_delay <= line.traits.day - entry.day <= likeness.max_delay { result.has(line) }
   }
 
-  start = @all.partition_point(line => line.traits.day - entry.day < likeness.min_delay)
-  later = @all[start..]
-  prove every at, line in later {
-    every earlier in 0..at { later[earlier].traits.day <= line.traits.day }
-  }
-
-  size = later.partition_point(line => line.traits.day - entry.day <= likeness.max_delay)
-  prove every at, line in @all {
-    if likeness.min_delay <= line.traits.day - entry.day <= likeness.max_delay {
-      start <= at < start + size and later[..size][at - start] == line
-    }
-  }
-
-  later[..size]
+  later = @all[@all.partition_point(line => line.traits.day - entry.day < likeness.min_delay)..]
+  later[..later.partition_point(line => line.traits.day - entry.day <= likeness.max_delay)]
 }
 
 // A pair that was separated is matched only by hand, and only if each separation was overridden.

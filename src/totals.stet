@@ -104,6 +104,7 @@ pub fn purchases(record: Record, matches: Matches) -> List<Counted> {
 fn count_entry(record: Record, entry: Entry, found: Match?) -> Counted {
   claim result.entry == entry.id and result.line == found?.line
   claim if entry.is_corrected_by(record) { shows_corrections(result, record, found) }
+  claim keeps_line_amount(result, record)
 
   some(matched) = found
     else return Counted { entry: entry.id, line: none, purchase: entry.purchase }
@@ -145,7 +146,7 @@ fn count_entry(record: Record, entry: Entry, found: Match?) -> Counted {
 
 fn count_line(record: Record, id: LineId) -> Counted {
   claim result.entry is none and result.line == id
-  claim shows_corrections(result, record, none)
+  claim shows_corrections(result, record, none) and keeps_line_amount(result, record)
 
   imported = Purchase {
     date: id.line.date,

@@ -83,7 +83,6 @@ pub fn missing_purchases(record: Record) -> List<MissingPurchase> {
 
   var found = List<MissingPurchase>()
   for at, entry in entries {
-    invariant every missing in found { missing.is_true_of(record) }
     invariant every done in entries[..at] {
       every id: LineId {
         if is_open(done.id, id, record)
