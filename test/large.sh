@@ -20,11 +20,14 @@ awk 'BEGIN {
       rows = rows posted ",PRET A MANGER,3.00\n" posted ",PRET A MANGER,3.00\n"
       rows = rows posted ",TESCO STORES," 20 + day "\n" posted ",TFL TRAVEL,2.00\n"
       total += 28 + day
+      print "ann remove ben-" 2 * (26 * n + day) > "mistakes.txt"
+      print "ben remove visa", posted, 20 + day, "\"TESCO STORES\"" > "mistakes.txt"
     }
     printf "date,description,amount\n%s%s", earlier_rows, rows > file
     close(file)
     earlier_rows = rows
     print "ann import visa " file "\nben import visa " file "\nann online\nsync" > "story.txt"
+    print "ben import amex " file > "mistakes.txt"
   }
   print total > "expected"
 }'
@@ -33,3 +36,9 @@ awk 'BEGIN {
 awk '$2 == "TOTAL" { total += $3 } END { print total }' out | diff expected -
 test "$(grep -c '^  [a-z]*-[0-9].* visa ' out)" = 9360
 test "$(tail -n 1 out)" = "  none"
+
+# Then each removes a half of every Tesco purchase, and Ben imports it all again under another name.
+cat story.txt mistakes.txt > both.txt
+"$PROGRAM" both.txt ./*.csv --crashes 0 > out
+grep -q '^  the cards amex and visa have 9360 lines in common' out
+test "$(awk '/purchase missing/ { print $3 }' out | uniq | wc -l)" -eq 3120
