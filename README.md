@@ -89,8 +89,8 @@ Proved, with where each proof stops:
   Finding the right ones is only tested.
 - **Warnings.** A warning about removals names an entry and a line that were never separated, and the
   two different phones that last removed them. Every such pair that's alike gets a warning, about that
-  line or an identical one. What counts as alike, that no other pair gets one, which copy is named,
-  the order, and all of the warning about cards are only tested.
+  line or an identical one. What counts as alike, that a pair that isn't alike gets none, which copy
+  is named, the order, the printing and all of the warning about cards are only tested.
 - **Stamps.** A change is newer than all that its phone has, whatever the clock says, and a new
   entry gets a number that the phone doesn't have.
 - **Syncing.** A phone takes in a change only once it has written that change to its flash, and the
