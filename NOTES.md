@@ -1,12 +1,7 @@
 # Notes
 
 ## Open questions
-- **Should every doubtful pair raise a warning when we each remove a half?** Rule 8 asks for that, but
-  the warning's own rule leaves out two kinds, and the program follows it.
-  - A pair that one of us separated while the other joined it is listed as doubtful. It has been
-    separated, so it raises no warning, and here the purchase does vanish.
-  - A spare entry can be listed only because it's like the entry that was joined to the line by hand.
-    If it's nothing like the line, it raises no warning. The joined entry still counts.
+None.
 
 ## Rules that must always hold
 1. A statement line counts once, however many overlapping statements we import, on either phone.
@@ -14,12 +9,17 @@
 2. A handwritten entry matches at most one line, and a line at most one entry.
 3. A pair that one of us separated is never joined again, unless one of us asks for it.
 4. A correction stays until one of us changes it. No import or sync undoes it.
-5. Every purchase is in the totals exactly once.
+5. Every purchase is in the totals exactly once. A line that isn't removed is either in the totals
+   once, or listed as left out by a rule.
 6. Nothing that a phone has saved is lost or doubled by a crash or a bad network, and once the
    phones have synced they show the same report, with the same warnings.
 7. What we set a line's amount to isn't undone by someone bringing its entry into line with the bank.
-8. If we each remove a different half of a doubtful pair, the report says so. The open question above
-   has the two exceptions.
+8. If we each remove a different half of a doubtful pair, the report says so. The exception is a spare
+   entry that's nothing like its line, where the entry that was joined to the line still counts.
+9. What one of us corrects, restores, joins or separates by hand outranks every rule, whichever came
+   first.
+10. Once a rule is forgotten, the report is as if there had never been one for those words and that
+    kind.
 
 ## Other rules
 - Statements cover whole days. If two split a day, and each holds one of two identical purchases,
@@ -35,16 +35,25 @@
   A change is always newer than those that its phone had seen, whatever the phone's clock says.
 - But giving an entry the amount that the bank printed never replaces a correction to its line's
   amount, however the two were matched. To take back a line's correction, correct the line.
-- A line is matched by what the bank said, and an entry as corrected. So correcting an entry can end
-  an automatic match. To change what a matched purchase counts for, correct its line's amount.
+- A line is matched by what the bank said and its shop rule, and an entry as corrected. So correcting
+  an entry can end an automatic match. To change what a matched purchase counts for, correct its
+  line's amount.
 - Joining a pair by hand takes the bank's amount in place of the entry's. A correction to the line's
   amount still counts, and so does one to the entry's that no joining phone had seen.
 - Removing one half of a match leaves the other half counted. Importing doesn't restore a line.
-- A warning about two removals compares the entry as corrected, and the line as the bank printed it.
-  It doesn't ask whether they were joined by hand, or whether another item still counts for them.
+- A warning about two removals compares the entry as corrected, and the line as the bank printed it,
+  with its shop rule. It doesn't ask whether another item still counts for them, or whether an ignore
+  rule fits the line.
+- That warning is also raised if the entry's last join by hand is the line's last too, and no
+  separation of the two is newer. An older one doesn't stop it, even one that keeps them apart.
 - Two cards' lines are compared as the bank printed them, whatever has been corrected since.
-- A line with no entry is "uncategorized" until it's corrected. A card repayment is a line like any
-  other, and lowers the totals unless it's removed.
+- A line with no entry is "uncategorized" unless it's corrected or a category rule fits it. A card
+  repayment is a line like any other, and lowers the totals unless it's removed or left out by a rule.
+- A rule's words, its category and its shop's name are one word of the story each, so they're quoted
+  if they have spaces. Only the bank's wording can fit a rule, and not what a shop rule adds.
+- Separating a line from an entry keeps a shop rule from matching them. It doesn't keep an ignore rule
+  from leaving the line out, and nor does correcting the entry that the line matched.
+- Giving a rule again makes it the newest. A rule that's already forgotten can't be forgotten again.
 - A spare entry is listed for review if it would have matched a line that's taken, or if it has the
   date of the entry that took a nearby one, and that entry's amount or the line's. Identical lines
   raise one question. No other spare entry is listed: not one for cash, or one that's only like the
