@@ -57,11 +57,12 @@ no total, match or doubtful pair, and the exit code is still 0.
   count twice. Removed lines are left out, and identical lines count as many times as the card with
   fewer of them has them. This is only a hint: two real cards can raise it, and a smaller overlap
   raises none. These come first, in order of the cards' names.
-- **"Is this purchase missing?"** An entry and a line were last removed on different phones, nobody
-  has ever separated them, and their dates, amounts and words would make them a match or a doubtful
-  pair. To end the warning, restore a half, separate the two, or remove both on one phone. These are
-  in order of the entry and then the line, oldest first. Identical lines raise one warning for an
-  entry, which names the first copy that qualifies.
+- **"Is this purchase missing?"** An entry and a line were last removed on different phones, and they
+  may be one purchase. Either they were last joined by hand to each other and haven't been separated
+  since, or nobody has ever separated them and their dates, amounts and words would make them a match
+  or a doubtful pair. To end the warning, restore a half, separate the two, or remove both on one
+  phone. These are in order of the entry and then the line, oldest first. Identical lines raise one
+  warning for an entry, which names the first copy that qualifies.
 
 ## What's proved and what's tested
 Proved, with where each proof stops:

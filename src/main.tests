@@ -371,3 +371,33 @@ test "two cards share only the copies that both still count, and come before rem
 
     """)
 }
+
+test "removing the halves of a pair that one joined and one separated raises a warning"
+    with scenarios {
+  text = """
+    phones ann ben
+    ann write 2027-01-16 40.00 eating-out Dinner
+    ann import visa january.csv
+    sync
+    ann offline
+    ben offline
+    ann separate ann-1 visa 2027-01-18 46.00 'LUIGIS TRATTORIA'
+    ben join ann-1 visa 2027-01-18 46.00 'LUIGIS TRATTORIA'
+    ann online
+    ben online
+    sync
+    ann remove ann-1
+    ben remove visa 2027-01-18 46.00 'LUIGIS TRATTORIA'
+    """
+
+  january_rows = "2027-01-18,LUIGIS TRATTORIA,46.00\n"
+  expect_reports(text, [("january.csv", january_rows)], """
+    == On every phone, after syncing ==
+
+    {nothing_spent}
+
+    Warnings
+      ann removed ann-1 and ben removed visa 2027-01-18 46.00 'LUIGIS TRATTORIA', so is this purchase missing?
+
+    """)
+}

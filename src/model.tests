@@ -143,8 +143,8 @@ fn Model.separations(self, pair: Pair) -> List<Int> {
     .map(deed => deed.number)
 }
 
-// The joins of items that count, leaving out any that shares an item with a newer join.
-fn Model.latest_joins(self) -> List<(Pair, Deed)> {
+// The joins, leaving out any that shares an item with a newer join.
+fn Model.all_latest_joins(self) -> List<(Pair, Deed)> {
   var joins = List<(Pair, Deed)>()
   for deed in @deeds {
     :join(pair) = deed.request else continue
@@ -152,7 +152,12 @@ fn Model.latest_joins(self) -> List<(Pair, Deed)> {
     joins.push((pair, deed))
   }
 
-  joins.filter(((pair, _)) => @entries().has(pair.entry) and @lines().has(pair.line))
+  joins
+}
+
+// Those of them whose items count.
+fn Model.latest_joins(self) -> List<(Pair, Deed)> {
+  @all_latest_joins().filter(((pair, _)) => @entries().has(pair.entry) and @lines().has(pair.line))
 }
 
 // Someone who knew of the deed went on to join the pair.
@@ -300,13 +305,17 @@ fn printed(card: Str) -> Text {
 fn Model.removal_rows(self) -> List<Text> {
   var rows = List<Text>(), warned = List<(EntryId, Line)>()
   lines = @lines(removed: true)
+  joined = @all_latest_joins()
+    .filter(((pair, deed)) => not @separations(pair).any(number => number > deed.number))
+    .map(((pair, _)) => pair)
   for entry in @entries(removed: true).entry_list().sorted_by(each => (each.value.date, each.key)) {
     for line in lines {
+      pair = Pair { entry: entry.key, line }
       if @remover(:entry(entry.key)) is some(one)
           and @remover(:line(line)) is some(other)
           and one != other
-          and @separations(Pair { entry: entry.key, line }).is_empty()
-          and is_alike(entry.value, line.line)
+          and (joined.has(pair)
+            or (@separations(pair).is_empty() and is_alike(entry.value, line.line)))
           and not warned.has((entry.key, line.line)) {
         warned.push((entry.key, line.line))
         rows.push(

@@ -251,9 +251,6 @@ test "no doubtful purchase vanishes unmentioned when each partner removes a diff
   synced = random_run(each(0..100)).records[0]
   matches = matching.pair_up(synced)
   for doubt in review.doubts(synced, matches) {
-    // The ticket rules out a warning about a pair that has ever been separated.
-    if doubt.concern is :disputed { continue }
-
     Pair { entry, line } = doubt.pair
     var after = copy synced
     after.apply(late_removal("ann", :entry(entry)))

@@ -303,7 +303,7 @@ pub fn Record.counts(self, item: Item) -> Bool {
   @has(item) and not @is_removed(item)
 }
 
-fn Record.is_removed(self, item: Item) -> Bool {
+pub fn Record.is_removed(self, item: Item) -> Bool {
   @corrections.get((item, :removed)) is some(correction) and correction.fix == :removed(true)
 }
 
@@ -428,6 +428,13 @@ pub fn Record.new_join(self, pair: Pair) -> Join {
 pub fn Record.last_join(self, entry: EntryId) -> StampedJoin? {
   last = try @newest_entry_join.get(entry)
   if @newest_line_join.get(last.pair.line) == last.stamp { last } else { none }
+}
+
+// Returns the pair from the entry's last join, unless it has been separated since. An older
+// separation may still keep it apart.
+pub fn Record.pair_left_joined(self, entry: EntryId) -> Pair? {
+  last = try @last_join(entry)
+  if @separations_of(last.pair).all(stamp => stamp < last.stamp) { last.pair } else { none }
 }
 
 // A separation beats every join that was made without knowing of it, whichever came first.

@@ -76,12 +76,6 @@ fn is_same_payment(spare: Purchase, holder: Purchase, line: Line) -> Bool {
 
 // Returns the entry's pair if the last thing done to it was a join that didn't take effect.
 fn disputed_pair(record: Record, entry: EntryId) -> Pair? {
-  last = try record.last_join(entry)
-  pair = last.pair
-  is_last_word = record.separations_of(pair).all(stamp => stamp < last.stamp)
-  if is_last_word and record.is_kept_apart(pair) and record.counts(:line(pair.line)) {
-    pair
-  } else {
-    none
-  }
+  pair = try record.pair_left_joined(entry)
+  if record.is_kept_apart(pair) and record.counts(:line(pair.line)) { pair } else { none }
 }

@@ -44,18 +44,31 @@ spec fn last_remover(item: Item, record: Record) -> Text? {
   if record.has(item) and last.fix is :removed(true) { last.stamp.author } else { none }
 }
 
-// Two phones removed the halves, and nobody has restored one, removed both or separated them.
+// Two phones removed the halves, and nobody has restored one or removed both.
 spec fn is_open(entry: EntryId, line: LineId, record: Record) -> Bool {
   last_remover(:entry(entry), record) is some(one)
     and last_remover(:line(line), record) is some(other)
     and one != other
-    and not record.separations.has((entry, line.line))
+}
+
+// They were last joined by hand to each other, and haven't been separated since.
+spec fn is_left_joined(entry: EntryId, line: LineId, record: Record) -> Bool {
+  last = record.newest_entry_join.get(entry) else return false
+  if last.pair.line != line or record.newest_line_join.get(line) != last.stamp { return false }
+  stamps = record.separations.get((entry, line.line)) else return true
+  every stamp in stamps { stamp < last.stamp }
+}
+
+spec fn was_separated(entry: EntryId, line: LineId, record: Record) -> Bool {
+  record.separations.has((entry, line.line))
 }
 
 spec fn MissingPurchase.is_true_of(self, record: Record) -> Bool {
-  is_open(@pair.entry, @pair.line, record)
-    and last_remover(:entry(@pair.entry), record) == @entry_remover
-    and last_remover(:line(@pair.line), record) == @line_remover
+  Pair { entry, line } = @pair
+  is_open(entry, line, record)
+    and (is_left_joined(entry, line, record) or not was_separated(entry, line, record))
+    and last_remover(:entry(entry), record) == @entry_remover
+    and last_remover(:line(line), record) == @line_remover
 }
 
 spec fn mentions(found: [MissingPurchase], entry: EntryId, line: Line) -> Bool {
@@ -68,11 +81,13 @@ spec fn mentions(found: [MissingPurchase], entry: EntryId, line: Line) -> Bool {
 pub fn missing_purchases(record: Record) -> List<MissingPurchase> {
   claim every missing in result { missing.is_true_of(record) }
 
-  // No pair that's alike is left out, though an identical line may stand for its line.
+  // No pair that's joined or alike is left out, though an identical line may stand for its line.
   claim every entry in record.entries(:removed) {
     every id: LineId {
       if is_open(entry.id, id, record)
-          and compare(of_entry(entry.purchase), of_line(id.line)) != :unrelated {
+          and (is_left_joined(entry.id, id, record)
+            or (not was_separated(entry.id, id, record)
+              and compare(of_entry(entry.purchase), of_line(id.line)) != :unrelated)) {
         mentions(result, entry.id, id.line)
       }
     }
@@ -86,55 +101,85 @@ pub fn missing_purchases(record: Record) -> List<MissingPurchase> {
     invariant every done in entries[..at] {
       every id: LineId {
         if is_open(done.id, id, record)
-            and compare(of_entry(done.purchase), of_line(id.line)) != :unrelated {
+            and (is_left_joined(done.id, id, record)
+              or (not was_separated(done.id, id, record)
+                and compare(of_entry(done.purchase), of_line(id.line)) != :unrelated)) {
           mentions(found, done.id, id.line)
         }
       }
     }
 
-    found.append(missing_with(entry, candidates, record))
+    found.append(missing_with(entry.id, other_halves(entry, candidates, record), record))
   }
 
   found
 }
 
-fn missing_with(entry: Entry, candidates: Candidates, record: Record) -> List<MissingPurchase> {
-  proved require record.has_status(:entry(entry.id), :removed)
+// Returns the removed lines that may be the same purchase as the entry, oldest first.
+fn other_halves(entry: Entry, candidates: Candidates, record: Record) -> List<LineId> {
   proved require every line in candidates.all { record.has_status(:line(line.id), :removed) }
-  claim every missing in result { missing.is_true_of(record) }
-  claim every line in candidates.all {
-    if is_open(entry.id, line.id, record)
-        and compare(of_entry(entry.purchase), line.traits) != :unrelated {
-      mentions(result, entry.id, line.id.line)
+  claim every id in result {
+    record.has_status(:line(id), :removed)
+      and (is_left_joined(entry.id, id, record) or not was_separated(entry.id, id, record))
+  }
+
+  claim every id: LineId {
+    if record.has_status(:line(id), :removed) and is_left_joined(entry.id, id, record) {
+      result.has(id)
     }
   }
 
-  entry_remover = record.remover_of(:entry(entry.id))
+  claim every line in candidates.all {
+    if not was_separated(entry.id, line.id, record)
+        and compare(of_entry(entry.purchase), line.traits) != :unrelated {
+      result.has(line.id)
+    }
+  }
+
   traits = of_entry(entry.purchase)
-  near = candidates.near(traits)
-  prove every line in near { record.has_status(:line(line.id), :removed) }
+  var lines = candidates.near(traits).filter_map(line => {
+    is_separated = record.was_separated(Pair { entry: entry.id, line: line.id })
+    if is_separated or compare(traits, line.traits) == :unrelated { none } else { some(line.id) }
+  })
+
+  // A line that was joined by hand can have any date.
+  if record.pair_left_joined(entry.id) is some(pair)
+      and record.has(:line(pair.line))
+      and record.is_removed(:line(pair.line)) {
+    lines.push_unique(pair.line)
+    lines.sort()
+  }
+
+  lines
+}
+
+fn missing_with(entry: EntryId, lines: [LineId], record: Record) -> List<MissingPurchase> {
+  proved require record.has_status(:entry(entry), :removed)
+  proved require every id in lines {
+    record.has_status(:line(id), :removed)
+      and (is_left_joined(entry, id, record) or not was_separated(entry, id, record))
+  }
+
+  claim every missing in result { missing.is_true_of(record) }
+  claim every id in lines {
+    if is_open(entry, id, record) { mentions(result, entry, id.line) }
+  }
+
+  entry_remover = record.remover_of(:entry(entry))
 
   var found = List<MissingPurchase>()
-  for at, line in near {
-    invariant every missing in found {
-      missing.is_true_of(record) and missing.pair.entry == entry.id
-    }
-
-    invariant every done in near[..at] {
-      if is_open(entry.id, done.id, record) and compare(traits, done.traits) != :unrelated {
-        mentions(found, entry.id, done.id.line)
-      }
+  for at, line in lines {
+    invariant every missing in found { missing.is_true_of(record) and missing.pair.entry == entry }
+    invariant every done in lines[..at] {
+      if is_open(entry, done, record) { mentions(found, entry, done.line) }
     }
 
     // One warning covers identical lines.
-    if found.last() is some(last) and last.pair.line.line == line.id.line { continue }
+    if found.last() is some(last) and last.pair.line.line == line.line { continue }
 
-    pair = Pair { entry: entry.id, line: line.id }
-    line_remover = record.remover_of(:line(line.id))
-    if line_remover != entry_remover
-        and not record.was_separated(pair)
-        and compare(traits, line.traits) != :unrelated {
-      found.push(MissingPurchase { pair, entry_remover, line_remover })
+    line_remover = record.remover_of(:line(line))
+    if line_remover != entry_remover {
+      found.push(MissingPurchase { pair: Pair { entry, line }, entry_remover, line_remover })
     }
   }
 

@@ -1,4 +1,4 @@
-import ./helpers { ann, day, first, join, record_after, separate, visa, write }
+import ./helpers { ann, day, first, join, record_after, second, separate, visa, write }
 import ./record { Action, Change, Item, Stamp }
 
 // Each action is done on the named phone, after those before it.
@@ -32,12 +32,40 @@ test "restoring a half, or one partner removing both, ends the warning" {
   expect is_missing_after([(other, remove(half)), (remover, remove(half))])
 }
 
-test "a pair that was ever separated raises no warning" {
-  expect not is_missing_after([("ann", separate(ann(1), dinner))])
-  expect not is_missing_after([
-    ("ann", separate(ann(1), dinner)),
-    ("ben", join(ann(1), dinner, [4])),
-  ])
+test "a pair that was separated raises no warning, unless it has been joined since" {
+  parted = ("ann", separate(ann(1), dinner))
+  joined = ("ben", each(join(ann(1), dinner), join(ann(1), dinner, [4])))
+  expect not is_missing_after([parted])
+  expect is_missing_after([parted, joined])
+  expect not is_missing_after([joined, parted])
+  expect not is_missing_after([joined, ("ann", separate(ann(1), second(dinner.line)))])
+}
+
+test "a joined pair that's nothing alike raises a warning, until a half is joined to another" {
+  joined: List<(Str, Action)> = [
+    ("ann", :correct(:entry(ann(1)), :date(day(90)))),
+    ("ann", join(ann(1), dinner)),
+  ]
+  expect is_missing_after(joined)
+
+  other = each(join(ann(2), dinner), join(ann(1), first(visa(9, 1, "BUS"))))
+  expect not is_missing_after(joined + [("ben", other)])
+}
+
+test "a joined line takes its place by date, and an identical line before it stands for it" {
+  (early, late) = (first(visa(-30, 1, "BUS")), first(visa(90, 1, "BUS")))
+  (joined, expected): (LineId, List<LineId>) =
+    each((early, [early, dinner]), (late, [dinner, late]), (second(dinner.line), [dinner]))
+  found = missing_purchases(record_by([
+    ("ann", write(ann(1), 4, 40, "Luigi's")),
+    ("ann", :statement([early.line, dinner.line, dinner.line, late.line])),
+    ("ann", join(ann(1), joined)),
+    ("ann", remove(:entry(ann(1)))),
+    ("ben", remove(:line(dinner))),
+    ("ben", remove(:line(joined))),
+  ]))
+
+  expect found.map(missing => missing.pair.line) == expected
 }
 
 test "a removed entry is compared as corrected, and a removed line as the bank printed it" {
