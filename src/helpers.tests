@@ -1,7 +1,8 @@
 // Short ways to write a record's history in a test.
 import time { Date }
 import ./record { Action, Change, Entry, EntryId, Join, LineId, Pair, Purchase, Record, Stamp }
-import ./statement { Amount, Line }
+import ./rules { Effect, Rule }
+import ./statement { Amount, Line, words_of }
 
 // Day 1 is 2027-01-01, and day 32 is in February.
 pub fn day(number: Int) -> Date {
@@ -34,6 +35,8 @@ pub fn join(entry: EntryId, line: LineId, overrides: [Int] = []) -> Action {
 }
 
 pub fn separate(entry: EntryId, line: LineId) -> Action { :separate(Pair { entry, line }) }
+
+pub fn rule(words: Str, effect: Effect) -> Rule { Rule { words: words_of(words), effect } }
 
 pub fn stamp(time: Int) -> Stamp { Stamp { time, author: "ann" } }
 

@@ -1,9 +1,7 @@
 // How much a handwritten entry resembles a statement line.
-import text_search
 import time { DayNumber }
-import unicode
 import ./record { Purchase }
-import ./statement { Amount, Line, is_in_word }
+import ./statement { Amount, Line, words_of }
 
 // A card payment takes up to five days to reach the statement.
 const max_sure_delay = 5
@@ -14,8 +12,6 @@ pub const max_delay = 10
 
 // "Sainsbury" is "SAINSBURYS", but "Bar" isn't "BARNES".
 const min_prefix_chars = 4
-
-const filler_words: List<Text> = ["a", "and", "at", "of", "the"]
 
 // The parts of an entry or a line that are compared, worked out once.
 pub data Traits { day: DayNumber, amount: Amount, words: List<Text> }
@@ -61,15 +57,6 @@ pub fn compare(entry: Traits, line: Traits) -> Likeness {
   if delay < 0 { differences.push(:line_is_early) }
   if delay > max_sure_delay { differences.push(:line_is_late) }
   if differences.is_empty() { :same } else { :similar(differences) }
-}
-
-// Returns the words that could name a shop, without their case, accents or apostrophes.
-fn words_of(text: Str) -> List<Text> {
-  plain = text_search.fold(text).replace("'", "").replace("’", "")
-  unicode
-    .split_where(plain, c => not is_in_word(c))
-    .map(word => Text(word))
-    .filter(word => not word.is_empty() and not filler_words.has(word))
 }
 
 // Banks cut long names short, and run words together.

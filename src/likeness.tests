@@ -1,3 +1,5 @@
+import text_search
+import unicode
 import ./helpers { food, visa }
 
 fn by_wording(shop: Str, wording: Str) -> Likeness {

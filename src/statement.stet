@@ -1,5 +1,6 @@
 // Card statements, and what makes two of their lines the same.
 import csv
+import text_search
 import time { Date }
 import unicode
 
@@ -30,6 +31,17 @@ pub fn tidy(text: Str) -> Text {
 pub fn is_in_word(c: Char) -> Bool {
   is_mark = unicode.category(c) is :nonspacing_mark | :spacing_mark
   unicode.is_letter(c) or unicode.is_digit(c) or (is_mark and not unicode.is_default_ignorable(c))
+}
+
+const filler_words: List<Text> = ["a", "and", "at", "of", "the"]
+
+// Returns the words that could name a shop, without their case, accents or apostrophes.
+pub fn words_of(text: Str) -> List<Text> {
+  plain = text_search.fold(text).replace("'", "").replace("’", "")
+  unicode
+    .split_where(plain, c => not is_in_word(c))
+    .map(word => Text(word))
+    .filter(word => not word.is_empty() and not filler_words.has(word))
 }
 
 pub data Unreadable { message: Text }
