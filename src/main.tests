@@ -401,3 +401,17 @@ test "removing the halves of a pair that one joined and one separated raises a w
 
     """)
 }
+
+test "forgetting a rule that the phone doesn't have ends the run" with scenarios {
+  with_story("phones ann ben\nann rule tfl shop Tube\nann forget tfl category\n", () => {
+    message = "ann's phone has no such rule: tfl category. If another phone has it, sync first"
+    expect run_command("story.txt") == failure(1, "story.txt:3: {message}")
+  })
+}
+
+test "a rule with no word that matching reads ends the run" with scenarios {
+  with_story("phones ann ben\nann rule 'the *' ignore\n", () => {
+    message = "a word that matching reads, and not just punctuation or words such as 'the'"
+    expect run_command("story.txt") == failure(1, "story.txt:2: a rule needs {message}")
+  })
+}

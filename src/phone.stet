@@ -6,6 +6,7 @@ import ./agreement
 import ./history { History, Progress, Run }
 import ./journal { Journal }
 import ./record { Action, Change, Entry, EntryId, Fix, Item, Pair, Purchase, Record, Stamp }
+import ./rules { Rule, RuleId }
 import ./statement { Line }
 
 // A long backlog is sent in pieces, so that a lost message costs little.
@@ -18,8 +19,10 @@ pub type Request =
   | correct(Item, Fix)
   | join(Pair)
   | separate(Pair)
+  | rule(Rule)
+  | forget(RuleId)
 
-pub type Refusal = unknown(Item) | removed(Item)
+pub type Refusal = unknown(Item) | removed(Item) | no_such_rule(RuleId)
 
 pub data Message { from: Text, progress: Progress, runs: List<Run> }
 
@@ -82,6 +85,8 @@ spec fn carries_out(action: Action, request: Request) -> Bool {
     :correct(item, fix) => action == :correct(item, fix)
     :join(pair) => action is :join(join) and join.pair == pair
     :separate(pair) => action == :separate(pair)
+    :rule(rule) => action == :rule(rule)
+    :forget(id) => action == :forget(id)
   }
 }
 
@@ -122,6 +127,11 @@ fn Phone.action_for(self, request: Request) -> Action {
       }
 
       :separate(pair)
+    }
+    :rule(rule) => :rule(rule)
+    :forget(id) => {
+      if not @record.rules.has(id) { fail Refusal.no_such_rule(id) }
+      :forget(id)
     }
   }
 }

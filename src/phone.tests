@@ -1,5 +1,5 @@
 import ./chip { Chip }
-import ./helpers { ann, ben, first, food, visa }
+import ./helpers { ann, ben, first, food, rule, visa }
 import ./journal { Flash, PowerCut }
 import ./matching
 import ./record { LineId }
@@ -241,4 +241,21 @@ test "a pair with a removed half can't be joined, but can be separated for when 
   hers.act(:separate(pair))
   hers.act(:correct(half, :removed(false)))
   expect matching.pair_up(hers.phone.record).by_entry.is_empty()
+}
+
+test "a rule is saved and synced, and can be forgotten once by any phone that has it" {
+  var hers = Handset("ann"), his = Handset("ben")
+  given = rule("tfl", :shop("Tube"))
+  hers.act(:rule(given), now: 1_000_000)
+  expect his.act(:forget(given.id())) fails Refusal.no_such_rule(given.id())
+
+  hers = Handset("ann", hers.flash)
+  exchange(edit hers, edit his)
+  expect his.phone.record.rules.all() == [given]
+
+  his.act(:forget(given.id()), now: 5)
+  his = Handset("ben", his.flash)
+  exchange(edit hers, edit his)
+  expect hers.phone.record.rules.all() == []
+  expect hers.act(:forget(given.id())) fails Refusal.no_such_rule(given.id())
 }

@@ -42,6 +42,8 @@ fn explain(refusal: Refusal, name: Str) -> Text {
     :unknown(item) =>
       "{name}'s phone doesn't have {describe(item)}. If another phone has it, sync first"
     :removed(item) => "{describe(item)} has been removed. Restore it first"
+    :no_such_rule(id) =>
+      "{name}'s phone has no such rule: {id}. If another phone has it, sync first"
   }
 }
 

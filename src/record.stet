@@ -4,6 +4,7 @@
 import bytes { Bytes }
 import shlex
 import time { Date }
+import ./rules { Rule, RuleId, Rules }
 import ./statement { Amount, Line }
 
 // One purchase on a statement. Identical lines are told apart by `nth`, which counts from 1.
@@ -55,6 +56,8 @@ pub type Action =
   | correct(Item, Fix)
   | join(Join)
   | separate(Pair)
+  | rule(Rule)
+  | forget(RuleId)
 
 pub data Change { stamp: Stamp, action: Action }
 
@@ -73,6 +76,7 @@ pub type Record {
   pub readonly newest_line_join: Map<LineId, Stamp> = Map(),
   // What any join of each pair has overridden. The newest join may be from a phone that knew less.
   pub readonly overridden: Set<(Pair, Stamp)> = Set(),
+  pub readonly rules: Rules = Rules(),
 }
   claim every entry, last in @newest_entry_join { last.pair.entry == entry }
   claim every key, kept in @corrections { kept.fix.field() == key.1 }
@@ -164,6 +168,8 @@ pub fn Record.apply(edit self, change: Change) {
     :separate(pair) => {
       @separations.get_or_insert((pair.entry, pair.line.line), Set()).add(change.stamp)
     }
+    :rule(rule) => @rules.add(rule, change.stamp)
+    :forget(id) => @rules.forget(id, change.stamp)
   }
 }
 

@@ -1,9 +1,10 @@
-// Writes a record's totals, matches, doubtful pairs and warnings as text.
+// Writes a record's totals, matches, doubtful pairs, rules and warnings as text.
 import shlex
 import unicode { Align }
 import ./matching { Matches }
 import ./record { Purchase, Record }
 import ./review { Concern }
+import ./rules { RuleId }
 import ./totals { Cents, Counted }
 import ./warnings
 
@@ -31,8 +32,10 @@ pub fn text(record: Record) -> Text {
     ),
   ]
 
-  warned = warning_rows(record)
-  if not warned.is_empty() { sections.push(section("Warnings", warned, [])) }
+  for (title, rows) in [("Rules", rule_rows(record)), ("Warnings", warning_rows(record))] {
+    if not rows.is_empty() { sections.push(section(title, rows, [])) }
+  }
+
   sections.join("\n")
 }
 
@@ -101,6 +104,22 @@ fn explain(concern: Concern) -> Text {
     :taken_by(holder) => "the line matches {holder}, so was this written down twice?"
     :disputed => "one phone joined these while another separated them"
   }
+}
+
+fn rule_rows(record: Record) -> List<Row> {
+  standing = record.rules.all()
+  if standing.is_empty() { return [] }
+
+  var counts = Map<RuleId, Int>()
+  for id in record.lines() {
+    for each in record.rules.fitting(id.line) { counts.increment(each.rule.id()) }
+  }
+
+  standing.map(rule => {
+    count = counts.get(rule.id()) else 0
+    row: Row = ["{rule} ({count} {if count == 1 { "line" } else { "lines" }})"]
+    row
+  })
 }
 
 fn warning_rows(record: Record) -> List<Row> {

@@ -1,4 +1,4 @@
-import ./helpers { ann, ben, first, join, record_of, visa, write }
+import ./helpers { ann, ben, first, join, record_of, rule, visa, write }
 
 test "an empty record has every section" {
   expect text(Record()) == """
@@ -64,4 +64,22 @@ test "the same month in two years has two names and two totals" {
       2028-01  TOTAL  7.00
 
     """
+}
+
+test "a rule's row counts each copy that it fits and that isn't removed, even if it's outranked" {
+  (fuel, shopping) = (visa(5, 40, "TESCO PETROL"), visa(6, 9, "TESCO STORES"))
+  merged = record_of([
+    :rule(rule("Tesco Petrol", :shop("Fuel stop"))),
+    :rule(rule("tesco", :shop("Luigi's"))),
+    :rule(rule("boots", :ignore)),
+    :statement([fuel, shopping, shopping, shopping]),
+    :correct(:line(first(shopping)), :removed(true)),
+  ])
+
+  expect text(merged).cut_text("\n\nRules\n").1
+    == [
+      "  boots ignore (0 lines)\n",
+      "  tesco shop {shlex.quote("Luigi's")} (3 lines)\n",
+      "  'tesco petrol' shop 'Fuel stop' (1 line)\n",
+    ].join("")
 }

@@ -1,4 +1,6 @@
 // Standing rules for what the bank calls things, and which lines they fit.
+import bytes { Bytes }
+import shlex
 import ./record { Stamp }
 import ./statement { Line, words_of }
 
@@ -13,6 +15,23 @@ pub data Rule { words: Words, effect: Effect }
 
 // A rule replaces any older one with the same words and kind.
 pub data RuleId { words: Words, kind: Kind }
+
+Rule is Bytes
+RuleId is Bytes
+
+// A rule is printed as a story gives it, so that it can be pasted from a report.
+pub RuleId is Shown {
+  fn text(self) -> Text { "{shlex.quote(@words.join(" "))} {@kind.name}" }
+}
+
+pub Rule is Shown {
+  fn text(self) -> Text {
+    match @effect {
+      :category(value) | :shop(value) => "{@id()} {shlex.quote(value)}"
+      :ignore => "{@id()}"
+    }
+  }
+}
 
 pub fn Effect.kind(self) -> Kind {
   match self {

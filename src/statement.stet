@@ -18,7 +18,7 @@ pub fn Line.new(card: Str, date: Date, amount: Amount, wording: Str) -> Line {
 }
 
 // Changing the case alone isn't enough, since ß and ẞ have different capitals.
-fn capitals(text: Str) -> Text { tidy(unicode.upper(unicode.fold_full(tidy(text)))) }
+pub fn capitals(text: Str) -> Text { tidy(unicode.upper(unicode.fold_full(tidy(text)))) }
 
 // Returns the text in one normal form, on one line, with a single space between its words.
 pub fn tidy(text: Str) -> Text {

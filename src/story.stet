@@ -4,7 +4,8 @@ import time { Date }
 import unicode
 import ./phone { Request }
 import ./record { EntryId, Fix, Item, LineId, Pair, Purchase }
-import ./statement { Amount, Line, Unreadable, is_in_word, tidy }
+import ./rules { Effect, Kind, Rule, RuleId, Words }
+import ./statement { Amount, Line, Unreadable, capitals, is_in_word, tidy, words_of }
 
 // A phone is identified by its position in `names`.
 pub type Step = sync | on(phone: Size, Deed)
@@ -16,6 +17,7 @@ pub data Story { names: List<Text>, steps: List<NumberedStep> }
 pub data Mistake { line_number: Int, message: Text }
 
 const needs_phones = "a story begins with two or more phones, as in: phones ann ben"
+const readable_word = "a word that matching reads, and not just punctuation or words such as 'the'"
 
 // `statements` has the text of each statement, by its file's name.
 pub fn parse(text: Str, statements: Map<Text, Text>) -> Story {
@@ -82,9 +84,11 @@ fn parse_request(verb: Str, words: [Text], statements: Map<Text, Text>) -> Reque
     "restore" => :correct(parse_item(words), :removed(false))
     "join" => :join(parse_pair(words))
     "separate" => :separate(parse_pair(words))
+    "rule" => :rule(parse_rule(words))
+    "forget" => :forget(parse_rule_id(words))
     else => fail problem(
-      "expected write, import, correct, remove, restore, join or separate, or one of offline, "
-        + "online, crash and report by itself"
+      "expected write, import, correct, remove, restore, join, separate, rule or forget, or one of "
+        + "offline, online, crash and report by itself"
     )
   }
 }
@@ -119,6 +123,37 @@ fn parse_correction(words: [Text]) -> Request {
   }
 
   :correct(item, fix)
+}
+
+fn parse_rule(words: [Text]) -> Rule {
+  effect: Effect = match words {
+    [_, "category", value] => :category(parse_category(value))
+    [_, "ignore"] => :ignore
+    [_, "shop", name] => :shop(parse_shop_name(name))
+    else => fail problem(
+      "expected: rule WORDS category CATEGORY, rule WORDS shop NAME or rule WORDS ignore. "
+        + "Quote any part that has spaces"
+    )
+  }
+
+  Rule { words: parse_rule_words(words[0]), effect }
+}
+
+fn parse_rule_id(words: [Text]) -> RuleId {
+  [text, name] = words else fail problem("expected: forget WORDS KIND")
+  kind = Kind.from_name(name) else fail problem("a rule's kind is category, shop or ignore")
+  RuleId { words: parse_rule_words(text), kind }
+}
+
+// They're read just as a line's wording is, so a rule that quotes the bank always fits.
+fn parse_rule_words(text: Str) -> Words {
+  Words.of(words_of(capitals(text))) else fail problem("a rule needs {readable_word}")
+}
+
+fn parse_shop_name(text: Str) -> Text {
+  name = tidy(text)
+  if words_of(name).is_empty() { fail problem("a shop's name needs {readable_word}") }
+  name
 }
 
 fn parse_pair(words: [Text]) -> Pair {
