@@ -415,3 +415,64 @@ test "a rule with no word that matching reads ends the run" with scenarios {
     expect run_command("story.txt") == failure(1, "story.txt:2: a rule needs {message}")
   })
 }
+
+test "category rules give lines their categories, on any card" with scenarios {
+  text = """
+    phones ann ben
+    ann write 2027-01-04 12.00 gifts Tesco
+    ann import visa january.csv
+    ann correct visa 2027-01-09 8.00 'TESCO STORES 2041' category health
+    ann rule 'Tesco Petrol' category Transport
+    ann rule tesco category groceries
+    ann rule shell category transport
+    ann rule netflix category 'Nights In'
+    ben import amex february.csv
+    """
+
+  january_rows = """
+    2027-01-05,TESCO STORES 2041,12.00
+    2027-01-09,TESCO STORES 2041,8.00
+    2027-01-20,TESCO PETROL 77,40.00
+    2027-01-21,PETROL TESCO,5.00
+    2027-01-22,SHELLFISH BAR,30.00
+    2027-01-23,NETFLIX.COM,10.99
+
+    """
+
+  february_rows = "2027-02-23,Netflix.com,10.99\n"
+  expect_reports(text, [("january.csv", january_rows), ("february.csv", february_rows)], """
+    == On every phone, after syncing ==
+
+    Monthly totals
+      2027-01  gifts           12.00
+      2027-01  groceries        5.00
+      2027-01  health           8.00
+      2027-01  nights in       10.99
+      2027-01  transport       40.00
+      2027-01  uncategorized   30.00
+      2027-01  TOTAL          105.99
+      2027-02  nights in       10.99
+      2027-02  TOTAL           10.99
+
+    Matches
+      ann-1  2027-01-04  12.00  gifts  Tesco  visa 2027-01-05 12.00 'TESCO STORES 2041'
+
+    Unmatched
+      -  2027-01-09   8.00  health         -  visa 2027-01-09 8.00 'TESCO STORES 2041'
+      -  2027-01-20  40.00  transport      -  visa 2027-01-20 40.00 'TESCO PETROL 77'
+      -  2027-01-21   5.00  groceries      -  visa 2027-01-21 5.00 'PETROL TESCO'
+      -  2027-01-22  30.00  uncategorized  -  visa 2027-01-22 30.00 'SHELLFISH BAR'
+      -  2027-01-23  10.99  nights in      -  visa 2027-01-23 10.99 NETFLIX.COM
+      -  2027-02-23  10.99  nights in      -  amex 2027-02-23 10.99 NETFLIX.COM
+
+    Doubtful pairs, counted as two purchases for now
+      none
+
+    Rules
+      netflix category 'nights in' (2 lines)
+      shell category transport (0 lines)
+      tesco category groceries (4 lines)
+      'tesco petrol' category transport (1 line)
+
+    """)
+}

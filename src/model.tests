@@ -3,6 +3,7 @@
 import time
 import ./phone { Request }
 import ./record { EntryId, Item, LineId, Pair, Purchase }
+import ./rules { Rule }
 import ./statement { Amount, Line }
 
 // Deeds are numbered in the order that they were done. `seen` is those that the phone had by then.
@@ -16,6 +17,7 @@ pub data Rows {
   matches: List<Text>,
   unmatched: List<Text>,
   doubts: List<Text>,
+  rules: List<Text>,
   warnings: List<Text>,
 }
 
@@ -40,7 +42,8 @@ pub fn Model.rows(self) -> Rows {
   for id in @lines() {
     if matches.any(each => each.pair.line == id) { continue }
     Line { date, amount, wording, .. } = id.line
-    imported = Purchase { date, amount, category: "uncategorized", shop: wording }
+    category = @ruled(id.line, "category") else "uncategorized"
+    imported = Purchase { date, amount, category, shop: wording }
     purchase = fixed(imported, @corrections([:line(id)]))
     unmatched.push("- {summary(purchase)} - {id}")
     spent.push(purchase)
@@ -51,6 +54,7 @@ pub fn Model.rows(self) -> Rows {
     matches: matched.sorted(),
     unmatched: unmatched.sorted(),
     doubts: @doubt_rows(matches).sorted(),
+    rules: @rule_rows(),
     warnings: @card_rows() + @removal_rows(),
   }
 }
@@ -131,6 +135,53 @@ fn Model.lines(self, removed: Bool = false) -> List<LineId> {
   }
 
   ids.filter(id => @is_removed(:line(id)) == removed).sorted_by(id => (id.line.date, id))
+}
+
+// A rule as a story gives it. An ignore rule's value is empty.
+data PlainRule { words: Text, kind: Text, value: Text }
+
+fn plain(rule: Rule) -> PlainRule {
+  words = rule.words.join(" ")
+  match rule.effect {
+    :category(value) => PlainRule { words, kind: "category", value }
+    :ignore => PlainRule { words, kind: "ignore", value: "" }
+    :shop(value) => PlainRule { words, kind: "shop", value }
+  }
+}
+
+// The rules that stand, oldest first.
+fn Model.rules(self) -> List<PlainRule> {
+  var standing = List<PlainRule>()
+  for deed in @deeds {
+    if deed.request is :rule(given) {
+      new = plain(given)
+      standing.retain(each => each.words != new.words or each.kind != new.kind)
+      standing.push(new)
+    } else if deed.request is :forget(id) {
+      standing.retain(each => each.words != id.words.join(" ") or each.kind != id.kind.name)
+    }
+  }
+
+  standing
+}
+
+fn PlainRule.fits(self, line: Line) -> Bool {
+  " {line.wording.lower_ascii()} ".contains(" {@words} ")
+}
+
+// The value of the rule of this kind that applies to the line.
+fn Model.ruled(self, line: Line, kind: Str) -> Text? {
+  fitting = @rules().filter(rule => rule.kind == kind and rule.fits(line))
+  fitting.sorted_by(rule => rule.words.count(" ")).last().map(rule => copy rule.value)
+}
+
+fn Model.rule_rows(self) -> List<Text> {
+  lines = @lines()
+  @rules().sorted_by(rule => (rule.words, rule.kind)).map(rule => {
+    count = lines.count(id => rule.fits(id.line))
+    value = if rule.kind == "ignore" { "" } else { " {printed(rule.value)}" }
+    "{printed(rule.words)} {rule.kind}{value} ({count.with_noun("line", "lines")})"
+  })
 }
 
 fn Model.separations(self, pair: Pair) -> List<Int> {
@@ -298,8 +349,8 @@ fn Model.card_rows(self) -> List<Text> {
   rows
 }
 
-fn printed(card: Str) -> Text {
-  if card.contains(" ") { "'{card}'" } else { card }
+fn printed(name: Str) -> Text {
+  if name.contains(" ") { "'{name}'" } else { name }
 }
 
 fn Model.removal_rows(self) -> List<Text> {
@@ -328,19 +379,19 @@ fn Model.removal_rows(self) -> List<Text> {
   rows
 }
 
-// Reads a printed report. Only the totals and the warnings keep their order.
+// Reads a printed report. The matches, the unmatched and the doubtful pairs lose their order.
 pub fn rows_of(report: Str) -> Rows {
-  sections = report.split_text("\n\n").map(section => {
-    rows = section.lines()[1..].map(row => row.words().list().join(" "))
-    rows.filter(row => row != "none")
-  })
-
-  [totals, matches, unmatched, doubts, ..] = sections else panic("a report has four sections")
   Rows {
-    totals,
-    matches: matches.sorted(),
-    unmatched: unmatched.sorted(),
-    doubts: doubts.sorted(),
-    warnings: sections[4..].join([]),
+    totals: rows_under("Monthly totals", report),
+    matches: rows_under("Matches", report).sorted(),
+    unmatched: rows_under("Unmatched", report).sorted(),
+    doubts: rows_under("Doubtful pairs", report).sorted(),
+    rules: rows_under("Rules", report),
+    warnings: rows_under("Warnings", report),
   }
+}
+
+fn rows_under(title: Str, report: Str) -> List<Text> {
+  section = report.split_text("\n\n").first_where(each => each.starts_with(title)) else return []
+  section.lines()[1..].map(row => row.words().list().join(" ")).filter(row => row != "none")
 }

@@ -2,13 +2,14 @@
 // from the list of what people asked for, and not by the program's own functions.
 import random { Rng }
 import ./chip { Chip }
-import ./helpers { food, record_after, record_of }
+import ./helpers { food, record_after, record_of, rule }
 import ./journal { Flash }
 import ./matching
 import ./model { Deed, Model }
 import ./phone { Request }
 import ./record { Action, Change, EntryId, Fix, LineId, Pair, Purchase, Record, Stamp }
 import ./review
+import ./rules { Effect }
 import ./statement { Amount, Line }
 import ./totals
 
@@ -18,6 +19,9 @@ const all_amounts: [Amount; 3] = [3.20, 5, -5]
 const all_shops: List<Text> = ["PRET", "TESCO", "TESCO PETROL"]
 const all_cards: List<Text> = ["visa", "amex"]
 const categories = ["home", "work"]
+
+// Some of these overlap, and the last two fit no line.
+const all_rule_words = ["pret", "tesco", "petrol", "tesco petrol", "petrol tesco", "tesc"]
 
 // A history uses few days, amounts and shops, so that its purchases often look alike.
 data Habits { days: List<Int>, amounts: List<Amount>, shops: List<Text>, cards: List<Text> }
@@ -78,6 +82,14 @@ fn Habits.request(self, edit rng: Rng, seen: Record, asked: [Request]) -> Reques
   }
 }
 
+fn rule_request(edit rng: Rng, seen: Record) -> Request {
+  standing = seen.rules.all()
+  if not standing.is_empty() and rng.chance(0.3) { return :forget(pick(edit rng, standing).id()) }
+
+  effects: List<Effect> = [:category(pick(edit rng, ["fun", "nights in"]))]
+  :rule(rule(pick(edit rng, all_rule_words), pick(edit rng, effects)))
+}
+
 fn pair_in(request: Request) -> Pair? {
   if request is :join(pair) | :separate(pair) { pair } else { none }
 }
@@ -107,7 +119,7 @@ fn saved_on(world: Simulation, at: Size, deeds: [Deed]) -> List<Int> {
   })
 }
 
-fn random_run(seed: Int) -> Run {
+fn random_run(seed: Int, has_rules: Bool = false) -> Run {
   var rng = random.new(seed), asked = List<Request>(), written = Map<EntryId, Purchase>()
   names: List<Text> = if rng.chance(0.5) { ["ann", "ben"] } else { ["ann", "ben", "tablet"] }
   habits = random_habits(edit rng)
@@ -122,12 +134,24 @@ fn random_run(seed: Int) -> Run {
       else => {}
     }
 
-    request = habits.request(edit rng, world.record_on(at), asked)
+    request = if has_rules and rng.chance(0.25) {
+      rule_request(edit rng, world.record_on(at))
+    } else {
+      habits.request(edit rng, world.record_on(at), asked)
+    }
+
     started = world.now
-    world.act(at, request) catch Refusal.removed(item) {
-      // The phone crashed before it saved a join, and heard of a removal before the second try.
-      expect request is :join(pair) and pair.halves().has(item)
-      expect asked.has(:correct(item, :removed(true)))
+    world.act(at, request) catch refusal {
+      // The phone crashed before it saved the change. Before the second try, it heard that half of
+      // the pair had been removed, or that the rule had been forgotten.
+      expect match refusal {
+        :removed(item) => request is :join(pair)
+          and pair.halves().has(item)
+          and asked.has(:correct(item, :removed(true)))
+        :no_such_rule(id) => request == :forget(id) and asked.has(request)
+        :unknown(_) => false
+      }
+
       expect world.events.any(event => {
         event.tick >= started and event.phone == names[at] and event.what == :crashed_saving
       })
@@ -198,6 +222,14 @@ test "the rules hold after any history" (seed: Int) { check_rules(random_run(see
 
 // The test above gets only a few seeds in a quick run, and some rules matter in few histories.
 test "the rules hold after each of 300 histories" { check_rules(random_run(each(0..300))) }
+
+test "the rules hold after any history with standing rules" (seed: Int) {
+  check_rules(random_run(seed, has_rules: true))
+}
+
+test "the rules hold after each of 200 histories with standing rules" {
+  check_rules(random_run(each(0..200), has_rules: true))
+}
 
 test "the rules hold when a join is refused on its second try" {
   run = random_run(941)

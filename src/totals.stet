@@ -148,10 +148,15 @@ fn count_line(record: Record, id: LineId) -> Counted {
   claim result.entry is none and result.line == id
   claim shows_corrections(result, record, none) and keeps_line_amount(result, record)
 
+  category = match record.rules.effect_on(id.line, :category) {
+    some(:category(ruled)) => ruled
+    else => "uncategorized"
+  }
+
   imported = Purchase {
     date: id.line.date,
     amount: id.line.amount,
-    category: "uncategorized",
+    category,
     shop: id.line.wording,
   }
 

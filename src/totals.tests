@@ -1,4 +1,4 @@
-import ./helpers { ann, ben, day, first, join, record_of, second, separate, visa, write }
+import ./helpers { ann, ben, day, first, join, record_of, rule, second, separate, visa, write }
 import ./record { Action }
 
 fn sums(actions: [Action]) -> List<Text> {
@@ -66,6 +66,19 @@ test "a join by hand takes the bank's amount, until that's corrected" {
   expect sums(start + [join(ben(1), dinner), fix]) == ["1 food 4000"]
   expect sums(start + [:correct(:line(dinner), :amount(23)), join(ben(1), dinner)])
     == ["1 food 2300"]
+}
+
+test "a category rule yields to an entry and to a corrected category, whichever came first" {
+  ruled: List<Action> = [:rule(rule("tesco", :category("groceries")))]
+  line: Action = :statement([tesco.line])
+  (others, expected): (List<Action>, Text) = each(
+    ([line], "2 groceries 2000"),
+    ([line, :correct(:line(tesco), :amount(5))], "2 groceries 500"),
+    ([line, :correct(:line(tesco), :category("uncategorized"))], "2 uncategorized 2000"),
+    (shopping(), "1 food 2000"),
+  )
+
+  expect sums(each(ruled + others, others + ruled)) == [expected]
 }
 
 test "the largest amounts add up" {
