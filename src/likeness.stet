@@ -1,6 +1,7 @@
 // How much a handwritten entry resembles a statement line.
 import time { DayNumber }
 import ./record { Purchase }
+import ./rules { Rules }
 import ./statement { Amount, Line, words_of }
 
 // A card payment takes up to five days to reach the statement.
@@ -24,8 +25,10 @@ pub fn of_entry(purchase: Purchase) -> Traits {
   }
 }
 
-pub fn of_line(line: Line) -> Traits {
-  Traits { day: line.date.day_number(), amount: line.amount, words: words_of(line.wording) }
+pub fn of_line(line: Line, rules: Rules) -> Traits {
+  var words = words_of(line.wording)
+  if rules.effect_on(line, :shop) is some(:shop(name)) { words.append(words_of(name)) }
+  Traits { day: line.date.day_number(), amount: line.amount, words }
 }
 
 pub type Likeness = same | similar(List<Difference>) | unrelated

@@ -1,17 +1,17 @@
 import text_search
 import unicode
-import ./helpers { food, visa }
+import ./helpers { food, rule, stamp, visa }
 
 fn by_wording(shop: Str, wording: Str) -> Likeness {
-  compare(of_entry(food(4, 9, shop)), of_line(visa(4, 9, wording)))
+  compare(of_entry(food(4, 9, shop)), of_line(visa(4, 9, wording), Rules()))
 }
 
 fn by_delay(days: Int) -> Likeness {
-  compare(of_entry(food(30, 9, "Tesco")), of_line(visa(30 + days, 9, "TESCO")))
+  compare(of_entry(food(30, 9, "Tesco")), of_line(visa(30 + days, 9, "TESCO"), Rules()))
 }
 
 fn by_amount(amount: Amount, wording: Str) -> Likeness {
-  compare(of_entry(food(4, 40, "Luigi's dinner")), of_line(visa(4, amount, wording)))
+  compare(of_entry(food(4, 40, "Luigi's dinner")), of_line(visa(4, amount, wording), Rules()))
 }
 
 test "a shop is recognized in the bank's wording" {
@@ -71,4 +71,15 @@ test "a different amount needs a word in common, and the same sign" {
   expect by_amount(46, "LUIGIS TRATTORIA") == :similar([:amount, :wording])
   expect by_amount(46, "TESCO") == :unrelated
   expect by_amount(-40, "LUIGIS DINNER") == :unrelated
+}
+
+test "a shop rule adds its name's words to the line's, and only the rule that applies does" {
+  var rules = Rules()
+  rules.add(rule("tfl travel", :shop("The Underground")), stamp(1))
+  rules.add(rule("tfl", :shop("Bus")), stamp(2))
+  rules.add(rule("underground", :shop("Club")), stamp(3))
+  line = of_line(visa(4, 9, "TFL TRAVEL CH"), rules)
+  same = each("Underground", "TFL", "TFL underground", "Under")
+  expect compare(of_entry(food(4, 9, same)), line) == :same
+  expect compare(of_entry(food(4, 9, each("Bus", "Club"))), line) == :similar([:wording])
 }

@@ -476,3 +476,52 @@ test "category rules give lines their categories, on any card" with scenarios {
 
     """)
 }
+
+test "shop rules make matches and doubtful pairs, but undo no separation" with scenarios {
+  text = """
+    phones ann ben
+    ann write 2027-01-04 2.80 transport Tube
+    ann write 2027-01-16 2.80 transport Tube
+    ann write 2027-01-25 6.00 groceries Coop
+    ann import visa january.csv
+    ann separate ann-2 visa 2027-01-17 2.80 'TFL TRAVEL CH'
+    ben rule TFL shop Tube
+    ben rule Co-op shop Coop
+    ben rule tube category fun
+    """
+
+  january_rows = """
+    2027-01-05,TFL TRAVEL CH,2.80
+    2027-01-17,TFL TRAVEL CH,2.80
+    2027-01-26,CO-OP GROUP 070,6.50
+
+    """
+
+  expect_reports(text, [("january.csv", january_rows)], """
+    == On every phone, after syncing ==
+
+    Monthly totals
+      2027-01  groceries       6.00
+      2027-01  transport       5.60
+      2027-01  uncategorized   9.30
+      2027-01  TOTAL          20.90
+
+    Matches
+      ann-1  2027-01-04  2.80  transport  Tube  visa 2027-01-05 2.80 'TFL TRAVEL CH'
+
+    Unmatched
+      ann-2  2027-01-16  2.80  transport      Tube
+      -      2027-01-17  2.80  uncategorized  -     visa 2027-01-17 2.80 'TFL TRAVEL CH'
+      ann-3  2027-01-25  6.00  groceries      Coop
+      -      2027-01-26  6.50  uncategorized  -     visa 2027-01-26 6.50 'CO-OP GROUP 070'
+
+    Doubtful pairs, counted as two purchases for now
+      ann-3  2027-01-25  6.00  Coop  visa 2027-01-26 6.50 'CO-OP GROUP 070'  the amounts differ
+
+    Rules
+      'co op' shop Coop (1 line)
+      tfl shop Tube (2 lines)
+      tube category fun (0 lines)
+
+    """)
+}

@@ -33,7 +33,7 @@ pub type Candidates { pub readonly all: List<Candidate> }
 
 pub fn Candidates.new(record: Record, status: Status = :counted) -> Candidates {
   claim every line in result.all { record.has_status(:line(line.id), status) }
-  claim every line in result.all { line.traits == likeness.of_line(line.id.line) }
+  claim every line in result.all { line.traits == likeness.of_line(line.id.line, record.rules) }
   claim every id: LineId {
     if record.has_status(:line(id), status) {
       any line in result.all { line.id == id }
@@ -41,7 +41,9 @@ pub fn Candidates.new(record: Record, status: Status = :counted) -> Candidates {
   }
 
   lines = record.lines(status)
-  Candidates { all: lines.map(id => Candidate { id, traits: likeness.of_line(id.line) }) }
+  Candidates {
+    all: lines.map(id => Candidate { id, traits: likeness.of_line(id.line, record.rules) }),
+  }
 }
 
 // Returns the lines whose dates are close enough for them to resemble the entry.

@@ -1,4 +1,4 @@
-import ./helpers { ann, ben, first, join, record_of, second, separate, visa, write }
+import ./helpers { ann, ben, first, join, record_of, rule, second, separate, visa, write }
 import ./record { Action, Item }
 import ./statement { Line }
 
@@ -87,4 +87,18 @@ test "what's removed, or hasn't arrived yet, matches nothing" {
   expect pairs(joined) == []
   item = each(Item.entry(ann(1)), Item.line(line))
   expect pairs(joined + [:statement([coffee(5)]), :correct(item, :removed(true))]) == []
+}
+
+test "a shop rule makes no match against a separation or a join, whichever came first" {
+  (fare, other) = (first(visa(5, 2.80, "TFL")), first(visa(9, 3, "BUS")))
+  start: List<Action> = [write(ann(1), 4, 2.80, "Tube"), :statement([fare.line, other.line])]
+  ruled: List<Action> = [:rule(rule("tfl", :shop("Tube")))]
+  (by_hand, expected): (List<Action>, List<(EntryId, LineId)>) = each(
+    ([], [(ann(1), fare)]),
+    ([separate(ann(1), fare)], []),
+    ([join(ann(1), other)], [(ann(1), other)]),
+    ([write(ben(1), 4, 3, "Bus"), join(ben(1), fare)], [(ben(1), fare)]),
+  )
+
+  expect pairs(start + each(ruled + by_hand, by_hand + ruled)) == expected
 }

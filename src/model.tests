@@ -175,6 +175,11 @@ fn Model.ruled(self, line: Line, kind: Str) -> Text? {
   fitting.sorted_by(rule => rule.words.count(" ")).last().map(rule => copy rule.value)
 }
 
+// The line as it's compared with an entry.
+fn Model.with_shop(self, line: Line) -> Line {
+  Line { ..line, wording: "{line.wording} {@ruled(line, "shop") else ""}" }
+}
+
 fn Model.rule_rows(self) -> List<Text> {
   lines = @lines()
   @rules().sorted_by(rule => (rule.words, rule.kind)).map(rule => {
@@ -254,7 +259,7 @@ fn Model.matches(self) -> List<Match> {
     for line in lines {
       pair = Pair { entry: entry.key, line }
       if matches.all(each => each.pair.entry != pair.entry and each.pair.line != line)
-          and is_sure(entry.value, line.line)
+          and is_sure(entry.value, @with_shop(line.line))
           and @separations(pair).is_empty() {
         matches.push(Match { pair, is_by_hand: false })
       }
@@ -307,14 +312,14 @@ fn Model.doubt_rows(self, matches: [Match]) -> List<Text> {
 
       if matches.first_where(each => each.pair.line == line) is some(taken) {
         holder = entries[taken.pair.entry]
-        if is_sure(purchase, line.line)
+        if is_sure(purchase, @with_shop(line.line))
             or (holder.date == purchase.date
               and [holder.amount, line.line.amount].has(purchase.amount)) {
           question = "the line matches {taken.pair.entry}, so was this written down twice?"
           doubts.push((pair, question))
         }
-      } else if is_alike(purchase, line.line) {
-        doubts.push((pair, differences(purchase, line.line).join(", and ")))
+      } else if is_alike(purchase, @with_shop(line.line)) {
+        doubts.push((pair, differences(purchase, @with_shop(line.line)).join(", and ")))
       }
     }
   }
@@ -366,7 +371,7 @@ fn Model.removal_rows(self) -> List<Text> {
           and @remover(:line(line)) is some(other)
           and one != other
           and (joined.has(pair)
-            or (@separations(pair).is_empty() and is_alike(entry.value, line.line)))
+            or (@separations(pair).is_empty() and is_alike(entry.value, @with_shop(line.line))))
           and not warned.has((entry.key, line.line)) {
         warned.push((entry.key, line.line))
         rows.push(

@@ -86,7 +86,10 @@ fn rule_request(edit rng: Rng, seen: Record) -> Request {
   standing = seen.rules.all()
   if not standing.is_empty() and rng.chance(0.3) { return :forget(pick(edit rng, standing).id()) }
 
-  effects: List<Effect> = [:category(pick(edit rng, ["fun", "nights in"]))]
+  effects: List<Effect> = [
+    :category(pick(edit rng, ["fun", "nights in"])),
+    :shop(pick(edit rng, all_shops)),
+  ]
   :rule(rule(pick(edit rng, all_rule_words), pick(edit rng, effects)))
 }
 
@@ -280,7 +283,7 @@ fn late_removal(author: Str, item: Item) -> Change {
 }
 
 test "no doubtful purchase vanishes unmentioned when each partner removes a different half" {
-  synced = random_run(each(0..100)).records[0]
+  synced = random_run(each(0..100), has_rules: each(false, true)).records[0]
   matches = matching.pair_up(synced)
   for doubt in review.doubts(synced, matches) {
     Pair { entry, line } = doubt.pair
@@ -305,7 +308,7 @@ test "no doubtful purchase vanishes unmentioned when each partner removes a diff
 // A random history removes too little to raise many warnings.
 test "the report agrees with the model after each phone removes many items" {
   seed = each(0..100)
-  run = random_run(seed)
+  run = random_run(seed, has_rules: each(false, true))
   var rng = random.new(seed), after = copy run.records[0], deeds = run.deeds
   entries = after.entries().map(entry => Item.entry(entry.id))
   for item in entries + after.lines().map(id => Item.line(id)) {

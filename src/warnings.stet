@@ -87,7 +87,8 @@ pub fn missing_purchases(record: Record) -> List<MissingPurchase> {
       if is_open(entry.id, id, record)
           and (is_left_joined(entry.id, id, record)
             or (not was_separated(entry.id, id, record)
-              and compare(of_entry(entry.purchase), of_line(id.line)) != :unrelated)) {
+              and compare(of_entry(entry.purchase), of_line(id.line, record.rules))
+                != :unrelated)) {
         mentions(result, entry.id, id.line)
       }
     }
@@ -103,7 +104,8 @@ pub fn missing_purchases(record: Record) -> List<MissingPurchase> {
         if is_open(done.id, id, record)
             and (is_left_joined(done.id, id, record)
               or (not was_separated(done.id, id, record)
-                and compare(of_entry(done.purchase), of_line(id.line)) != :unrelated)) {
+                and compare(of_entry(done.purchase), of_line(id.line, record.rules))
+                  != :unrelated)) {
           mentions(found, done.id, id.line)
         }
       }

@@ -1,4 +1,4 @@
-import ./helpers { ann, day, first, join, record_after, second, separate, visa, write }
+import ./helpers { ann, day, first, join, record_after, rule, second, separate, visa, write }
 import ./record { Action, Change, Item, Stamp }
 
 // Each action is done on the named phone, after those before it.
@@ -82,4 +82,10 @@ test "a removal that arrives before its item raises no warning yet" {
   ])
 
   expect missing_purchases(early) == []
+}
+
+test "a removed line is compared with its shop rule's words" {
+  renamed = ("ann", Action.correct(:entry(ann(1)), :shop("Dinner")))
+  expect not is_missing_after([renamed])
+  expect is_missing_after([renamed, ("ben", :rule(rule("luigis", :shop("Dinner"))))])
 }
