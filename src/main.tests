@@ -525,3 +525,193 @@ test "shop rules make matches and doubtful pairs, but undo no separation" with s
 
     """)
 }
+
+test "ignore rules leave out the copies that nobody has corrected, restored or joined"
+    with scenarios {
+  text = """
+    phones ann ben
+    ann write 2027-01-03 20.00 home Transfer
+    ann write 2027-01-14 35.00 gifts Flowers
+    ann import visa january.csv
+    ann correct visa 2027-01-14 15.00 TRANSFER category fun
+    ann rule transfer ignore
+    ann rule transfer category savings
+    ann rule 'payment received' ignore
+    ann join ann-2 visa 2027-01-15 35.00 TRANSFER
+    ann restore visa 2027-01-20 50.00 TRANSFER copy 2
+    ann remove visa 2027-01-25 60.00 TRANSFER
+    """
+
+  january_rows = """
+    2027-01-04,TRANSFER,20.00
+    2027-01-14,TRANSFER,15.00
+    2027-01-15,TRANSFER,35.00
+    2027-01-20,TRANSFER,50.00
+    2027-01-20,TRANSFER,50.00
+    2027-01-25,TRANSFER,60.00
+    2027-01-28,PAYMENT RECEIVED - THANK YOU,-250.00
+
+    """
+
+  expect_reports(text, [("january.csv", january_rows)], """
+    == On every phone, after syncing ==
+
+    Monthly totals
+      2027-01  fun       15.00
+      2027-01  gifts     35.00
+      2027-01  home      20.00
+      2027-01  savings   50.00
+      2027-01  TOTAL    120.00
+
+    Matches
+      ann-2  2027-01-14  35.00  gifts  Flowers  visa 2027-01-15 35.00 TRANSFER (by hand)
+
+    Unmatched
+      ann-1  2027-01-03  20.00  home     Transfer
+      -      2027-01-14  15.00  fun      -         visa 2027-01-14 15.00 TRANSFER
+      -      2027-01-20  50.00  savings  -         visa 2027-01-20 50.00 TRANSFER copy 2
+
+    Doubtful pairs, counted as two purchases for now
+      none
+
+    Rules
+      'payment received' ignore (1 line)
+      transfer category savings (5 lines)
+      transfer ignore (5 lines)
+
+    Left out by a rule
+      visa 2027-01-04 20.00 TRANSFER
+      visa 2027-01-20 50.00 TRANSFER
+      visa 2027-01-28 -250.00 'PAYMENT RECEIVED - THANK YOU'
+
+    """)
+}
+
+test "the newest rule or forget stands, after a crash and a sync" with scenarios {
+  text = """
+    phones ann ben
+    ann import visa january.csv
+    ann rule 'Pret a Manger' category food
+    ann rule boots ignore
+    ann rule uber category transport
+    sync
+    ann offline
+    ben offline
+    ann rule 'pret manger' category lunch
+    ben rule 'PRET A MANGER' category coffee
+    ben rule boots ignore
+    ann forget BOOTS ignore
+    ben rule eats category takeaway
+    ann crash
+    ann report
+    """
+
+  january_rows = """
+    2027-01-05,PRET A MANGER,3.20
+    2027-01-06,BOOTS 0871,8.50
+    2027-01-07,UBER *EATS,21.00
+
+    """
+
+  expect_reports(text, [("january.csv", january_rows)], """
+    == On ann's phone, at line 15 ==
+
+    Monthly totals
+      2027-01  lunch           3.20
+      2027-01  transport      21.00
+      2027-01  uncategorized   8.50
+      2027-01  TOTAL          32.70
+
+    Matches
+      none
+
+    Unmatched
+      -  2027-01-05   3.20  lunch          -  visa 2027-01-05 3.20 'PRET A MANGER'
+      -  2027-01-06   8.50  uncategorized  -  visa 2027-01-06 8.50 'BOOTS 0871'
+      -  2027-01-07  21.00  transport      -  visa 2027-01-07 21.00 'UBER *EATS'
+
+    Doubtful pairs, counted as two purchases for now
+      none
+
+    Rules
+      'pret manger' category lunch (1 line)
+      uber category transport (1 line)
+
+    == On every phone, after syncing ==
+
+    Monthly totals
+      2027-01  coffee          3.20
+      2027-01  takeaway       21.00
+      2027-01  uncategorized   8.50
+      2027-01  TOTAL          32.70
+
+    Matches
+      none
+
+    Unmatched
+      -  2027-01-05   3.20  coffee         -  visa 2027-01-05 3.20 'PRET A MANGER'
+      -  2027-01-06   8.50  uncategorized  -  visa 2027-01-06 8.50 'BOOTS 0871'
+      -  2027-01-07  21.00  takeaway       -  visa 2027-01-07 21.00 'UBER *EATS'
+
+    Doubtful pairs, counted as two purchases for now
+      none
+
+    Rules
+      eats category takeaway (1 line)
+      'pret manger' category coffee (1 line)
+      uber category transport (1 line)
+
+    """)
+}
+
+test "a shop rule raises a warning about removals, and an ignore rule ends one about cards"
+    with scenarios {
+  text = """
+    phones ann ben
+    ann write 2027-01-04 2.80 transport Tube
+    ann import visa visa.csv
+    ben import amex amex.csv
+    sync
+    ann remove ann-1
+    ben remove visa 2027-01-05 5.60 'TFL TRAVEL CH'
+    ben rule tfl shop 'Tube  or Bus'
+    ben rule 'payment received' ignore
+    """
+
+  visa_rows = """
+    2027-01-26,PAYMENT RECEIVED,-10.00
+    2027-01-27,PAYMENT RECEIVED,-20.00
+    2027-01-28,PAYMENT RECEIVED,-30.00
+    2027-01-05,TFL TRAVEL CH,5.60
+
+    """
+
+  amex_rows = """
+    2027-01-26,PAYMENT RECEIVED,-10.00
+    2027-01-27,PAYMENT RECEIVED,-20.00
+    2027-01-28,PAYMENT RECEIVED,-30.00
+
+    """
+
+  expect_reports(text, [("visa.csv", visa_rows), ("amex.csv", amex_rows)], """
+    == On every phone, after syncing ==
+
+    {nothing_spent}
+
+    Rules
+      'payment received' ignore (6 lines)
+      tfl shop 'Tube or Bus' (0 lines)
+
+    Left out by a rule
+      amex 2027-01-26 -10.00 'PAYMENT RECEIVED'
+      visa 2027-01-26 -10.00 'PAYMENT RECEIVED'
+      amex 2027-01-27 -20.00 'PAYMENT RECEIVED'
+      visa 2027-01-27 -20.00 'PAYMENT RECEIVED'
+      amex 2027-01-28 -30.00 'PAYMENT RECEIVED'
+      visa 2027-01-28 -30.00 'PAYMENT RECEIVED'
+
+    Warnings
+      ann removed ann-1 and ben removed visa 2027-01-05 5.60 'TFL TRAVEL CH', so is this purchase missing?
+
+    """)
+}

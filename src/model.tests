@@ -18,6 +18,7 @@ pub data Rows {
   unmatched: List<Text>,
   doubts: List<Text>,
   rules: List<Text>,
+  left_out: List<Text>,
   warnings: List<Text>,
 }
 
@@ -55,6 +56,7 @@ pub fn Model.rows(self) -> Rows {
     unmatched: unmatched.sorted(),
     doubts: @doubt_rows(matches).sorted(),
     rules: @rule_rows(),
+    left_out: @imported().filter(id => @is_left_out(id)).map(id => "{id}"),
     warnings: @card_rows() + @removal_rows(),
   }
 }
@@ -124,8 +126,8 @@ fn Model.entries(self, removed: Bool = false) -> Map<EntryId, Purchase> {
   entries
 }
 
-// The lines that count, or else those that are removed, oldest first.
-fn Model.lines(self, removed: Bool = false) -> List<LineId> {
+// The lines that aren't removed, or else those that are, oldest first.
+fn Model.imported(self, removed: Bool = false) -> List<LineId> {
   var ids = List<LineId>()
   for deed in @deeds {
     :statement(lines) = deed.request else continue
@@ -135,6 +137,19 @@ fn Model.lines(self, removed: Bool = false) -> List<LineId> {
   }
 
   ids.filter(id => @is_removed(:line(id)) == removed).sorted_by(id => (id.line.date, id))
+}
+
+// The lines that count, oldest first.
+fn Model.lines(self) -> List<LineId> { @imported().filter(id => not @is_left_out(id)) }
+
+fn Model.is_left_out(self, id: LineId) -> Bool {
+  @ruled(id.line, "ignore") is not none and not @deeds.any(deed => {
+    match deed.request {
+      :correct(item, fix) => item == :line(id) and fix != :removed(true)
+      :join(pair) => pair.line == id
+      else => false
+    }
+  })
 }
 
 // A rule as a story gives it. An ignore rule's value is empty.
@@ -181,7 +196,7 @@ fn Model.with_shop(self, line: Line) -> Line {
 }
 
 fn Model.rule_rows(self) -> List<Text> {
-  lines = @lines()
+  lines = @imported()
   @rules().sorted_by(rule => (rule.words, rule.kind)).map(rule => {
     count = lines.count(id => rule.fits(id.line))
     value = if rule.kind == "ignore" { "" } else { " {printed(rule.value)}" }
@@ -360,7 +375,7 @@ fn printed(name: Str) -> Text {
 
 fn Model.removal_rows(self) -> List<Text> {
   var rows = List<Text>(), warned = List<(EntryId, Line)>()
-  lines = @lines(removed: true)
+  lines = @imported(removed: true)
   joined = @all_latest_joins()
     .filter(((pair, deed)) => not @separations(pair).any(number => number > deed.number))
     .map(((pair, _)) => pair)
@@ -392,6 +407,7 @@ pub fn rows_of(report: Str) -> Rows {
     unmatched: rows_under("Unmatched", report).sorted(),
     doubts: rows_under("Doubtful pairs", report).sorted(),
     rules: rows_under("Rules", report),
+    left_out: rows_under("Left out by a rule", report),
     warnings: rows_under("Warnings", report),
   }
 }

@@ -116,7 +116,7 @@ fn Phone.action_for(self, request: Request) -> Action {
     :join(pair) => {
       for item in pair.halves() {
         if not @record.has(item) { fail Refusal.unknown(item) }
-        if not @record.counts(item) { fail Refusal.removed(item) }
+        if @record.is_removed(item) { fail Refusal.removed(item) }
       }
 
       :join(@record.new_join(pair))

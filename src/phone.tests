@@ -259,3 +259,23 @@ test "a rule is saved and synced, and can be forgotten once by any phone that ha
   expect hers.phone.record.rules.all() == []
   expect hers.act(:forget(given.id())) fails Refusal.no_such_rule(given.id())
 }
+
+test "any step may name a line that's left out" {
+  var hers = Handset("ann")
+  pair = Pair { entry: ann(1), line }
+  hers.act(tesco())
+  hers.act(:statement([line.line]))
+  hers.act(:rule(rule("tesco", :ignore)))
+  expect hers.phone.record.lines(:left_out) == [line]
+
+  (request, status): (Request, record.Status) = each(
+    (:join(pair), :counted),
+    (:separate(pair), :left_out),
+    (:correct(:line(line), :amount(1)), :counted),
+    (:correct(:line(line), :removed(false)), :counted),
+    (:correct(:line(line), :removed(true)), :removed),
+  )
+
+  hers.act(request)
+  expect hers.phone.record.lines(status) == [line]
+}

@@ -57,13 +57,15 @@ fn Habits.statement(self, edit rng: Rng) -> List<Line> {
 
 fn Habits.request(self, edit rng: Rng, seen: Record, asked: [Request]) -> Request {
   kind = rng.below(20)
-  if seen.lines().is_empty() or kind == 0 { return :statement(@statement(edit rng)) }
+  lines = seen.lines() + seen.lines(:left_out)
+  if lines.is_empty() or kind == 0 { return :statement(@statement(edit rng)) }
   if seen.entries().is_empty() or kind <= 4 { return :write(@purchase(edit rng)) }
 
   // People mostly act on the matches that they can see, and on pairs that were acted on before.
   matched = matching.pair_up(seen).by_entry.map((entry, found) => Pair { entry, line: found.line })
-  decided = asked.filter_map(pair_in).filter(pair => pair.halves().all(item => seen.counts(item)))
-  any_pair = Pair { entry: pick(edit rng, seen.entries()).id, line: pick(edit rng, seen.lines()) }
+  decided = asked.filter_map(pair_in)
+    .filter(pair => pair.halves().all(item => seen.has(item) and not seen.is_removed(item)))
+  any_pair = Pair { entry: pick(edit rng, seen.entries()).id, line: pick(edit rng, lines) }
   pair = pick(edit rng, matched + decided + [any_pair])
   item = pick(edit rng, pair.halves())
   other = @purchase(edit rng)
@@ -89,12 +91,21 @@ fn rule_request(edit rng: Rng, seen: Record) -> Request {
   effects: List<Effect> = [
     :category(pick(edit rng, ["fun", "nights in"])),
     :shop(pick(edit rng, all_shops)),
+    :ignore,
   ]
   :rule(rule(pick(edit rng, all_rule_words), pick(edit rng, effects)))
 }
 
 fn pair_in(request: Request) -> Pair? {
   if request is :join(pair) | :separate(pair) { pair } else { none }
+}
+
+fn line_handled_by(request: Request) -> LineId? {
+  match request {
+    :correct(:line(id), _) => id
+    :join(pair) => pair.line
+    else => none
+  }
 }
 
 fn removed_by(request: Request) -> Item? {
@@ -256,13 +267,22 @@ fn check_rules(run: Run) {
   check_no_harm(run)
 }
 
-// These hold whatever the model says: nothing is lost or doubled, no separation is ignored, and a
-// line's corrected amount doesn't slip back to the bank's.
+// These hold whatever the model says: nothing is lost or doubled, no separation is ignored, no
+// rule hides a line that someone handled, and a line's corrected amount doesn't slip back to the
+// bank's.
 fn check_no_harm(run: Run) {
   counted = totals.purchases(run.records[0], matching.pair_up(run.records[0]))
   entries = run.written.keys().filter(id => not run.was_removed(:entry(id)))
   expect counted.filter_map(each => copy each.entry).sorted() == entries.sorted()
-  expect counted.filter_map(each => copy each.line).sorted() == run.expected_lines()
+
+  lines = counted.filter_map(each => copy each.line)
+  left_out = model.rows_of(report.text(run.records[0])).left_out
+  expect (lines.map(id => "{id}") + left_out).sorted()
+    == run.expected_lines().map(id => "{id}").sorted()
+  expect left_out.is_empty() or run.asked.any(request => request is :rule(_))
+  for id in run.asked.filter_map(line_handled_by) {
+    expect lines.has(id) or run.was_removed(:line(id))
+  }
 
   for each in counted {
     if each.entry is some(entry)
@@ -311,7 +331,7 @@ test "the report agrees with the model after each phone removes many items" {
   run = random_run(seed, has_rules: each(false, true))
   var rng = random.new(seed), after = copy run.records[0], deeds = run.deeds
   entries = after.entries().map(entry => Item.entry(entry.id))
-  for item in entries + after.lines().map(id => Item.line(id)) {
+  for item in entries + (after.lines() + after.lines(:left_out)).map(id => Item.line(id)) {
     if rng.chance(0.3) { continue }
     author = pick(edit rng, run.deeds).author
     after.apply(late_removal(author, item))

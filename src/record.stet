@@ -281,8 +281,8 @@ pub fn Record.has(self, item: Item) -> Bool {
   }
 }
 
-// An item belongs in the totals if it was written or imported, and isn't removed.
-pub spec fn Record.should_count(self, item: Item) -> Bool {
+// The item was written or imported, and isn't removed.
+pub spec fn Record.is_present(self, item: Item) -> Bool {
   if @corrections.get((item, :removed)) is some(last) and last.fix is :removed(true) {
     return false
   }
@@ -293,28 +293,54 @@ pub spec fn Record.should_count(self, item: Item) -> Bool {
   }
 }
 
-pub type Status = counted | removed
+// Someone has corrected, removed, restored or joined this copy of the line.
+pub spec fn Record.was_handled(self, id: LineId) -> Bool {
+  @newest_line_join.has(id) or any field: Field { @corrections.has((:line(id), field)) }
+}
+
+// An item that's present belongs in the totals, unless it's a line that a rule leaves out.
+pub spec fn Record.should_count(self, item: Item) -> Bool {
+  @is_present(item)
+    and not (item is :line(id)
+      and @rules.effect_on(id.line, :ignore) is not none
+      and not @was_handled(id))
+}
+
+pub type Status = counted | left_out | removed
 
 // A phone may hear of a removal before it hears of the item, which has no status until then.
 pub spec fn Record.has_status(self, item: Item, status: Status) -> Bool {
   match status {
     :counted => @should_count(item)
-    :removed => @has(item) and not @should_count(item)
+    :left_out => @is_present(item) and not @should_count(item)
+    :removed => @has(item) and not @is_present(item)
   }
 }
 
 pub fn Record.counts(self, item: Item) -> Bool {
   claim result == @should_count(item)
 
-  @has(item) and not @is_removed(item)
+  @has(item) and @status_of(item) == :counted
 }
 
 pub fn Record.is_removed(self, item: Item) -> Bool {
   @corrections.get((item, :removed)) is some(correction) and correction.fix == :removed(true)
 }
 
+// The record never drops a correction or a line's join, and restoring a line is a correction.
+fn Record.is_ignored(self, id: LineId) -> Bool {
+  @rules.effect_on(id.line, :ignore) is not none
+    and not @newest_line_join.has(id)
+    and @corrections_of(:line(id)).is_empty()
+}
+
 fn Record.status_of(self, item: Item) -> Status {
-  if @is_removed(item) { :removed } else { :counted }
+  claim if @has(item) {
+    every status: Status { (result == status) == @has_status(item, status) }
+  }
+
+  if @is_removed(item) { return :removed }
+  if item is :line(id) and @is_ignored(id) { :left_out } else { :counted }
 }
 
 // Returns the phone that last removed the item.

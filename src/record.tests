@@ -1,5 +1,8 @@
 import random
-import ./helpers { ann, first, food, record_after, record_of, second, stamped, visa, write }
+import ./helpers {
+  ann, day, first, food, join, record_after, record_of, rule, second, separate, stamped, visa,
+  write,
+}
 
 test "overlapping statements count each line once, and identical lines stay two" {
   coffee = visa(4, 3.20, "PRET")
@@ -43,4 +46,39 @@ test "each field keeps its newest correction, whatever order they arrive in" (se
   var rng = random.new(seed)
   rng.shuffle(edit changes)
   expect record_after(changes).entries() == [Entry { id: ann(1), purchase: food(4, 23, "Aldi") }]
+}
+
+const transfer = visa(4, 50, "TRANSFER")
+
+// The rule comes before these actions or after them.
+fn ignoring_transfers(by_hand: List<Action>) -> Record {
+  ruled: List<Action> = [:rule(rule("transfer", :ignore))]
+  record_of(each(ruled + by_hand, by_hand + ruled) + [:statement([transfer, transfer])])
+}
+
+test "a rule never leaves out a copy that was ever corrected, restored or joined" {
+  kept = second(transfer)
+  by_hand: List<Action> = each(
+    [:correct(:line(kept), :category("savings"))],
+    [:correct(:line(kept), :amount(50))],
+    [:correct(:line(kept), :date(day(4)))],
+    [:correct(:line(kept), :removed(false))],
+    [:correct(:line(kept), :removed(true)), :correct(:line(kept), :removed(false))],
+    [join(ann(1), kept), separate(ann(1), kept)],
+    [join(ann(1), kept), join(ann(1), first(visa(5, 9, "BUS")))],
+  )
+
+  merged = ignoring_transfers(by_hand)
+  expect merged.lines() == [kept] and merged.lines(:left_out) == [first(transfer)]
+}
+
+test "a removed line isn't left out, and one that was only separated is" {
+  merged = ignoring_transfers([
+    :correct(:line(first(transfer)), :removed(true)),
+    separate(ann(1), second(transfer)),
+  ])
+
+  expect merged.lines() == []
+  expect merged.lines(:removed) == [first(transfer)]
+  expect merged.lines(:left_out) == [second(transfer)]
 }

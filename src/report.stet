@@ -2,7 +2,7 @@
 import shlex
 import unicode { Align }
 import ./matching { Matches }
-import ./record { Purchase, Record }
+import ./record { LineId, Purchase, Record }
 import ./review { Concern }
 import ./rules { RuleId }
 import ./totals { Cents, Counted }
@@ -32,7 +32,14 @@ pub fn text(record: Record) -> Text {
     ),
   ]
 
-  for (title, rows) in [("Rules", rule_rows(record)), ("Warnings", warning_rows(record))] {
+  left_out = record.lines(:left_out)
+  optional = [
+    ("Rules", rule_rows(record, left_out)),
+    ("Left out by a rule", left_out.map(line_row)),
+    ("Warnings", warning_rows(record)),
+  ]
+
+  for (title, rows) in optional {
     if not rows.is_empty() { sections.push(section(title, rows, [])) }
   }
 
@@ -106,12 +113,12 @@ fn explain(concern: Concern) -> Text {
   }
 }
 
-fn rule_rows(record: Record) -> List<Row> {
+fn rule_rows(record: Record, left_out: [LineId]) -> List<Row> {
   standing = record.rules.all()
   if standing.is_empty() { return [] }
 
   var counts = Map<RuleId, Int>()
-  for id in record.lines() {
+  for id in record.lines() + left_out {
     for each in record.rules.fitting(id.line) { counts.increment(each.rule.id()) }
   }
 
@@ -121,6 +128,8 @@ fn rule_rows(record: Record) -> List<Row> {
     row
   })
 }
+
+fn line_row(id: LineId) -> Row { ["{id}"] }
 
 fn warning_rows(record: Record) -> List<Row> {
   var rows = List<Row>()

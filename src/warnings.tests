@@ -89,3 +89,7 @@ test "a removed line is compared with its shop rule's words" {
   expect not is_missing_after([renamed])
   expect is_missing_after([renamed, ("ben", :rule(rule("luigis", :shop("Dinner"))))])
 }
+
+test "an ignore rule doesn't end the warning about a removed line" {
+  expect is_missing_after([("ann", :rule(rule("luigis", :ignore)))])
+}
