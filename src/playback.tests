@@ -121,12 +121,13 @@ data Run {
   deeds: List<Deed>,
   before_sync: List<View>,
   records: List<Record>,
+  changes: List<Change>,
   refusals: Int,
 }
 
 // Returns the numbers of the deeds on a phone, in the order that it saved them.
 fn saved_on(world: Simulation, at: Size, deeds: [Deed]) -> List<Int> {
-  authors = simulation.saved_authors(world, at)
+  authors = simulation.saved_changes(world, at).map(change => change.stamp.author)
   List.filled_by(authors.size, place => {
     earlier = authors[..place].count(author => author == authors[place])
     deeds.filter(deed => deed.author == authors[place])[earlier].number
@@ -197,7 +198,8 @@ fn random_run(seed: Int, has_rules: Bool = false) -> Run {
   }
 
   records = List.filled_by(names.size, at => world.record_on(at))
-  Run { asked, written, deeds, before_sync, records, refusals }
+  changes = simulation.saved_changes(world, 0)
+  Run { asked, written, deeds, before_sync, records, changes, refusals }
 }
 
 fn Run.was_removed(self, item: Item) -> Bool {
@@ -397,4 +399,21 @@ test "a report doesn't depend on the order that changes arrive in" (seed: Int) {
   var changes = copy running.history.by_author["ann"]
   rng.shuffle(edit changes)
   expect report.text(record_after(changes)) == report.text(running.record)
+}
+
+test "a forgotten rule leaves no trace in the report, whatever order the changes arrive in" {
+  seed = each(0..50)
+  run = random_run(seed, has_rules: true)
+  var rng = random.new(seed)
+  for standing in run.records[0].rules.all() {
+    id = standing.id()
+    never_given = run.changes.filter(change => {
+      not (change.action is :rule(given) and given.id() == id) and change.action != :forget(id)
+    })
+
+    forget = Change { stamp: Stamp { time: 1_000_000, author: "ben" }, action: :forget(id) }
+    var forgotten = run.changes + [forget]
+    rng.shuffle(edit forgotten)
+    expect report.text(record_after(forgotten)) == report.text(record_after(never_given))
+  }
 }

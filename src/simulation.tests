@@ -6,11 +6,10 @@ fn shops(edit world: Simulation, at: Size) -> List<Text> {
   world.record_on(at).entries().map(entry => "{entry.id} {entry.purchase.shop}")
 }
 
-// The authors of the changes on a phone's flash, in the order that it saved them.
-pub fn saved_authors(world: Simulation, at: Size) -> List<Text> {
+// The changes on a phone's flash, in the order that it saved them.
+pub fn saved_changes(world: Simulation, at: Size) -> List<record.Change> {
   var flash = copy world.devices[at].flash
-  saved = with Flash = edit flash { journal.open().1 }
-  saved.map(change => change.stamp.author)
+  with Flash = edit flash { journal.open().1 }
 }
 
 test "whatever fails, each entry reaches every phone exactly once" (seed: Int) {

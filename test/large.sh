@@ -42,3 +42,17 @@ cat story.txt mistakes.txt > both.txt
 "$PROGRAM" both.txt ./*.csv --crashes 0 > out
 grep -q '^  the cards amex and visa have 9360 lines in common' out
 test "$(awk '/purchase missing/ { print $3 }' out | uniq | wc -l)" -eq 3120
+
+# With 400 rules, of which 300 begin alike, Tesco's lines are left out and their entries still count.
+awk 'BEGIN {
+  for (n = 0; n < 300; n++) print "ann rule \"tesco " n "\"", n % 2 ? "ignore" : "category other"
+  for (n = 0; n < 97; n++) print "ben rule shop" n, "shop Name" n
+  print "ann rule tfl category transport\nben rule pret shop Coffee\nben rule tesco ignore"
+}' | cat story.txt - > rules.txt
+"$PROGRAM" rules.txt ./*.csv --crashes 0 > out
+awk '$2 == "TOTAL" { total += $3 } END { print total }' out | diff expected -
+test "$(grep -c '^  [a-z]*-[0-9].* visa ' out)" = 6240
+test "$(grep -c '^  visa .*TESCO' out)" = 3120
+test "$(grep -c ' lines)$' out)" = 400
+test "$(grep -c 'uncategorized' out)" = 0
+grep -q '^  pret shop Coffee (6240 lines)$' out
