@@ -4,6 +4,7 @@
 // Every Phone keeps it true, and only one record fits a set of changes.
 import ./history { History }
 import ./record { Change, Entry, Record }
+import ./rules { RuleId }
 import ./statement { Line }
 
 pub spec fn is_record_of(record: Record, history: History) -> Bool {
@@ -14,6 +15,7 @@ pub spec fn is_record_of(record: Record, history: History) -> Bool {
     and has_entry_joins_of(record, history)
     and has_line_joins_of(record, history)
     and has_overrides_of(record, history)
+    and has_rules_of(record, history)
 }
 
 pub spec fn has_entries_of(record: Record, history: History) -> Bool {
@@ -144,6 +146,22 @@ pub spec fn has_overrides_of(record: Record, history: History) -> Bool {
   none_left_out and none_made_up
 }
 
+pub spec fn has_rules_of(record: Record, history: History) -> Bool {
+  none_left_out = every change: Change {
+    if history.has(change) and change.decision() is some((id, _)) {
+      record.rules.decision_on(id) is some(kept) and kept.stamp >= change.stamp
+    }
+  }
+
+  none_made_up = every id: RuleId {
+    if record.rules.decision_on(id) is some(kept) {
+      any change: Change { history.has(change) and change.decision() == (id, kept) }
+    }
+  }
+
+  none_left_out and none_made_up
+}
+
 // No two changes have one stamp, or write one entry.
 pub spec fn has_no_clash(history: History) -> Bool {
   every a: Change {
@@ -169,4 +187,7 @@ pub proof fn only_one_record_fits(a: Record, b: Record, of_a: History, of_b: His
   prove a.newest_entry_join == b.newest_entry_join
   prove a.newest_line_join == b.newest_line_join
   prove a.overridden == b.overridden
+  prove every id: RuleId { a.rules.decision_on(id) == b.rules.decision_on(id) }
+
+  rules.same_decisions_same_rules(a.rules, b.rules)
 }

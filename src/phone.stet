@@ -5,7 +5,7 @@
 import ./agreement
 import ./history { History, Progress, Run }
 import ./journal { Journal }
-import ./record { Action, Change, Entry, EntryId, Fix, Item, Pair, Purchase, Record, Stamp }
+import ./record { Action, Change, Entry, EntryId, Fix, Item, LineId, Pair, Purchase, Record, Stamp }
 import ./rules { Rule, RuleId }
 import ./statement { Line }
 
@@ -220,6 +220,7 @@ fn Phone.learn(edit self, change: Change) {
   prove agreement.has_entry_joins_of(@record, @history)
   prove agreement.has_line_joins_of(@record, @history)
   prove agreement.has_overrides_of(@record, @history)
+  prove agreement.has_rules_of(@record, @history)
   @newest_time = max(@newest_time, change.stamp.time)
   if change.action is :write(entry) and entry.id.author == @name {
     @last_entry_number = max(@last_entry_number, entry.id.number)
@@ -234,4 +235,12 @@ pub proof fn same_changes_same_record(a: Phone, b: Phone) {
   claim a.record == b.record
 
   agreement.only_one_record_fits(a.record, b.record, a.history, b.history)
+}
+
+// Whatever rules a phone has, none leaves out a line that anyone has corrected, restored or joined.
+pub proof fn no_rule_hides_a_handled_line(phone: Phone, change: Change, id: LineId) {
+  require phone.history.has(change)
+  require (change.action is :correct(:line(corrected), _) and corrected == id)
+    or (change.action is :join(join) and join.pair.line == id)
+  claim phone.record.should_count(:line(id)) == phone.record.is_present(:line(id))
 }

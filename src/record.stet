@@ -4,7 +4,7 @@
 import bytes { Bytes }
 import shlex
 import time { Date }
-import ./rules { Rule, RuleId, Rules }
+import ./rules { Decision, Rule, RuleId, Rules }
 import ./statement { Amount, Line }
 
 // One purchase on a statement. Identical lines are told apart by `nth`, which counts from 1.
@@ -60,6 +60,14 @@ pub type Action =
   | forget(RuleId)
 
 pub data Change { stamp: Stamp, action: Action }
+
+pub spec fn Change.decision(self) -> (RuleId, Decision)? {
+  match @action {
+    :rule(rule) => (rule.id(), Decision { stamp: @stamp, effect: rule.effect })
+    :forget(id) => (id, Decision { stamp: @stamp, effect: none })
+    else => none
+  }
+}
 
 EntryId is Bytes
 LineId is Bytes
@@ -153,6 +161,13 @@ pub fn Record.apply(edit self, change: Change) {
     @overridden.has(key)
       == ((old @overridden).has(key)
         or (change.action is :join(join) and join.pair == key.0 and join.overrides.has(key.1)))
+  }
+
+  // For the same words and kind, the newest rule or forget stands.
+  claim if change.decision() is some((id, decision)) {
+    @rules.follows(old @rules, id, decision)
+  } else {
+    identical(@rules, old @rules)
   }
 
   match change.action {
@@ -254,10 +269,14 @@ pub spec fn Purchase.respects(self, correction: Correction, others: [Correction]
 // Where two corrections are to the same field, the newer one wins.
 pub fn Purchase.corrected(take self, corrections: [Correction]) -> Purchase {
   claim every correction in corrections { result.respects(correction, corrections) }
+  claim result.category == (old self).category
+    or any correction in corrections { correction.fix is :category(_) }
 
   oldest_first = corrections.sorted_by(each => each.stamp)
   for at, correction in oldest_first {
     invariant every done in oldest_first[..at] { @respects(done, oldest_first[..at]) }
+    invariant @category == (old self).category
+      or any done in oldest_first[..at] { done.fix is :category(_) }
 
     match correction.fix {
       :date(date) => @date = date

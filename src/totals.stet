@@ -45,6 +45,16 @@ spec fn keeps_line_amount(each: Counted, record: Record) -> Bool {
   each.purchase.shows(on_line.fix) or each.purchase.amount != id.line.amount
 }
 
+// A line with no entry and no corrected category has its rule's, if there's one.
+spec fn shows_ruled_category(each: Counted, record: Record) -> Bool {
+  id = each.line else return true
+  if each.entry is not none or record.corrections.has((:line(id), :category)) { return true }
+  match record.rules.effect_on(id.line, :category) {
+    some(effect) => effect == :category(each.purchase.category)
+    none => each.purchase.category == "uncategorized"
+  }
+}
+
 // Returns the entries' purchases, and then those of the lines that have no entry.
 pub fn purchases(record: Record, matches: Matches) -> List<Counted> {
   proved require matches.all_count_in(record)
@@ -76,6 +86,7 @@ pub fn purchases(record: Record, matches: Matches) -> List<Counted> {
   }
 
   claim every each in result { keeps_line_amount(each, record) }
+  claim every each in result { shows_ruled_category(each, record) }
 
   entries = record.entries()
   written = entries.map(entry => count_entry(record, entry, matches.by_entry.get(entry.id)))
@@ -99,6 +110,14 @@ pub fn purchases(record: Record, matches: Matches) -> List<Counted> {
   }
 
   written + imported
+}
+
+// Whatever the rules are, a line that isn't removed is counted once, or else left out once.
+pub proof fn no_line_vanishes(record: Record, matches: Matches, id: LineId) {
+  require matches.all_count_in(record)
+  claim purchases(record, matches).count(each => each.line == id)
+      + record.lines(:left_out).count(line => line == id)
+    == Int(record.is_present(:line(id)))
 }
 
 fn count_entry(record: Record, entry: Entry, found: Match?) -> Counted {
@@ -147,6 +166,7 @@ fn count_entry(record: Record, entry: Entry, found: Match?) -> Counted {
 fn count_line(record: Record, id: LineId) -> Counted {
   claim result.entry is none and result.line == id
   claim shows_corrections(result, record, none) and keeps_line_amount(result, record)
+  claim shows_ruled_category(result, record)
 
   category = match record.rules.effect_on(id.line, :category) {
     some(:category(ruled)) => ruled
