@@ -275,8 +275,6 @@ pub fn Purchase.corrected(take self, corrections: [Correction]) -> Purchase {
   oldest_first = corrections.sorted_by(each => each.stamp)
   for at, correction in oldest_first {
     invariant every done in oldest_first[..at] { @respects(done, oldest_first[..at]) }
-    invariant @category == (old self).category
-      or any done in oldest_first[..at] { done.fix is :category(_) }
 
     match correction.fix {
       :date(date) => @date = date

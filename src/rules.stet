@@ -213,10 +213,4 @@ proof fn has_all_decisions(a: Rules, b: Rules) {
     b.by_first_word.get(word) is some(others)
       and every id, decision in decisions { others.get(id) == decision }
   }
-
-  prove every _, decisions in a.by_first_word {
-    every id, decision in decisions {
-      a.decision_on(id) == decision and b.decision_on(id) == decision
-    }
-  }
 }

@@ -180,7 +180,15 @@ fn count_line(record: Record, id: LineId) -> Counted {
     shop: id.line.wording,
   }
 
-  Counted { entry: none, line: id, purchase: imported.corrected(record.corrections_of(:line(id))) }
+  corrections = record.corrections_of(:line(id))
+  purchase = imported.corrected(corrections)
+  prove every field: Field {
+    if record.corrections.get((:line(id), field)) is some(kept) {
+      corrections.has(kept) and purchase.respects(kept, corrections) and purchase.shows(kept.fix)
+    }
+  }
+
+  Counted { entry: none, line: id, purchase }
 }
 
 // The sums are wider than an Amount, so that no amounts are too large to add up.
