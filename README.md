@@ -4,7 +4,7 @@ Two partners log their spending offline, and each sometimes imports the same car
 phones merge it all into one record, counting a purchase once and keeping lookalikes apart. This
 command plays a *story* of what each person does, on simulated phones that crash and a network that
 loses, repeats and reorders messages. It prints monthly category totals, the matches made, the
-doubtful pairs to review and any warnings.
+doubtful pairs to review, and any rules and warnings.
 
     stet build
     tmp/main example/story.txt example/*.csv
@@ -26,6 +26,8 @@ comments work as in a shell. At its end, every phone goes online and syncs.
 | `ann correct ITEM category fun` | Corrects the `category`, `amount` or `date`, or an entry's `shop`. |
 | `ann remove ITEM`, `ann restore ITEM` | Takes an item out of the totals, or puts it back. |
 | `ann join ENTRY LINE`, `ann separate ENTRY LINE` | Says that the two are one purchase, or that they aren't. |
+| `ann rule WORDS category fun`, `ann rule WORDS shop Tube`, `ann rule WORDS ignore` | Gives a standing [rule](#rules). |
+| `ann forget WORDS KIND` | Forgets the `category`, `shop` or `ignore` rule for those words. |
 | `ann offline`, `ann online`, `ann crash` | Does that to Ann's phone. |
 | `ann report` | Prints what Ann's phone shows at this point. |
 | `sync` | Waits until the phones that are online agree. Use it before acting on another phone's item. |
@@ -49,14 +51,43 @@ order and among any others. Spending is positive, and refunds are negative.
 [NOTES.md](NOTES.md) has the finer points. A phone's rules are in src/phone.stet: it saves each change
 to a journal, and then swaps changes with the others. Matches are worked out afresh, and never synced.
 
+## Rules
+A rule mends a shop once, for every card, and for lines that are imported earlier or later.
+
+    ann rule netflix category fun
+    ann rule tfl shop Tube
+    ben rule 'payment received' ignore
+    ann forget tfl shop
+
+A rule fits a line if the bank's wording has its words, whole, together and in order. Words are read
+as in matching, so `Co-op` is `co op` and `Pret a Manger` is `pret manger`, but `shell` doesn't fit
+SHELLFISH. The three kinds work independently. If several of one kind fit, the one with most words
+applies, and then the newest.
+- **`category`** gives a line its category, unless it matches an entry or its category was corrected.
+- **`shop`** adds the name's words to the line's, for matches, doubtful pairs and warnings. So an entry
+  for Tube matches TFL TRAVEL CH. The line is printed and named as before.
+- **`ignore`** leaves a line out of the totals, Matches, Unmatched, the doubtful pairs and the warning
+  about cards. An entry that it would have matched still counts. It never leaves out a copy that
+  anyone has ever corrected, restored or joined, so `restore` brings one back. Any step may name a
+  line that's left out.
+
+Rules are saved and synced like corrections. For the same words and kind, the newest `rule` or `forget`
+stands. It's a mistake to forget a rule that the phone doesn't have, to give words or a shop's name
+with no word that matching reads, or to give a blank category.
+
+The report lists the rules under `Rules`, by their words and then their kinds. Each has a count of the
+lines that it fits and that aren't removed, even where something outranks it. `Left out by a rule` then
+lists the ignored lines, oldest first, apart from removed ones. Each section is printed only if it has
+rows.
+
 ## Warnings
 A report ends with a `Warnings` section if there's a sign that the totals are wrong. A warning changes
 no total, match or doubtful pair, and the exit code is still 0.
 - **"Are they one card?"** Two cards have three or more lines in common, by date, amount and wording.
   A statement doesn't say which card it's for, so both partners have to use one name, or its lines
-  count twice. Removed lines are left out, and identical lines count as many times as the card with
-  fewer of them has them. This is only a hint: two real cards can raise it, and a smaller overlap
-  raises none. These come first, in order of the cards' names.
+  count twice. Removed and ignored lines are left out, and identical lines count as many times as
+  the card with fewer of them has them. This is only a hint: two real cards can raise it, and a
+  smaller overlap raises none. These come first, in order of the cards' names.
 - **"Is this purchase missing?"** An entry and a line were last removed on different phones, and they
   may be one purchase. Either they were last joined by hand to each other and haven't been separated
   since, or nobody has ever separated them and their dates, amounts and words would make them a match
@@ -67,12 +98,13 @@ no total, match or doubtful pair, and the exit code is still 0.
 ## What's proved and what's tested
 Proved, with where each proof stops:
 - **Requests.** The change that a phone makes is the one that was asked for, with the same purchase,
-  lines, correction or pair. Which requests it refuses is only tested.
+  lines, correction, pair or rule. Which requests it refuses is only tested.
 - **Imports.** An import raises a line's count to the number of times that it's in that statement,
   if that's more, and nothing else changes the count. Reading statements, and ignoring their case
   and spacing, are only tested.
 - **Counting once.** Each entry, and each counted copy of a line, is in exactly one purchase, or in
-  none if it's removed. There are no other purchases.
+  none if it's removed or left out by a rule. There are no other purchases. A line that isn't removed
+  is either counted once or among the left-out lines once. Printing that list is only tested.
 - **Matches.** An entry matches at most one line, and a line at most one entry. Finding the right
   matches is only tested.
 - **Separations.** A phone's record never forgets a separation, and the pair is never matched
@@ -83,21 +115,30 @@ Proved, with where each proof stops:
   same item. A purchase shows the newer of its entry's and its line's, leaving out a correction to
   the entry's amount that a join by hand overrides, or that only repeats the bank's. So once a line's
   amount is corrected, its purchase goes back to the bank's amount only if the line is corrected to
-  that. Which correction a join overrides, and the fields that nobody corrected, are only tested.
+  that. Which correction a join overrides is only tested, and so are the fields that nobody corrected,
+  apart from the category of a line with no entry.
+- **Rules.** For the same words and kind, the newest `rule` or `forget` stands. Of the standing rules of
+  a kind whose words a line has, whole, together and in order, the one with most words applies, and
+  then the newest. A line with no entry and no corrected category has that category rule's category,
+  or else is uncategorized. A line is left out just when an ignore rule fits it, it isn't removed, and
+  nobody has corrected, restored or joined that copy. What's proved here of corrections and separations
+  holds whatever the rules are. Only tested: how text is split into words, what a shop rule adds, the
+  report's list of rules, and that a forgotten rule leaves the whole report as if it had never been.
 - **Totals.** Each category's monthly total is the sum of its purchases. The TOTAL rows and the
   printing are only tested.
-- **Doubtful pairs.** None has a removed half, and a separated pair is listed only as disputed.
+- **Doubtful pairs.** None has a removed or left-out half, and a separated pair is listed only as disputed.
   Finding the right ones is only tested.
-- **Warnings.** A warning about removals names an entry and a line that were never separated, and the
-  two different phones that last removed them. Every such pair that's alike gets a warning, about that
-  line or an identical one. What counts as alike, that a pair that isn't alike gets none, which copy
-  is named, the order, the printing and all of the warning about cards are only tested.
+- **Warnings.** A warning about removals names an entry and a line, and the two different phones that
+  last removed them. The two were never separated, or were last joined to each other and haven't been
+  separated since. Every pair of the first kind that's alike, and every pair of the second, gets a
+  warning, about that line or an identical one. What counts as alike, that any other pair gets none,
+  which copy is named, the order, the printing and all of the warning about cards are only tested.
 - **Stamps.** A change is newer than all that its phone has, whatever the clock says, and a new
   entry gets a number that the phone doesn't have.
 - **Syncing.** A phone takes in a change only once it has written that change to its flash, and the
   flash has reported it saved. A message that's late, repeated or out of order never makes it lose,
   double or skip one. That every change arrives in the end is only tested.
-- **Agreeing.** Phones with the same changes have the same record, in whatever order they came. This
+- **Agreeing.** Phones with the same changes have the same record and rules, in any order of arrival. This
   assumes that no two changes share a stamp or an entry's number, which follows from the rule for
   stamps so long as a phone gets back all that it saved. That the same record prints the same report,
   with the same warnings, is tested, and checked at the end of every run.
@@ -113,3 +154,4 @@ only by examples.
 
 Ten years of spending (9,360 entries and 12,480 lines) plays in half a second with `--crashes 0`, and
 in about 13 seconds by default, since a phone rereads its journal after each of some 600 crashes.
+With 400 rules, it plays in under a second with `--crashes 0`.
