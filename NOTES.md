@@ -1,7 +1,9 @@
 # Notes
 
 ## Open questions
-None.
+- **Should separating a line keep an ignore rule from leaving it out?** Rule 9 names separations, but
+  `ignore` spares only a copy that was corrected, restored or joined, and the program follows that. The
+  separation still holds, the line is listed as left out, and `restore` brings it back.
 
 ## Rules that must always hold
 1. A statement line counts once, however many overlapping statements we import, on either phone.
@@ -51,8 +53,8 @@ None.
   repayment is a line like any other, and lowers the totals unless it's removed or left out by a rule.
 - A rule's words, its category and its shop's name are one word of the story each, so they're quoted
   if they have spaces. Only the bank's wording can fit a rule, and not what a shop rule adds.
-- Separating a line from an entry keeps a shop rule from matching them. It doesn't keep an ignore rule
-  from leaving the line out, and nor does correcting the entry that the line matched.
+- Separating a line from an entry keeps a shop rule from matching them.
+- Correcting an entry doesn't keep an ignore rule from leaving out the line that it matched.
 - Giving a rule again makes it the newest. A rule that's already forgotten can't be forgotten again.
 - A spare entry is listed for review if it would have matched a line that's taken, or if it has the
   date of the entry that took a nearby one, and that entry's amount or the line's. Identical lines
