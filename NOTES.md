@@ -1,9 +1,11 @@
 # Notes
 
 ## Open questions
-- **Should separating a line keep an ignore rule from leaving it out?** Rule 9 names separations, but
-  `ignore` spares only a copy that was corrected, restored or joined, and the program follows that. The
-  separation still holds, the line is listed as left out, and `restore` brings it back.
+- **Should a tip be added to an entry whose amount we corrected?** A match with a tip counts for what
+  the bank charged, but rules 4 and 9 say that no import or rule undoes a correction, and the program
+  keeps those. So if 64.00 is corrected to 40.00 and the bank shows 46.00, the two match `(with tip)`
+  and count for 40.00. As in any match, that also replaces an older correction to the line's amount.
+  Joining the pair by hand, or correcting either half to 46.00, brings in the tip.
 
 ## Rules that must always hold
 1. A statement line counts once, however many overlapping statements we import, on either phone.
@@ -17,11 +19,14 @@
    phones have synced they show the same report, with the same warnings.
 7. What we set a line's amount to isn't undone by someone bringing its entry into line with the bank.
 8. If we each remove a different half of a doubtful pair, the report says so. The exception is a spare
-   entry that's nothing like its line, where the entry that was joined to the line still counts.
+   entry that's nothing like its line, where the entry that was joined to the line, by hand or with
+   a tip, still counts.
 9. What one of us corrects, restores, joins or separates by hand outranks every rule, whichever came
    first.
 10. Once a rule is forgotten, the report is as if there had never been one for those words and that
     kind.
+11. A tip rule never ends or changes a match that there would be without it.
+12. In a match marked `(with tip)`, the bank charged more than the entry, by at most a quarter.
 
 ## Other rules
 - Statements cover whole days. If two split a day, and each holds one of two identical purchases,
@@ -54,12 +59,16 @@
 - A rule's words, its category and its shop's name are one word of the story each, so they're quoted
   if they have spaces. Only the bank's wording can fit a rule, and not what a shop rule adds.
 - Separating a line from an entry keeps a shop rule from matching them.
+- Separating only says that two things are different purchases, so an ignore rule may still leave
+  that line out.
+- A tip is measured from the entry as corrected to the line as the bank printed it. A separated pair
+  is never matched with a tip.
 - Correcting an entry doesn't keep an ignore rule from leaving out the line that it matched.
 - Giving a rule again makes it the newest. A rule that's already forgotten can't be forgotten again.
-- A spare entry is listed for review if it would have matched a line that's taken, or if it has the
-  date of the entry that took a nearby one, and that entry's amount or the line's. Identical lines
-  raise one question. No other spare entry is listed: not one for cash, or one that's only like the
-  taken line, as 40.00 before a tip is like 46.00.
+- A spare entry is listed for review if it would have matched a line that's taken, with or without a
+  tip, or if it has the date of the entry that took a nearby one, and that entry's amount or the
+  line's. Identical lines raise one question. No other spare entry is listed: not one for cash, or
+  one that's only like the taken line, as 40.00 is like 46.00 where no tip rule fits.
 - A refund is never matched with a payment automatically, or listed as doubtful with one, unless
   someone has joined the two kinds by hand.
 - Matching ignores case, accents, apostrophes and the words a, and, at, of and the. A word of four or
