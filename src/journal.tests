@@ -1,6 +1,7 @@
 import codec
 import ./chip { Chip }
-import ./helpers { ann, first, join, separate, stamped, visa, write }
+import ./helpers { ann, first, join, rule, separate, stamped, visa, write }
+import ./record { Action }
 
 test "a journal returns what was saved" (batches: List<List<Change>>) with Flash = Chip() {
   var journal = open().0
@@ -56,4 +57,19 @@ test "a journal from before there were rules still opens" with Flash = Chip() {
     separate(ann(1), line),
     join(ann(1), line, [3]),
   ])
+}
+
+test "a journal from before there were tip rules still opens" with Flash = Chip() {
+  hex = """
+    e2c8701900000000000000aba602c60d9bea82d8c62cf50043616e6ec1fdbc823ae33df6c15e8d4366756e61
+    4374666c82d8c62cf50143616e6ec1fdbc823ae33df6c07c66614374666c82d8c62cf50243616e6ec1fdbc82
+    3ae33df6c1ee484454756265614374666c82d8c62cf50343616e6ec1401982503b3df6c05e8d614374666c82
+    d8c62cf50443616e6ec1401982503b3df6c07c66614374666c82d8c62cf50543616e6ec1401982503b3df6c0
+    ee48614374666c
+    """
+
+  _ = Flash.write(0, codec.from_hex(hex.replace("\n", "")) else panic("this is hex"))
+  given = [rule("tfl", :category("fun")), rule("tfl", :ignore), rule("tfl", :shop("Tube"))]
+  expect open().1
+    == stamped(given.map(each => Action.rule(each)) + given.map(each => Action.forget(each.id())))
 }

@@ -715,3 +715,19 @@ test "a shop rule raises a warning about removals, and an ignore rule ends one a
 
     """)
 }
+
+test "forgetting a tip rule where there's only another kind ends the run" with scenarios {
+  with_story("phones ann ben\nann rule luigis shop Dinner\nann forget luigis tip\n", () => {
+    message = "ann's phone has no such rule: luigis tip. If another phone has it, sync first"
+    expect run_command("story.txt") == failure(1, "story.txt:3: {message}")
+  })
+}
+
+test "giving a tip rule a value ends the run" with scenarios {
+  with_story("phones ann ben\nann rule luigis tip\nann rule luigis tip 20\n", () => {
+    forms =
+      "rule WORDS category CATEGORY, rule WORDS shop NAME, rule WORDS ignore or rule WORDS tip"
+    expect run_command("story.txt")
+      == failure(1, "story.txt:3: expected: {forms}. Quote any part that has spaces")
+  })
+}

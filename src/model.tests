@@ -152,7 +152,7 @@ fn Model.is_left_out(self, id: LineId) -> Bool {
   })
 }
 
-// A rule as a story gives it. An ignore rule's value is empty.
+// A rule as a story gives it. An ignore or tip rule's value is empty.
 data PlainRule { words: Text, kind: Text, value: Text }
 
 fn plain(rule: Rule) -> PlainRule {
@@ -161,6 +161,7 @@ fn plain(rule: Rule) -> PlainRule {
     :category(value) => PlainRule { words, kind: "category", value }
     :ignore => PlainRule { words, kind: "ignore", value: "" }
     :shop(value) => PlainRule { words, kind: "shop", value }
+    :tip => PlainRule { words, kind: "tip", value: "" }
   }
 }
 
@@ -199,7 +200,7 @@ fn Model.rule_rows(self) -> List<Text> {
   lines = @imported()
   @rules().sorted_by(rule => (rule.words, rule.kind)).map(rule => {
     count = lines.count(id => rule.fits(id.line))
-    value = if rule.kind == "ignore" { "" } else { " {printed(rule.value)}" }
+    value = if rule.kind is "ignore" | "tip" { "" } else { " {printed(rule.value)}" }
     "{printed(rule.words)} {rule.kind}{value} ({count.with_noun("line", "lines")})"
   })
 }

@@ -72,6 +72,7 @@ test "a rule's row counts each copy that it fits and that isn't removed, even if
     :rule(rule("Tesco Petrol", :shop("Fuel stop"))),
     :rule(rule("tesco", :shop("Luigi's"))),
     :rule(rule("boots", :ignore)),
+    :rule(rule("tesco", :tip)),
     :statement([fuel, shopping, shopping, shopping]),
     :correct(:line(first(shopping)), :removed(true)),
   ])
@@ -80,6 +81,7 @@ test "a rule's row counts each copy that it fits and that isn't removed, even if
     == [
       "  boots ignore (0 lines)\n",
       "  tesco shop {shlex.quote("Luigi's")} (3 lines)\n",
+      "  tesco tip (3 lines)\n",
       "  'tesco petrol' shop 'Fuel stop' (1 line)\n",
     ].join("")
 }

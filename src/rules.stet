@@ -8,8 +8,8 @@ import ./statement { Line, words_of }
 pub type Words = List<Text> where it.size > 0
 
 // A report lists the kinds in this order.
-pub type Kind = category | ignore | shop
-pub type Effect = category(Text) | ignore | shop(Text)
+pub type Kind = category | ignore | shop | tip
+pub type Effect = category(Text) | ignore | shop(Text) | tip
 
 pub data Rule { words: Words, effect: Effect }
 
@@ -28,19 +28,23 @@ pub Rule is Shown {
   fn text(self) -> Text {
     match @effect {
       :category(value) | :shop(value) => "{@id()} {shlex.quote(value)}"
-      :ignore => "{@id()}"
+      :ignore | :tip => "{@id()}"
     }
   }
 }
 
 pub fn Effect.kind(self) -> Kind {
   // The claims about rules call this, and would miss one kind replacing another.
-  claim (self, result) is (:category(_), :category) | (:ignore, :ignore) | (:shop(_), :shop)
+  claim (self, result) is (:category(_), :category)
+    | (:ignore, :ignore)
+    | (:shop(_), :shop)
+    | (:tip, :tip)
 
   match self {
     :category(_) => :category
     :ignore => :ignore
     :shop(_) => :shop
+    :tip => :tip
   }
 }
 

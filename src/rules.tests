@@ -70,12 +70,13 @@ test "the newest rule or forget stands, whatever order they arrive in" (seed: In
   expect rules.all().size == Int(last is not none)
 }
 
-test "rules are listed by their words, and then as category, ignore and shop" {
+test "rules are listed by their words, and then as category, ignore, shop and tip" {
   in_order = [
     rule("co", :shop("A")),
     rule("co op", :category("z")),
     rule("co op", :ignore),
     rule("co op", :shop("A")),
+    rule("co op", :tip),
     rule("coffee", :category("a")),
   ]
 

@@ -130,9 +130,10 @@ fn parse_rule(words: [Text]) -> Rule {
     [_, "category", value] => :category(parse_category(value))
     [_, "ignore"] => :ignore
     [_, "shop", name] => :shop(parse_shop_name(name))
+    [_, "tip"] => :tip
     else => fail problem(
-      "expected: rule WORDS category CATEGORY, rule WORDS shop NAME or rule WORDS ignore. "
-        + "Quote any part that has spaces"
+      "expected: rule WORDS category CATEGORY, rule WORDS shop NAME, rule WORDS ignore or "
+        + "rule WORDS tip. Quote any part that has spaces"
     )
   }
 
@@ -141,7 +142,7 @@ fn parse_rule(words: [Text]) -> Rule {
 
 fn parse_rule_id(words: [Text]) -> RuleId {
   [text, name] = words else fail problem("expected: forget WORDS KIND")
-  kind = Kind.from_name(name) else fail problem("a rule's kind is category, shop or ignore")
+  kind = Kind.from_name(name) else fail problem("a rule's kind is category, shop, ignore or tip")
   RuleId { words: parse_rule_words(text), kind }
 }
 

@@ -50,6 +50,8 @@ test "rules are read" {
     == :rule(Rule { words: ["pret", "manger"], effect: :category("eating out") })
   expect request("rule TFL shop ' Tube  or Bus'") == :rule(rule("tfl", :shop("Tube or Bus")))
   expect request("rule ignore ignore") == :rule(rule("ignore", :ignore))
+  expect request("rule luigis tip") == :rule(rule("luigis", :tip))
+  expect request("forget luigis tip") == :forget(RuleId { words: ["luigis"], kind: :tip })
   expect request("forget Co-op shop") == :forget(RuleId { words: ["co", "op"], kind: :shop })
 }
 
@@ -120,6 +122,7 @@ test "a mistake is reported with its line" {
     ("ann rule tfl shop", "expected: rule"),
     ("ann rule payment received ignore", "expected: rule"),
     ("ann rule tfl ignore it", "expected: rule"),
+    ("ann rule luigis tip 20", "expected: rule"),
     ("ann rule 'the *' ignore", "a rule needs a word"),
     ("ann rule tfl shop 'The &'", "a shop's name needs a word"),
     ("ann rule tfl category ' '", "a category can't be blank"),
@@ -140,7 +143,7 @@ test "no choice of words makes the reader panic" (picks: List<u8>) {
 }
 
 test "no rule's words make the reader panic" (picks: List<u8>) {
-  words = "tfl the '' * category shop ignore".words().list()
+  words = "tfl the '' * category shop ignore tip".words().list()
   rest = picks.first_items(4).map(pick => words[pick % words.size]).join(" ")
   _ = mistake("phones ann ben\nann {each("rule", "forget")} {rest}")
 }
