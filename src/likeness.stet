@@ -62,6 +62,12 @@ pub fn compare(entry: Traits, line: Traits) -> Likeness {
   if differences.is_empty() { :same } else { :similar(differences) }
 }
 
+// The two would be the same, but that the bank charged more, by at most a quarter.
+pub fn differs_by_tip(entry: Traits, line: Traits) -> Bool {
+  (bill, charged) = (entry.amount.units, line.amount.units)
+  0 < bill < charged and charged - bill <= bill / 4 and compare(entry, line) == :similar([:amount])
+}
+
 // Banks cut long names short, and run words together.
 fn is_same_word(a: Str, b: Str) -> Bool { a == b or is_start_of(a, b) or is_start_of(b, a) }
 

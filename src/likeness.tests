@@ -73,6 +73,19 @@ test "a different amount needs a word in common, and the same sign" {
   expect by_amount(-40, "LUIGIS DINNER") == :unrelated
 }
 
+fn is_tipped(bill: Amount, charged: Amount) -> Bool {
+  differs_by_tip(of_entry(food(4, bill, "Luigi's")), of_line(visa(4, charged, "LUIGIS"), Rules()))
+}
+
+test "a tip is from a cent to a quarter of the bill, for the smallest and largest amounts too" {
+  expect is_tipped(40, each(40.01, 50)) and not is_tipped(40, each(39.99, 40, 50.01))
+  expect is_tipped(0.04, 0.05) and not is_tipped(0.03, 0.04)
+  expect not is_tipped(0, 0.01) and not is_tipped(-40, each(-50, -36, 46))
+
+  largest: Amount = 92_233_720_368_547_758.07
+  expect is_tipped(largest - 1, largest) and not is_tipped(each(1, -largest), largest)
+}
+
 test "a shop rule adds its name's words to the line's, and only the rule that applies does" {
   var rules = Rules()
   rules.add(rule("tfl travel", :shop("The Underground")), stamp(1))

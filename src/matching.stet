@@ -4,8 +4,9 @@
 // make matches that conflict when they sync.
 import ./likeness { Traits }
 import ./record { Entry, EntryId, LineId, Pair, Record, Status }
+import ./rules { Rules }
 
-pub type Reason = automatic | by_hand
+pub type Reason = automatic | by_hand | with_tip
 pub data Match { line: LineId, reason: Reason }
 
 pub type Matches {
@@ -24,6 +25,11 @@ fn Matches.add(edit self, pair: Pair, reason: Reason) {
 }
 
 pub data Candidate { id: LineId, traits: Traits }
+
+// The rules are asked last, since that's the slow part.
+pub fn Candidate.fits_with_tip(self, entry: Traits, rules: Rules) -> Bool {
+  likeness.differs_by_tip(entry, @traits) and rules.effect_on(@id.line, :tip) is not none
+}
 
 // The record's lines that have one status, oldest first.
 pub type Candidates { pub readonly all: List<Candidate> }
@@ -85,20 +91,37 @@ pub fn pair_up(record: Record) -> Matches {
     }
   }
 
-  candidates = Candidates(record)
-  for (id, traits) in in_choosing_order(entries) {
-    if matches.by_entry.has(id) { continue }
+  // Tips come last, so that they take nothing from another match.
+  (choosers, candidates) = (in_choosing_order(entries), Candidates(record))
+  matches.choose_lines(choosers, candidates, record, with_tip: false)
+  matches.choose_lines(choosers, candidates, record, with_tip: true)
+  matches
+}
+
+// Each entry that has no line yet takes the oldest free one that fits.
+fn Matches.choose_lines(
+  edit self,
+  choosers: [(EntryId, Traits)],
+  candidates: Candidates,
+  record: Record,
+  with_tip: Bool,
+) {
+  for (id, traits) in choosers {
+    if @by_entry.has(id) { continue }
     near = candidates.near(traits)
     at = near.find_where(line => {
-      not matches.by_line.has(line.id)
-        and likeness.compare(traits, line.traits) == :same
-        and not record.was_separated(Pair { entry: id, line: line.id })
+      if @by_line.has(line.id) { return false }
+      fits = if with_tip {
+        line.fits_with_tip(traits, record.rules)
+      } else {
+        likeness.compare(traits, line.traits) == :same
+      }
+
+      fits and not record.was_separated(Pair { entry: id, line: line.id })
     }) else continue
 
-    matches.add(Pair { entry: id, line: near[at].id }, :automatic)
+    @add(Pair { entry: id, line: near[at].id }, if with_tip { :with_tip } else { :automatic })
   }
-
-  matches
 }
 
 // The oldest entry takes the oldest line that fits. Taking the closest date would strand Monday's

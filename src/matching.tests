@@ -102,3 +102,40 @@ test "a shop rule makes no match against a separation or a join, whichever came 
 
   expect pairs(start + each(ruled + by_hand, by_hand + ruled)) == expected
 }
+
+const dinner = first(visa(5, 46, "LUIGIS"))
+
+fn tip_rule() -> List<Action> { [:rule(rule("luigis", :tip))] }
+
+test "a tip rule yields to whatever was done by hand, whichever came first" {
+  other = first(visa(9, 3, "BUS"))
+  start: List<Action> = [
+    write(ann(1), 4, 40, "Luigi's"),
+    :statement([dinner.line, dinner.line, other.line]),
+  ]
+  twin = second(dinner.line)
+  (by_hand, expected): (List<Action>, List<(EntryId, LineId)>) = each(
+    ([], [(ann(1), dinner)]),
+    ([separate(ann(1), twin)], []),
+    ([join(ann(1), other)], [(ann(1), other)]),
+    ([write(ben(1), 4, 3, "Bus"), join(ben(1), dinner)], [(ann(1), twin), (ben(1), dinner)]),
+    ([:correct(:line(dinner), :removed(true))], [(ann(1), twin)]),
+    ([:correct(:entry(ann(1)), :amount(30))], []),
+  )
+
+  expect pairs(start + each(tip_rule() + by_hand, by_hand + tip_rule())) == expected
+}
+
+test "a tip takes neither half from an exact match, even for an older entry or line" {
+  meal = tip_rule() + [write(ann(1), 3, 40, "Luigi's"), :statement([dinner.line])]
+  exact = visa(7, 40, "LUIGIS")
+  expect pairs(meal + [write(ben(1), 4, 46, "Luigi's")]) == [(ben(1), dinner)]
+  expect pairs(meal + [:statement([exact])]) == [(ann(1), first(exact))]
+}
+
+test "within a day, a vague entry leaves a tipped line for an exact one" {
+  (deli, grill) = (visa(5, 46, "LUIGIS DELI"), visa(5, 46, "LUIGIS GRILL"))
+  entries: List<Action> = [write(ann(1), 4, 40, "Luigi's"), write(ann(2), 4, 40, "Luigi's deli")]
+  expect pairs(tip_rule() + entries + [:statement([deli, grill])])
+    == [(ann(1), first(grill)), (ann(2), first(deli))]
+}

@@ -78,15 +78,13 @@ fn purchase_row(counted: Counted, matches: Matches) -> Row {
   line = counted.line.map(id => "{id}") else ""
   some(entry) = counted.entry else return ["-", "{date}", "{amount}", category, "-", line]
 
-  is_by_hand = matches.by_entry.get(entry) is some(found) and found.reason is :by_hand
-  [
-    "{entry}",
-    "{date}",
-    "{amount}",
-    category,
-    shop,
-    if is_by_hand { "{line} (by hand)" } else { line },
-  ]
+  mark = match matches.by_entry.get(entry)?.reason {
+    some(:by_hand) => " (by hand)"
+    some(:with_tip) => " (with tip)"
+    some(:automatic) | none => ""
+  }
+
+  ["{entry}", "{date}", "{amount}", category, shop, "{line}{mark}"]
 }
 
 fn doubt_rows(record: Record, matches: Matches) -> List<Row> {

@@ -68,6 +68,37 @@ test "a join by hand takes the bank's amount, until that's corrected" {
     == ["1 food 2300"]
 }
 
+test "a match with a tip takes the bank's amount, unless someone corrected an amount" {
+  ruled: List<Action> = [:rule(rule("luigis", :tip))]
+  (meal, typo) = (write(ann(1), 4, 40, "Luigi's"), write(ann(1), 4, 64, "Luigi's"))
+  (to_bill, to_bank): (Action, Action) =
+    (:correct(:entry(ann(1)), :amount(40)), :correct(:entry(ann(1)), :amount(46)))
+
+  to_share: Action = :correct(:line(dinner), :amount(23))
+  (by_hand, expected): (List<Action>, Text) = each(
+    ([meal], "1 food 4600"),
+    ([meal, :correct(:entry(ann(1)), :category("fun"))], "1 fun 4600"),
+    ([meal, to_share], "1 food 2300"),
+    ([meal, to_share, to_bank], "1 food 2300"),
+    ([typo, to_bill], "1 food 4000"),
+    ([typo, to_bill, to_share], "1 food 2300"),
+    ([typo, to_share, to_bill], "1 food 4000"),
+    ([typo, to_bill, to_bank], "1 food 4600"),
+  )
+
+  expect sums([:statement([dinner.line])] + each(ruled + by_hand, by_hand + ruled)) == [expected]
+}
+
+test "joining a match with a tip by hand brings in the tip that a correction kept out" {
+  expect sums([
+    write(ann(1), 4, 64, "Luigi's"),
+    :correct(:entry(ann(1)), :amount(40)),
+    :statement([dinner.line]),
+    :rule(rule("luigis", :tip)),
+    join(ann(1), dinner, [1]),
+  ]) == ["1 food 4600"]
+}
+
 test "a category rule yields to an entry and to a corrected category, whichever came first" {
   ruled: List<Action> = [:rule(rule("tesco", :category("groceries")))]
   line: Action = :statement([tesco.line])
