@@ -993,3 +993,96 @@ test "a tip rule works beside the other kinds, until it's forgotten" with scenar
 
     """)
 }
+
+test "an exact match comes before a tip, and the spare entry is questioned" with scenarios {
+  text = """
+    phones ann ben
+    ann rule luigis tip
+    ann write 2027-01-04 40.00 meals Luigis
+    ben write 2027-01-05 46.00 meals Luigis
+    ann write 2027-02-04 30.00 meals Luigis
+    ann import visa visa.csv
+    """
+
+  rows = """
+    2027-01-06,LUIGIS,46.00
+    2027-02-05,LUIGIS,33.00
+    2027-02-07,LUIGIS,30.00
+
+    """
+
+  expect_reports(text, [("visa.csv", rows)], """
+    == On every phone, after syncing ==
+
+    Monthly totals
+      2027-01  meals          86.00
+      2027-01  TOTAL          86.00
+      2027-02  meals          30.00
+      2027-02  uncategorized  33.00
+      2027-02  TOTAL          63.00
+
+    Matches
+      ben-1  2027-01-05  46.00  meals  Luigis  visa 2027-01-06 46.00 LUIGIS
+      ann-2  2027-02-04  30.00  meals  Luigis  visa 2027-02-07 30.00 LUIGIS
+
+    Unmatched
+      ann-1  2027-01-04  40.00  meals          Luigis
+      -      2027-02-05  33.00  uncategorized  -       visa 2027-02-05 33.00 LUIGIS
+
+    Doubtful pairs, counted as two purchases for now
+      ann-1  2027-01-04  40.00  Luigis  visa 2027-01-06 46.00 LUIGIS  the line matches ben-1, so was this written down twice?
+
+    Rules
+      luigis tip (3 lines)
+
+    """)
+}
+
+test "the oldest entry takes the oldest tipped line, and identical lines raise one question"
+    with scenarios {
+  text = """
+    phones ann ben
+    ben rule luigis tip
+    ben write 2027-01-04 40.00 meals Luigis
+    ann write 2027-01-05 42.00 meals Luigis
+    ann write 2027-02-04 20.00 meals Luigis
+    ann write 2027-02-04 20.00 meals Luigis
+    ben write 2027-02-05 21.00 meals Luigis
+    ann import visa visa.csv
+    ben import visa visa.csv
+    """
+
+  rows = """
+    2027-01-06,LUIGIS,48.00
+    2027-01-07,LUIGIS,44.00
+    2027-02-06,LUIGIS,22.00
+    2027-02-06,LUIGIS,22.00
+
+    """
+
+  expect_reports(text, [("visa.csv", rows)], """
+    == On every phone, after syncing ==
+
+    Monthly totals
+      2027-01  meals  92.00
+      2027-01  TOTAL  92.00
+      2027-02  meals  65.00
+      2027-02  TOTAL  65.00
+
+    Matches
+      ben-1  2027-01-04  48.00  meals  Luigis  visa 2027-01-06 48.00 LUIGIS (with tip)
+      ann-1  2027-01-05  44.00  meals  Luigis  visa 2027-01-07 44.00 LUIGIS (with tip)
+      ann-2  2027-02-04  22.00  meals  Luigis  visa 2027-02-06 22.00 LUIGIS (with tip)
+      ann-3  2027-02-04  22.00  meals  Luigis  visa 2027-02-06 22.00 LUIGIS copy 2 (with tip)
+
+    Unmatched
+      ben-2  2027-02-05  21.00  meals  Luigis
+
+    Doubtful pairs, counted as two purchases for now
+      ben-2  2027-02-05  21.00  Luigis  visa 2027-02-06 22.00 LUIGIS  the line matches ann-2, so was this written down twice?
+
+    Rules
+      luigis tip (4 lines)
+
+    """)
+}

@@ -57,7 +57,9 @@ pub fn doubts(record: Record, matches: Matches) -> List<Doubt> {
 
       for twin in twins {
         holder = matches.by_line.get(twin.id) else continue
-        if alike == :same or is_same_payment(entry.purchase, purchases[holder], twin.id.line) {
+        if alike == :same
+            or twin.fits_with_tip(traits, record.rules)
+            or is_same_payment(entry.purchase, purchases[holder], twin.id.line) {
           pair = Pair { entry: entry.id, line: twin.id }
           found.push(Doubt { pair, concern: :taken_by(holder) })
           break
@@ -69,7 +71,7 @@ pub fn doubts(record: Record, matches: Matches) -> List<Doubt> {
   found
 }
 
-// The holder's amount differs from its line's if they were joined by hand.
+// The holder's amount differs from its line's if they were joined by hand, or matched with a tip.
 fn is_same_payment(spare: Purchase, holder: Purchase, line: Line) -> Bool {
   spare.date == holder.date and (spare.amount == holder.amount or spare.amount == line.amount)
 }

@@ -1,4 +1,4 @@
-import ./helpers { ann, ben, first, join, record_of, second, separate, visa, write }
+import ./helpers { ann, ben, first, join, record_of, rule, second, separate, visa, write }
 import ./record { Action, Item, LineId }
 import ./statement { Amount }
 
@@ -64,6 +64,27 @@ test "whatever takes a line, a second entry for that day and the bank's amount s
   matches = matching.pair_up(merged)
   expect matches.by_entry.has(ben(1))
     or doubts(merged, matches).any(doubt => doubt.pair == Pair { entry: ben(1), line: dinner })
+}
+
+test "a spare entry is listed if it would have matched a taken line with a tip" {
+  taken: List<Action> = [write(ann(1), 3, each(40, 46), "Luigi's"), :statement([dinner.line])]
+  ruled = taken + [:rule(rule("luigis", :tip))]
+  spare = write(ben(1), 4, 42, "Luigi's")
+  expect listed(ruled + [spare]) == [(ben(1), dinner, :taken_by(ann(1)))]
+  expect listed(ruled + [spare, separate(ben(1), dinner)]) == []
+  expect listed(taken + [join(ann(1), dinner), spare]) == []
+
+  unlike = each(
+    write(ben(1), 4, 36, "Luigi's"),
+    write(ben(1), 6, 42, "Luigi's"),
+    write(ben(1), 4, 42, "Luigi's deli"),
+  )
+  expect listed(ruled + [unlike]) == []
+}
+
+test "a purchase that both wrote down is still listed once one of them is matched with a tip" {
+  twice = tipped() + [write(ben(1), 4, each(40, 46), "dinner out"), :rule(rule("luigis", :tip))]
+  expect listed(twice) == [(ben(1), dinner, :taken_by(ann(1)))]
 }
 
 test "a join that lost to an unseen separation is listed until someone decides again" {
