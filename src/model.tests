@@ -22,14 +22,20 @@ pub data Rows {
   warnings: List<Text>,
 }
 
-data Match { pair: Pair, is_by_hand: Bool }
+type How = by_hand | exactly | with_tip
+data Match { pair: Pair, how: How }
 
 pub fn Model.rows(self) -> Rows {
   matches = @matches()
   var spent = List<Purchase>(), matched = List<Text>(), unmatched = List<Text>()
   for each in matches {
     purchase = @joined_purchase(each)
-    suffix = if each.is_by_hand { " (by hand)" } else { "" }
+    suffix = match each.how {
+      :by_hand => " (by hand)"
+      :exactly => ""
+      :with_tip => " (with tip)"
+    }
+
     matched.push("{each.pair.entry} {summary(purchase)} {purchase.shop} {each.pair.line}{suffix}")
     spent.push(purchase)
   }
@@ -259,11 +265,20 @@ fn is_alike(entry: Purchase, line: Line) -> Bool {
     and (entry.amount == line.amount or shared_words(entry, line) > 0)
 }
 
+fn Model.would_match(self, entry: Purchase, line: Line) -> How? {
+  if is_sure(entry, @with_shop(line)) { return :exactly }
+  is_tip = entry.amount > 0
+    and line.amount > entry.amount
+    and line.amount * 4 <= entry.amount * 5
+    and is_sure(Purchase { ..entry, amount: line.amount }, @with_shop(line))
+  if is_tip and @ruled(line, "tip") is not none { :with_tip } else { none }
+}
+
 fn Model.matches(self) -> List<Match> {
   var matches = List<Match>()
   for (pair, _) in @latest_joins() {
     if @separations(pair).all(number => @was_joined_despite(pair, number)) {
-      matches.push(Match { pair, is_by_hand: true })
+      matches.push(Match { pair, how: :by_hand })
     }
   }
 
@@ -271,13 +286,15 @@ fn Model.matches(self) -> List<Match> {
   oldest_first = @entries()
     .entry_list()
     .sorted_by(each => (each.value.date, -each.value.shop.words().count(), each.key))
-  for entry in oldest_first {
-    for line in lines {
-      pair = Pair { entry: entry.key, line }
-      if matches.all(each => each.pair.entry != pair.entry and each.pair.line != line)
-          and is_sure(entry.value, @with_shop(line.line))
-          and @separations(pair).is_empty() {
-        matches.push(Match { pair, is_by_hand: false })
+  for how in [How.exactly, How.with_tip] {
+    for entry in oldest_first {
+      for line in lines {
+        pair = Pair { entry: entry.key, line }
+        if matches.all(each => each.pair.entry != pair.entry and each.pair.line != line)
+            and @would_match(entry.value, line.line) == how
+            and @separations(pair).is_empty() {
+          matches.push(Match { pair, how })
+        }
       }
     }
   }
@@ -292,7 +309,7 @@ fn Model.joined_purchase(self, found: Match) -> Purchase {
   if corrections.filter(is_entry_amount).last() is some(last) {
     as_printed: Request = :correct(:entry(found.pair.entry), :amount(found.pair.line.line.amount))
     if last.request == as_printed
-        or (found.is_by_hand and @was_joined_despite(found.pair, last.number)) {
+        or (found.how == :by_hand and @was_joined_despite(found.pair, last.number)) {
       corrections.retain(deed => not is_entry_amount(deed))
     }
   }
@@ -328,7 +345,7 @@ fn Model.doubt_rows(self, matches: [Match]) -> List<Text> {
 
       if matches.first_where(each => each.pair.line == line) is some(taken) {
         holder = entries[taken.pair.entry]
-        if is_sure(purchase, @with_shop(line.line))
+        if @would_match(purchase, line.line) is not none
             or (holder.date == purchase.date
               and [holder.amount, line.line.amount].has(purchase.amount)) {
           question = "the line matches {taken.pair.entry}, so was this written down twice?"

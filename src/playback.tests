@@ -16,6 +16,9 @@ import ./totals
 // The gaps between these days straddle each edge of the matching windows. The last is in 2028.
 const all_days = [30, 31, 32, 33, 35, 36, 40, 41, 397]
 const all_amounts: [Amount; 3] = [3.20, 5, -5]
+
+// 4.00 is the most that 3.20 can be with a tip, and 5.00 is the most for 4.00.
+const tipped_amounts: [Amount; 5] = [3.20, 4, 4.01, 5, -5]
 const all_shops: List<Text> = ["PRET", "TESCO", "TESCO PETROL"]
 const all_cards: List<Text> = ["visa", "amex"]
 const categories = ["home", "work"]
@@ -134,10 +137,14 @@ fn saved_on(world: Simulation, at: Size, deeds: [Deed]) -> List<Int> {
   })
 }
 
-fn random_run(seed: Int, has_rules: Bool = false) -> Run {
+// Each mix has all that those before it have.
+type Mix = no_rules | rules | tips
+
+fn random_run(seed: Int, mix: Mix = :no_rules) -> Run {
   var rng = random.new(seed), asked = List<Request>(), written = Map<EntryId, Purchase>()
   names: List<Text> = if rng.chance(0.5) { ["ann", "ben"] } else { ["ann", "ben", "tablet"] }
-  habits = random_habits(edit rng)
+  var habits = random_habits(edit rng)
+  if mix == :tips { habits.amounts = rng.sample(tipped_amounts, 4) }
   var world = Simulation(names, Faults { loss: 30, repeats: 20, crashes: 10 }, seed)
   var deeds = List<Deed>(), refusals = 0
   for _ in 0..60 {
@@ -149,7 +156,9 @@ fn random_run(seed: Int, has_rules: Bool = false) -> Run {
       else => {}
     }
 
-    request = if has_rules and rng.chance(0.25) {
+    request = if mix == :tips and rng.chance(0.08) {
+      :rule(rule(pick(edit rng, habits.shops), :tip))
+    } else if mix != :no_rules and rng.chance(0.25) {
       rule_request(edit rng, world.record_on(at))
     } else {
       habits.request(edit rng, world.record_on(at), asked)
@@ -240,11 +249,19 @@ test "the rules hold after any history" (seed: Int) { check_rules(random_run(see
 test "the rules hold after each of 300 histories" { check_rules(random_run(each(0..300))) }
 
 test "the rules hold after any history with standing rules" (seed: Int) {
-  check_rules(random_run(seed, has_rules: true))
+  check_rules(random_run(seed, :rules))
 }
 
 test "the rules hold after each of 200 histories with standing rules" {
-  check_rules(random_run(each(0..200), has_rules: true))
+  check_rules(random_run(each(0..200), :rules))
+}
+
+test "the rules hold after any history with tips" (seed: Int) {
+  check_rules(random_run(seed, :tips))
+}
+
+test "the rules hold after each of 200 histories with tips" {
+  check_rules(random_run(each(0..200), :tips))
 }
 
 test "the rules hold when a join is refused on its second try" {
@@ -305,7 +322,7 @@ fn late_removal(author: Str, item: Item) -> Change {
 }
 
 test "no doubtful purchase vanishes unmentioned when each partner removes a different half" {
-  synced = random_run(each(0..100), has_rules: each(false, true)).records[0]
+  synced = random_run(each(0..100), each(Mix.all)).records[0]
   matches = matching.pair_up(synced)
   for doubt in review.doubts(synced, matches) {
     Pair { entry, line } = doubt.pair
@@ -319,10 +336,10 @@ test "no doubtful purchase vanishes unmentioned when each partner removes a diff
     warnings = model.rows_of(report.text(after)).warnings
     if warnings.any(row => row.starts_with(start) and row.contains(name)) { continue }
 
-    // Only a join by hand can put an entry in question with a line that's nothing like it. The
-    // joined entry then still counts for the purchase.
+    // Only a join by hand or a tip can put an entry in question with a line that's nothing like it.
+    // The line's own entry then still counts for the purchase.
     expect doubt.concern is :taken_by(holder)
-      and matches.by_entry[holder].reason == :by_hand
+      and matches.by_entry[holder].reason is :by_hand | :with_tip
       and after.counts(:entry(holder))
   }
 }
@@ -330,7 +347,7 @@ test "no doubtful purchase vanishes unmentioned when each partner removes a diff
 // A random history removes too little to raise many warnings.
 test "the report agrees with the model after each phone removes many items" {
   seed = each(0..100)
-  run = random_run(seed, has_rules: each(false, true))
+  run = random_run(seed, each(Mix.all))
   var rng = random.new(seed), after = copy run.records[0], deeds = run.deeds
   entries = after.entries().map(entry => Item.entry(entry.id))
   for item in entries + (after.lines() + after.lines(:left_out)).map(id => Item.line(id)) {
@@ -403,7 +420,7 @@ test "a report doesn't depend on the order that changes arrive in" (seed: Int) {
 
 test "a forgotten rule leaves no trace in the report, whatever order the changes arrive in" {
   seed = each(0..50)
-  run = random_run(seed, has_rules: true)
+  run = random_run(seed, each(Mix.rules, Mix.tips))
   var rng = random.new(seed)
   for standing in run.records[0].rules.all() {
     id = standing.id()
@@ -416,4 +433,27 @@ test "a forgotten rule leaves no trace in the report, whatever order the changes
     rng.shuffle(edit forgotten)
     expect report.text(record_after(forgotten)) == report.text(record_after(never_given))
   }
+}
+
+test "tip rules only add matches, in which the bank charged up to a quarter more" {
+  var tipped = 0
+  for seed in 0..200 {
+    run = random_run(seed, :tips)
+    others = run.changes.filter(each => not (each.action is :rule(given) and given.effect == :tip))
+    (with_tips, without) = (run.records[0], record_after(others))
+    rows = model.rows_of(report.text(with_tips)).matches
+    expect rows.filter(row => not row.ends_with("(with tip)"))
+      == model.rows_of(report.text(without)).matches
+
+    matches = matching.pair_up(with_tips)
+    for entry in with_tips.entries() {
+      some(found) = matches.by_entry.get(entry.id) else continue
+      if found.reason != :with_tip { continue }
+      tip = found.line.line.amount - entry.purchase.amount
+      expect tip > 0 and tip * 4 <= entry.purchase.amount
+      tipped += 1
+    }
+  }
+
+  expect tipped >= 50  // Or else these histories try too little.
 }
