@@ -56,3 +56,9 @@ test "$(grep -c '^  visa .*TESCO' out)" = 3120
 test "$(grep -c ' lines)$' out)" = 400
 test "$(grep -c 'uncategorized' out)" = 0
 grep -q '^  pret shop Coffee (6240 lines)$' out
+
+# Tesco's entries are written 4.00 short. A tip rule matches them all, and restores the total.
+awk '$6 == "Tesco" { $4 -= 4 } { print } END { print "ann rule tesco tip" }' story.txt > tips.txt
+"$PROGRAM" tips.txt ./*.csv --crashes 0 > out
+awk '$2 == "TOTAL" { total += $3 } END { print total }' out | diff expected -
+test "$(grep -c 'TESCO.* (with tip)$' out)" = 3120
