@@ -91,10 +91,14 @@ pub fn pair_up(record: Record) -> Matches {
     }
   }
 
-  // Tips come last, so that they take nothing from another match.
   (choosers, candidates) = (in_choosing_order(entries), Candidates(record))
   matches.choose_lines(choosers, candidates, record, with_tip: false)
-  matches.choose_lines(choosers, candidates, record, with_tip: true)
+
+  // Tips come last, so that they take nothing from another match.
+  if record.rules.all().any(rule => rule.effect == :tip) {
+    matches.choose_lines(choosers, candidates, record, with_tip: true)
+  }
+
   matches
 }
 
