@@ -64,6 +64,12 @@ pub fn compare(entry: Traits, line: Traits) -> Likeness {
 
 // The two would be the same, but that the bank charged more, by at most a quarter.
 pub fn differs_by_tip(entry: Traits, line: Traits) -> Bool {
+  claim if result { 0 <= line.day - entry.day <= 5 }
+  claim result
+    == (entry.amount.units < line.amount.units
+      and 4 * line.amount.units <= 5 * entry.amount.units
+      and compare(entry, line) == :similar([:amount]))
+
   (bill, charged) = (entry.amount.units, line.amount.units)
   0 < bill < charged and charged - bill <= bill / 4 and compare(entry, line) == :similar([:amount])
 }

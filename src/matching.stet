@@ -5,6 +5,7 @@
 import ./likeness { Traits }
 import ./record { Entry, EntryId, LineId, Pair, Record, Status }
 import ./rules { Rules }
+import ./statement { Amount, Line }
 
 pub type Reason = automatic | by_hand | with_tip
 pub data Match { line: LineId, reason: Reason }
@@ -78,13 +79,30 @@ pub spec fn Matches.all_count_in(self, record: Record) -> Bool {
   }
 }
 
+// A tip rule fits the line, and the bank charged more than the entry, by at most a quarter.
+spec fn is_fair_tip(bill: Amount, line: Line, rules: Rules) -> Bool {
+  rules.effect_on(line, :tip) is not none
+    and bill.units < line.amount.units
+    and 4 * line.amount.units <= 5 * bill.units
+}
+
 pub fn pair_up(record: Record) -> Matches {
   claim result.all_count_in(record)
   claim every entry, found in result.by_entry { respects_separations(record, entry, found) }
+  claim every entry in record.entries() {
+    if result.by_entry.get(entry.id) is some(found) and found.reason is :with_tip {
+      is_fair_tip(entry.purchase.amount, found.line.line, record.rules)
+    }
+  }
 
   var matches = Matches {}
   entries = record.entries()
   for entry in entries {
+    invariant matches.all_count_in(record)
+    invariant every id, found in matches.by_entry {
+      found.reason is :by_hand and respects_separations(record, id, found)
+    }
+
     last = record.last_join(entry.id) else continue
     if record.counts(:line(last.pair.line)) and not record.is_kept_apart(last.pair) {
       matches.add(last.pair, :by_hand)
@@ -92,7 +110,25 @@ pub fn pair_up(record: Record) -> Matches {
   }
 
   (choosers, candidates) = (in_choosing_order(entries), Candidates(record))
+  prove every chooser in choosers { record.should_count(:entry(chooser.0)) }
+  prove every a in entries {
+    every b in entries {
+      if a.id == b.id { a == b }
+    }
+  }
+
+  prove every chooser in choosers {
+    every entry in entries {
+      if entry.id == chooser.0 { entry.purchase.amount == chooser.1.amount }
+    }
+  }
+
   matches.choose_lines(choosers, candidates, record, with_tip: false)
+
+  prove matches.all_count_in(record)
+  prove every id, found in matches.by_entry {
+    found.reason is not :with_tip and respects_separations(record, id, found)
+  }
 
   // Tips come last, so that they take nothing from another match.
   if record.rules.all().any(rule => rule.effect == :tip) {
@@ -100,6 +136,23 @@ pub fn pair_up(record: Record) -> Matches {
   }
 
   matches
+}
+
+// What's true of a match that an entry chose for itself.
+spec fn is_chosen(
+  id: EntryId,
+  found: Match,
+  choosers: [(EntryId, Traits)],
+  record: Record,
+  with_tip: Bool,
+) -> Bool {
+  record.should_count(:line(found.line))
+    and not record.separations.has((id, found.line.line))
+    and (found.reason is :with_tip) == with_tip
+    and any chooser in choosers {
+      chooser.0 == id
+        and if with_tip { is_fair_tip(chooser.1.amount, found.line.line, record.rules) }
+    }
 }
 
 // Each entry that has no line yet takes the oldest free one that fits.
@@ -110,7 +163,22 @@ fn Matches.choose_lines(
   record: Record,
   with_tip: Bool,
 ) {
+  proved require every line in candidates.all {
+    record.should_count(:line(line.id)) and line.traits.amount == line.id.line.amount
+  }
+
+  // No match is ended or changed.
+  claim every entry, found in old @by_entry { @by_entry.get(entry) == found }
+  claim every entry, found in @by_entry {
+    (old @by_entry).get(entry) == found or is_chosen(entry, found, choosers, record, with_tip)
+  }
+
   for (id, traits) in choosers {
+    invariant every entry, found in old @by_entry { @by_entry.get(entry) == found }
+    invariant every entry, found in @by_entry {
+      (old @by_entry).get(entry) == found or is_chosen(entry, found, choosers, record, with_tip)
+    }
+
     if @by_entry.has(id) { continue }
     near = candidates.near(traits)
     at = near.find_where(line => {
@@ -124,6 +192,7 @@ fn Matches.choose_lines(
       fits and not record.was_separated(Pair { entry: id, line: line.id })
     }) else continue
 
+    prove candidates.all.has(near[at])
     @add(Pair { entry: id, line: near[at].id }, if with_tip { :with_tip } else { :automatic })
   }
 }
@@ -132,6 +201,12 @@ fn Matches.choose_lines(
 // coffee when each day's reaches the statement two days late. Within a day, "Tesco Petrol" chooses
 // before "Tesco", which has more lines to choose from.
 fn in_choosing_order(entries: [Entry]) -> List<(EntryId, Traits)> {
+  claim every chooser in result {
+    any entry in entries {
+      entry.id == chooser.0 and entry.purchase.amount == chooser.1.amount
+    }
+  }
+
   entries
     .map(entry => (entry.id, likeness.of_entry(entry.purchase)))
     .sorted_by(((id, traits)) => (traits.day, -traits.words.size, id))

@@ -269,6 +269,8 @@ pub spec fn Purchase.respects(self, correction: Correction, others: [Correction]
 // Where two corrections are to the same field, the newer one wins.
 pub fn Purchase.corrected(take self, corrections: [Correction]) -> Purchase {
   claim every correction in corrections { result.respects(correction, corrections) }
+  claim result.amount == (old self).amount
+    or any correction in corrections { correction.fix is :amount(_) }
   claim result.category == (old self).category
     or any correction in corrections { correction.fix is :category(_) }
 

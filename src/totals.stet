@@ -45,6 +45,14 @@ spec fn keeps_line_amount(each: Counted, record: Record) -> Bool {
   each.purchase.shows(on_line.fix) or each.purchase.amount != id.line.amount
 }
 
+// A purchase with a line counts for what the bank charged, unless someone corrected an amount.
+spec fn shows_bank_amount(each: Counted, record: Record) -> Bool {
+  id = each.line else return true
+  each.purchase.amount == id.line.amount
+    or record.corrections.has((:line(id), :amount))
+    or (each.entry is some(entry) and record.corrections.has((:entry(entry), :amount)))
+}
+
 // A line with no entry and no corrected category has its rule's, if there's one.
 spec fn shows_ruled_category(each: Counted, record: Record) -> Bool {
   id = each.line else return true
@@ -86,6 +94,7 @@ pub fn purchases(record: Record, matches: Matches) -> List<Counted> {
   }
 
   claim every each in result { keeps_line_amount(each, record) }
+  claim every each in result { shows_bank_amount(each, record) }
   claim every each in result { shows_ruled_category(each, record) }
 
   entries = record.entries()
@@ -123,7 +132,7 @@ pub proof fn no_line_vanishes(record: Record, matches: Matches, id: LineId) {
 fn count_entry(record: Record, entry: Entry, found: Match?) -> Counted {
   claim result.entry == entry.id and result.line == found?.line
   claim if entry.is_corrected_by(record) { shows_corrections(result, record, found) }
-  claim keeps_line_amount(result, record)
+  claim keeps_line_amount(result, record) and shows_bank_amount(result, record)
 
   some(matched) = found
     else return Counted { entry: entry.id, line: none, purchase: entry.purchase }
@@ -166,7 +175,7 @@ fn count_entry(record: Record, entry: Entry, found: Match?) -> Counted {
 fn count_line(record: Record, id: LineId) -> Counted {
   claim result.entry is none and result.line == id
   claim shows_corrections(result, record, none) and keeps_line_amount(result, record)
-  claim shows_ruled_category(result, record)
+  claim shows_ruled_category(result, record) and shows_bank_amount(result, record)
 
   category = match record.rules.effect_on(id.line, :category) {
     some(:category(ruled)) => ruled
