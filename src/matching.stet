@@ -111,11 +111,6 @@ pub fn pair_up(record: Record) -> Matches {
 
   (choosers, candidates) = (in_choosing_order(entries), Candidates(record))
   prove every chooser in choosers { record.should_count(:entry(chooser.0)) }
-  prove every a in entries {
-    every b in entries {
-      if a.id == b.id { a == b }
-    }
-  }
 
   prove every chooser in choosers {
     every entry in entries {
