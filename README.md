@@ -26,8 +26,8 @@ comments work as in a shell. At its end, every phone goes online and syncs.
 | `ann correct ITEM category fun` | Corrects the `category`, `amount` or `date`, or an entry's `shop`. |
 | `ann remove ITEM`, `ann restore ITEM` | Takes an item out of the totals, or puts it back. |
 | `ann join ENTRY LINE`, `ann separate ENTRY LINE` | Says that the two are one purchase, or that they aren't. |
-| `ann rule WORDS category fun`, `ann rule WORDS shop Tube`, `ann rule WORDS ignore` | Gives a standing [rule](#rules). |
-| `ann forget WORDS KIND` | Forgets the `category`, `shop` or `ignore` rule for those words. |
+| `ann rule WORDS category fun`, `ann rule WORDS shop Tube`, `ann rule WORDS ignore`, `ann rule WORDS tip` | Gives a standing [rule](#rules). |
+| `ann forget WORDS KIND` | Forgets the `category`, `shop`, `ignore` or `tip` rule for those words. |
 | `ann offline`, `ann online`, `ann crash` | Does that to Ann's phone. |
 | `ann report` | Prints what Ann's phone shows at this point. |
 | `sync` | Waits until the phones that are online agree. Use it before acting on another phone's item. |
@@ -43,7 +43,8 @@ order and among any others. Spending is positive, and refunds are negative.
   spacing. A line counts as many times as it appears in the statement that has it most.
 - **An entry matches a line** if the amounts are equal, the line is dated 0 to 5 days later, and
   every word of the entry's shop is in the line. The oldest entry takes the oldest line that fits.
-  The purchase has the entry's date and category, and the line's amount.
+  The purchase has the entry's date and category, and the line's amount. A [tip rule](#rules) also
+  lets the line's amount be higher.
 - **A pair is doubtful** if both are unmatched, the line is dated from 2 days before to 10 days after,
   and they share the amount or a word. So is a spare entry whose line has been taken. Both halves
   count until someone joins them or removes one. Separating them dismisses the question.
@@ -57,11 +58,12 @@ A rule mends a shop once, for every card, and for lines that are imported earlie
     ann rule netflix category fun
     ann rule tfl shop Tube
     ben rule 'payment received' ignore
+    ann rule luigis tip
     ann forget tfl shop
 
 A rule fits a line if the bank's wording has its words, whole, together and in order. Words are read
 as in matching, so `Co-op` is `co op` and `Pret a Manger` is `pret manger`, but `shell` doesn't fit
-SHELLFISH. The three kinds work independently. If several of one kind fit, the one with most words
+SHELLFISH. The four kinds work independently. If several of one kind fit, the one with most words
 applies, and then the newest.
 - **`category`** gives a line its category, unless it matches an entry or its category was corrected.
 - **`shop`** adds the name's words to the line's, for matches, doubtful pairs and warnings. So an entry
@@ -70,10 +72,17 @@ applies, and then the newest.
   about cards. An entry that it would have matched still counts. It never leaves out a copy that
   anyone has ever corrected, restored or joined, so `restore` brings one back. Any step may name a
   line that's left out.
+- **`tip`** lets a line match an entry for the bill before the tip. The entry has to be above zero, and
+  the line higher by at most a quarter of it, with no rounding: 40.00 matches up to 50.00, and 10.03 up
+  to 12.53. Dates and words have to agree as in any automatic match, with any shop rule. Tips are
+  matched last, in the usual order, among the entries and lines that are left. A spare entry that would
+  have matched a taken line in this way is listed as doubtful. The match is marked `(with tip)`, and
+  counts for what the bank charged, unless someone corrected an amount. So an entry that was
+  *corrected* to 40.00 still counts for 40.00, until you join the pair by hand or correct it again.
 
 Rules are saved and synced like corrections. For the same words and kind, the newest `rule` or `forget`
 stands. It's a mistake to forget a rule that the phone doesn't have, to give words or a shop's name
-with no word that matching reads, or to give a blank category.
+with no word that matching reads, to give a blank category, or to give `ignore` or `tip` a value.
 
 The report lists the rules under `Rules`, by their words and then their kinds. Each has a count of the
 lines that it fits and that aren't removed, even where something outranks it. `Left out by a rule` then
@@ -107,6 +116,10 @@ Proved, with where each proof stops:
   is either counted once or among the left-out lines once. Printing that list is only tested.
 - **Matches.** An entry matches at most one line, and a line at most one entry. Finding the right
   matches is only tested.
+- **Tips.** In a match with a tip, a tip rule fits the line, and the bank charged more than the entry as
+  corrected, by at most a quarter. Looking for tips ends or changes no match that's already made. Only
+  tested: that the other matches are just those that there would be with no tip rule, that a tip is
+  found, with the right dates and words, the question about a spare entry, and printing the mark.
 - **Separations.** A phone's record never forgets a separation, and the pair is never matched
   automatically again, even through an identical line. A join by hand overrides every separation
   that its phone has, for good, and counts only once the pair's joins have overridden them all. That
@@ -116,7 +129,8 @@ Proved, with where each proof stops:
   the entry's amount that a join by hand overrides, or that only repeats the bank's. So once a line's
   amount is corrected, its purchase goes back to the bank's amount only if the line is corrected to
   that. Which correction a join overrides is only tested, and so are the fields that nobody corrected,
-  apart from the category of a line with no entry.
+  apart from the category of a line with no entry, and that a purchase with a line counts for what the
+  bank charged if neither half's amount was corrected.
 - **Rules.** For the same words and kind, the newest `rule` or `forget` stands. Of the standing rules of
   a kind whose words a line has, whole, together and in order, the one with most words applies, and
   then the newest. A line with no entry and no corrected category has that category rule's category,
