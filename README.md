@@ -105,60 +105,59 @@ no total, match or doubtful pair, and the exit code is still 0.
   warning for an entry, which names the first copy that qualifies.
 
 ## What's proved and what's tested
-Proved, with where each proof stops:
+The proofs are about what a phone records and works out. Reading stories and statements, splitting
+text into words, printing the report and the simulation itself are only tested.
+
+These rules are proved, except where they say otherwise:
 - **Requests.** The change that a phone makes is the one that was asked for, with the same purchase,
   lines, correction, pair or rule. Which requests it refuses is only tested.
 - **Imports.** An import raises a line's count to the number of times that it's in that statement,
-  if that's more, and nothing else changes the count. Reading statements, and ignoring their case
-  and spacing, are only tested.
-- **Counting once.** Each entry, and each counted copy of a line, is in exactly one purchase, or in
-  none if it's removed or left out by a rule. There are no other purchases. A line that isn't removed
-  is either counted once or among the left-out lines once. Printing that list is only tested.
+  if that's more, and nothing else changes the count. Ignoring case and spacing is only tested.
+- **Counting once.** Each entry, and each copy of a line, is in exactly one purchase, or in none if
+  it's removed or left out by a rule. There are no other purchases. A line that isn't removed is either
+  counted once or among the left-out lines once. An entry and a line that aren't matched are two
+  purchases, even if you only paid once.
 - **Matches.** An entry matches at most one line, and a line at most one entry. Finding the right
-  matches is only tested.
+  matches is only tested, and that includes a match with a tip or by hand.
 - **Tips.** In a match with a tip, a tip rule fits the line, and the bank charged more than the entry as
-  corrected, by at most a quarter. Looking for tips ends or changes no match that's already made. Only
-  tested: that the other matches are just those that there would be with no tip rule, that a tip is
-  found, with the right dates and words, the question about a spare entry, and printing the mark.
+  corrected, by at most a quarter. Looking for tips ends or changes no match that's already made. That
+  the other matches are just those that there would be with no tip rule is only tested.
 - **Separations.** A phone's record never forgets a separation, and the pair is never matched
-  automatically again, even through an identical line. A join by hand overrides every separation
-  that its phone has, for good, and counts only once the pair's joins have overridden them all. That
-  it then makes the match is only tested.
+  automatically again, even through an identical line. Joining the pair by hand overrides, for good,
+  the separations that the phone has heard of. The pair stays apart until all have been overridden.
 - **Corrections.** The record keeps a correction until a newer one is made to the same field of the
-  same item. A purchase shows the newer of its entry's and its line's, leaving out a correction to
-  the entry's amount that a join by hand overrides, or that only repeats the bank's. So once a line's
-  amount is corrected, its purchase goes back to the bank's amount only if the line is corrected to
-  that. Which correction a join overrides is only tested, and so are the fields that nobody corrected,
-  apart from the category of a line with no entry, and that a purchase with a line counts for what the
-  bank charged if neither half's amount was corrected.
-- **Rules.** For the same words and kind, the newest `rule` or `forget` stands. Of the standing rules of
-  a kind whose words a line has, whole, together and in order, the one with most words applies, and
-  then the newest. A line with no entry and no corrected category has that category rule's category,
-  or else is uncategorized. A line is left out just when an ignore rule fits it, it isn't removed, and
-  nobody has corrected, restored or joined that copy. What's proved here of corrections and separations
-  holds whatever the rules are. Only tested: how text is split into words, what a shop rule adds, the
-  report's list of rules, and that a forgotten rule leaves the whole report as if it had never been.
-- **Totals.** Each category's monthly total is the sum of its purchases. The TOTAL rows and the
-  printing are only tested.
-- **Doubtful pairs.** None has a removed or left-out half, and a separated pair is listed only as disputed.
-  Finding the right ones is only tested.
-- **Warnings.** A warning about removals names an entry and a line, and the two different phones that
-  last removed them. The two were never separated, or were last joined to each other and haven't been
-  separated since. Every pair of the first kind that's alike, and every pair of the second, gets a
-  warning, about that line or an identical one. What counts as alike, that any other pair gets none,
-  which copy is named, the order, the printing and all of the warning about cards are only tested.
-- **Stamps.** A change is newer than all that its phone has, whatever the clock says, and a new
+  same item. If both halves of a match have one, the purchase shows the newer. But a correction to the
+  entry's amount doesn't count if a join by hand overrides it, or if it only repeats the bank's amount
+  and the line's was corrected. So once a line's amount is corrected, only correcting the line brings
+  back the bank's. Which correction a join overrides is only tested.
+- **What nobody corrected.** A purchase with a line counts for what the bank charged, if neither half's
+  amount was corrected. A line with no entry and no corrected category has its rule's category, or else
+  is uncategorized. Every other uncorrected date, amount, category and shop is only tested.
+- **Rules.** For the same words and kind, the newest `rule` or `forget` stands. A rule fits a line that
+  has its words, whole, together and in order. If several of one kind fit, the one with most words
+  applies, and then the newest. A line is left out just when an ignore rule fits it, it isn't removed,
+  and nobody has corrected, restored or joined that copy. What's proved above of corrections and
+  separations holds whatever the rules are. Only tested: what a shop rule adds, the list of rules with
+  their counts, and that a forgotten rule leaves the report as if it had never been.
+- **Totals.** Each category's monthly total is the sum of its purchases. The TOTAL rows are only tested.
+- **Doubtful pairs.** None has a removed or left-out half. A separated pair is listed only as one that
+  another phone joined. Finding the right pairs is only tested, and that includes spare entries.
+- **Warnings.** If an entry and a line were last removed on different phones, there's a warning about
+  that line or an identical one in two cases: they're alike and were never separated, or they were last
+  joined to each other and haven't been separated since. Each such warning names halves that really
+  were removed, and the two phones that last removed them. It isn't proved that every doubtful pair is
+  covered: a spare entry that's nothing like its line raises no warning, even if nothing is left to
+  count for the purchase ([REVIEWS.md](REVIEWS.md)). Only tested: what counts as alike, that no other
+  pair gets a warning, which copy is named, the order, and all of the warning about cards.
+- **Newer changes.** A change is newer than all that its phone has, whatever the clock says, and a new
   entry gets a number that the phone doesn't have.
-- **Syncing.** A phone takes in a change only once it has written that change to its flash, and the
-  flash has reported it saved. A message that's late, repeated or out of order never makes it lose,
-  double or skip one. That every change arrives in the end is only tested.
-- **Agreeing.** Phones with the same changes have the same record and rules, in any order of arrival. This
-  assumes that no two changes share a stamp or an entry's number, which follows from the rule for
-  stamps so long as a phone gets back all that it saved. That the same record prints the same report,
-  with the same warnings, is tested, and checked at the end of every run.
-
-Only tested: that a phone gets back all that it saved, after a crash or a torn write; reading
-stories; and the simulation itself.
+- **Syncing.** A phone takes in a change only once its storage has reported that change saved. A message
+  that's late, repeated or out of order never makes it lose, double or skip one. Only tested: that every
+  change arrives in the end, and that a phone gets back all that it saved after a crash or a torn write.
+- **Agreeing.** Phones with the same changes have the same record and rules, in any order of arrival.
+  This assumes that no phone gives two changes one time, or two entries one number, which holds so long
+  as it gets back all that it saved. That the same record prints the same report, with the same
+  warnings, is tested, and checked at the end of every run.
 
 Random histories try every kind of request on two or three phones, with two cards, crashes, torn
 writes and a bad network. Each change has to reach each phone's flash exactly once, and every row of
