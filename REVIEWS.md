@@ -74,3 +74,71 @@ so with no doubtful pair or warning.
   whole one, and is accepted.
 - 9,360 entries and 12,480 lines take 4 seconds or less, also with one phone left offline. With
   `--loss 60 --repeats 30 --crashes 20` they take 47 seconds, and give the same report.
+
+## 2027-01-07, a second look at the same program
+This looked where the review above didn't, and found one more bug. The stories begin with the same two
+steps, and each gives its own rows for s.csv.
+
+### Bug
+**A sync loses our correction, or moves it to the other's purchase, when two purchases look alike.**
+s.csv has the row `2027-01-05,TRAINLINE,80.00` twice: we each bought a ticket.
+
+    sync
+    ann offline
+    ann write 2027-01-04 80.00 work Trainline
+    ben write 2027-01-04 80.00 holiday Trainline
+    ann correct visa 2027-01-05 80.00 TRAINLINE amount 0
+    ben correct visa 2027-01-05 80.00 TRAINLINE amount 60
+    ann report
+    ben report
+
+Each phone shows its owner's entry matched with the first copy. So each corrects that line, as NOTES.md
+says to: "To change what a matched purchase counts for, correct its line's amount." Ann's phone then
+shows work at 0.00, and Ben's shows holiday at 60.00.
+- Right: work 0.00, holiday 60.00 and a total of 60.00, or at the least a question in the report.
+  SPEC.md says that two purchases that look alike are preserved, and that manual corrections are kept.
+  Rule 4 says that no sync undoes one. "The newer wins" is no excuse that an owner would take, since
+  these were corrections to two purchases, and nobody changed Ann's.
+- Seen: work 60.00, holiday 80.00 and a total of 140.00, with no doubtful pair or warning, and exit code
+  0. Ann's correction is gone, and Ben's is on her ticket. It's the same with no faults.
+- One correction is enough. Without Ann's, work is still 60.00 and holiday 80.00, the wrong way round.
+- The lines needn't be identical. With TRAINLINE 111 and TRAINLINE 222, both phones match and correct
+  the first, and the totals are as above. If each joins their entry by hand before correcting the line,
+  Ann's correction is still lost, and the total is still 140.00.
+
+### For the owner to decide
+README.md or NOTES.md allows each of these. All but the last end in a wrong total, with no doubtful pair
+or warning.
+1. **Settling "are they one card?" on both phones can lose every purchase.** Give s.csv three rows, and
+   add `ben import barclaycard s.csv` and `sync`. Ann goes offline and removes the barclaycard lines,
+   while Ben removes the visa ones. The totals are then `none`.
+2. **Settling it on one phone can lose decisions.** They stay with the name that they were made under.
+   Once the visa lines are removed, a line that was corrected from 54.30 to 20.00 counts 54.30, and an
+   entry that was separated from its line matches the barclaycard one automatically.
+3. **Removing a line frees its entry to swallow another purchase.** Ann writes 40.00 Luigis on the 4th.
+   LUIGIS charges 46.00 for it on the 5th, and 48.00 on the 9th for a meal that nobody wrote down. She
+   settles the doubtful pair by removing the 46.00 line, and the total is 88.00. After
+   `ann rule luigis tip`, her entry matches the other meal, and the total is 48.00. With equal amounts,
+   such as two coffees, it needs no rule.
+4. **Writing down our share doubles it.** Ann's 46.00 Luigis entry matches its line, and she corrects
+   the line to our share, 23.00. Ben writes 23.00 Luigis for the same day. The total is 46.00, and his
+   entry isn't listed as a spare.
+5. **Joining a pair again drops a correction.** After a join by hand, `ann correct ann-1 amount 23`
+   makes the purchase count 23.00. The same `join` again brings back the bank's 46.00.
+6. **Long statements are slow with the default crashes.** Take the ten years of test/large.sh, which
+   played in 5 seconds here. If each month's statement covers the last year, they take 24 seconds. If it
+   covers the whole history, they take 86 seconds and 870 MB, against 2 seconds with `--crashes 0`. The
+   report is the same each time.
+
+### What else was tried, with nothing found
+- 40,179 characters, at three places in a line's wording. Each printed line could be pasted into a step,
+  and importing it again in upper case, lower case or decomposed form added no line. Each rule that
+  quoted such a wording fitted its line, and its printed words named the same rule.
+- Odd names for cards, leap days, the turn of a year, and the years 0000 and 9999. Japanese, Korean,
+  Hindi and Thai names that differ by a mark stayed apart. Two small misses: `Luigi´s`, with an accent
+  or a backtick for its apostrophe, doesn't match LUIGIS, and a shop with only filler words, such as
+  Thé, doesn't match its own name.
+- 1,493 random stories on two to five phones, with overlapping statements for two cards, checked from
+  the printed report. Each item was there once unless removed, each TOTAL was the sum of its rows, and
+  no separated pair matched automatically. A fifth of them were played again with loss and repeats at
+  90 and crashes at 50 or 90, and gave the same report.
