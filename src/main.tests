@@ -1086,3 +1086,169 @@ test "the oldest entry takes the oldest tipped line, and identical lines raise o
 
     """)
 }
+
+test "a sync leaves each partner's correction with their own ticket" with scenarios {
+  text = """
+    phones ann ben
+    ann import visa s.csv
+    sync
+    ann offline
+    ann write 2027-01-04 80.00 work Trainline
+    ben write 2027-01-04 80.00 holiday Trainline
+    ann correct visa 2027-01-05 80.00 TRAINLINE amount 0
+    ben correct visa 2027-01-05 80.00 TRAINLINE amount 60
+    """
+
+  rows = "2027-01-05,TRAINLINE,80.00\n2027-01-05,TRAINLINE,80.00\n"
+  expect_reports(text, [("s.csv", rows)], """
+    == On every phone, after syncing ==
+
+    Monthly totals
+      2027-01  holiday  60.00
+      2027-01  work      0.00
+      2027-01  TOTAL    60.00
+
+    Matches
+      ann-1  2027-01-04   0.00  work     Trainline  visa 2027-01-05 80.00 TRAINLINE
+      ben-1  2027-01-04  60.00  holiday  Trainline  visa 2027-01-05 80.00 TRAINLINE copy 2
+
+    Unmatched
+      none
+
+    Doubtful pairs, counted as two purchases for now
+      none
+
+    """)
+}
+
+test "a corrected date and category follow an entry whose join was displaced" with scenarios {
+  text = """
+    phones ann ben
+    ann import visa s.csv
+    sync
+    ann offline
+    ann write 2027-01-04 80.00 travel Trainline
+    ben write 2027-01-04 80.00 holiday Trainline
+    ann join ann-1 visa 2027-01-05 80.00 'TRAINLINE 111'
+    ann correct visa 2027-01-05 80.00 'TRAINLINE 111' category work
+    ann correct visa 2027-01-05 80.00 'TRAINLINE 111' date 2027-02-01
+    ben join ben-1 visa 2027-01-05 80.00 'TRAINLINE 111'
+    ben correct visa 2027-01-05 80.00 'TRAINLINE 111' amount 60
+    """
+
+  rows = "2027-01-05,TRAINLINE 111,80.00\n2027-01-06,TRAINLINE 222,80.00\n"
+  expect_reports(text, [("s.csv", rows)], """
+    == On every phone, after syncing ==
+
+    Monthly totals
+      2027-01  holiday  60.00
+      2027-01  TOTAL    60.00
+      2027-02  work     80.00
+      2027-02  TOTAL    80.00
+
+    Matches
+      ann-1  2027-02-01  80.00  work     Trainline  visa 2027-01-06 80.00 'TRAINLINE 222'
+      ben-1  2027-01-04  60.00  holiday  Trainline  visa 2027-01-05 80.00 'TRAINLINE 111' (by hand)
+
+    Unmatched
+      none
+
+    Doubtful pairs, counted as two purchases for now
+      none
+
+    """)
+}
+
+test "a correction follows its entry off a removed line, and a newer one replaces it"
+    with scenarios {
+  text = """
+    phones ann ben
+    ann import visa s.csv
+    sync
+    ann offline
+    ann write 2027-01-04 80.00 work Trainline
+    ben write 2027-01-04 80.00 holiday Trainline
+    ben correct visa 2027-01-05 80.00 TRAINLINE amount 60
+    ann remove ann-1
+    ann remove visa 2027-01-05 80.00 TRAINLINE
+    ann online
+    sync
+    ben report
+    ben correct visa 2027-01-05 80.00 TRAINLINE copy 2 amount 50
+    """
+
+  rows = "2027-01-05,TRAINLINE,80.00\n2027-01-05,TRAINLINE,80.00\n"
+  expect_reports(text, [("s.csv", rows)], """
+    == On ben's phone, at line 12 ==
+
+    Monthly totals
+      2027-01  holiday  60.00
+      2027-01  TOTAL    60.00
+
+    Matches
+      ben-1  2027-01-04  60.00  holiday  Trainline  visa 2027-01-05 80.00 TRAINLINE copy 2
+
+    Unmatched
+      none
+
+    Doubtful pairs, counted as two purchases for now
+      none
+
+    == On every phone, after syncing ==
+
+    Monthly totals
+      2027-01  holiday  50.00
+      2027-01  TOTAL    50.00
+
+    Matches
+      ben-1  2027-01-04  50.00  holiday  Trainline  visa 2027-01-05 80.00 TRAINLINE copy 2
+
+    Unmatched
+      none
+
+    Doubtful pairs, counted as two purchases for now
+      none
+
+    """)
+}
+
+test "a correction stays with its line if its entry is separated from it, or has no line"
+    with scenarios {
+  text = """
+    phones ann ben
+    ann import visa s.csv
+    sync
+    ann offline
+    # A separation leaves the correction with its line.
+    ann write 2027-01-04 3.20 coffee Pret
+    ann correct visa 2027-01-04 3.20 PRET category work
+    ann separate ann-1 visa 2027-01-04 3.20 PRET
+    # So does an entry that's left with no line: we both wrote down one dinner.
+    ann write 2027-01-20 46.00 food Luigis
+    ben write 2027-01-20 46.00 food Luigis
+    ben correct visa 2027-01-21 46.00 LUIGIS amount 23
+    """
+
+  rows = "2027-01-04,PRET,3.20\n2027-01-05,PRET,3.20\n2027-01-21,LUIGIS,46.00\n"
+  expect_reports(text, [("s.csv", rows)], """
+    == On every phone, after syncing ==
+
+    Monthly totals
+      2027-01  coffee   3.20
+      2027-01  food    69.00
+      2027-01  work     3.20
+      2027-01  TOTAL   75.40
+
+    Matches
+      ann-1  2027-01-04   3.20  coffee  Pret    visa 2027-01-05 3.20 PRET
+      ann-2  2027-01-20  23.00  food    Luigis  visa 2027-01-21 46.00 LUIGIS
+
+    Unmatched
+      -      2027-01-04   3.20  work  -       visa 2027-01-04 3.20 PRET
+      ben-1  2027-01-20  46.00  food  Luigis
+
+    Doubtful pairs, counted as two purchases for now
+      ben-1  2027-01-20  46.00  Luigis  visa 2027-01-21 46.00 LUIGIS  the line matches ann-2, so was this written down twice?
+
+    """)
+}
