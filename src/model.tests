@@ -7,7 +7,13 @@ import ./rules { Rule }
 import ./statement { Amount, Line }
 
 // Deeds are numbered in the order that they were done. `seen` is those that the phone had by then.
-pub data Deed { number: Int, author: Text, request: Request, seen: List<Int> }
+pub data Deed {
+  number: Int,
+  author: Text,
+  request: Request,
+  seen: List<Int>,
+  made_for: EntryId? = none,
+}
 
 pub data Model { deeds: List<Deed> }
 
@@ -29,7 +35,7 @@ pub fn Model.rows(self) -> Rows {
   matches = @matches()
   var spent = List<Purchase>(), matched = List<Text>(), unmatched = List<Text>()
   for each in matches {
-    purchase = @joined_purchase(each)
+    purchase = @joined_purchase(each, matches)
     suffix = match each.how {
       :by_hand => " (by hand)"
       :exactly => ""
@@ -51,7 +57,7 @@ pub fn Model.rows(self) -> Rows {
     Line { date, amount, wording, .. } = id.line
     category = @ruled(id.line, "category") else "uncategorized"
     imported = Purchase { date, amount, category, shop: wording }
-    purchase = fixed(imported, @corrections([:line(id)]))
+    purchase = fixed(imported, @counting_for([:line(id)], matches))
     unmatched.push("- {summary(purchase)} - {id}")
     spent.push(purchase)
   }
@@ -93,6 +99,30 @@ fn total_rows(spent: [Purchase]) -> List<Text> {
 
 fn Model.corrections(self, items: [Item]) -> List<Deed> {
   @deeds.filter(deed => deed.request is :correct(item, _) and items.has(item))
+}
+
+// The entry that a corrected line matched, going by what the deed's phone had seen.
+pub fn Model.made_for(self, deed: Deed) -> EntryId? {
+  :correct(:line(line), :amount(_) | :date(_) | :category(_)) = deed.request else return none
+  then = Model { deeds: @deeds.filter(each => deed.seen.has(each.number)) }
+  found = try then.matches().first_where(each => each.pair.line == line)
+  found.pair.entry
+}
+
+// The corrections that count as ones to these items, wherever they were made.
+fn Model.counting_for(self, items: [Item], matches: [Match]) -> List<Deed> {
+  @deeds.filter(deed => {
+    :correct(named, _) = deed.request else return false
+    if named is :line(line)
+        and deed.made_for is some(entry)
+        and matches.first_where(each => each.pair.entry == entry) is some(now)
+        and now.pair.line.line.amount == line.line.amount
+        and @separations(Pair { entry, line }).is_empty() {
+      return items.has(:line(now.pair.line))
+    }
+
+    items.has(named)
+  })
 }
 
 fn fixed(take purchase: Purchase, corrections: [Deed]) -> Purchase {
@@ -304,8 +334,8 @@ fn Model.matches(self) -> List<Match> {
 
 fn is_entry_amount(deed: Deed) -> Bool { deed.request is :correct(:entry(_), :amount(_)) }
 
-fn Model.joined_purchase(self, found: Match) -> Purchase {
-  var corrections = @corrections([:entry(found.pair.entry), :line(found.pair.line)])
+fn Model.joined_purchase(self, found: Match, matches: [Match]) -> Purchase {
+  var corrections = @counting_for([:entry(found.pair.entry), :line(found.pair.line)], matches)
   if corrections.filter(is_entry_amount).last() is some(last) {
     as_printed: Request = :correct(:entry(found.pair.entry), :amount(found.pair.line.line.amount))
     if last.request == as_printed

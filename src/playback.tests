@@ -206,6 +206,9 @@ fn random_run(seed: Int, mix: Mix = :no_rules) -> Run {
     }
   }
 
+  whole = Model { deeds }
+  for edit deed in deeds { deed.made_for = whole.made_for(deed) }
+
   records = List.filled_by(names.size, at => world.record_on(at))
   changes = simulation.saved_changes(world, 0)
   Run { asked, written, deeds, before_sync, records, changes, refusals }
@@ -312,6 +315,70 @@ fn check_no_harm(run: Run) {
 
     if each.line is some(line) and run.last_amount(line) is some(amount) {
       expect each.purchase.amount == amount or each.purchase.amount != line.line.amount
+    }
+  }
+}
+
+// Every entry here fits every line, so a phone's matches shift as it writes and as it syncs.
+test "no sync swaps, loses or doubles the corrections that were made for lookalike purchases" {
+  seed = each(0..200)
+  var rng = random.new(seed), expected = Map<EntryId, Purchase>()
+  names: List<Text> = if rng.chance(0.5) { ["ann", "ben"] } else { ["ann", "ben", "tablet"] }
+  var world = Simulation(names, Faults { loss: 30, repeats: 20, crashes: 10 }, seed)
+  lines = List.filled_by(rng.between(2, 6), _ => {
+    wording = pick(edit rng, ["TRAINLINE", "TRAINLINE 111"])
+    Line(pick(edit rng, all_cards), helpers.day(rng.between(6, 7)), 80, wording)
+  })
+
+  world.act(0, :statement(lines))
+  world.sync()
+  for at in 0..names.size { world.set_online(at, false) }
+
+  for _ in 0..20 {
+    at = rng.below(names.size)
+    own = expected.keys().filter(id => id.author == names[at])
+    if expected.size < lines.size and rng.chance(0.3) {
+      purchase = food(rng.between(3, 5), 80, "Trainline")
+      expected[EntryId { author: names[at], number: own.size + 1 }] = purchase
+      world.act(at, :write(purchase))
+    } else if not own.is_empty() {
+      (entry, seen) = (pick(edit rng, own), world.record_on(at))
+      line = Item.line(matching.pair_up(seen).by_entry[entry].line)
+      other = food(rng.between(1, 60), pick(edit rng, [Amount(0), 20, 60, 80]), "")
+      edit wanted = expected[entry]
+      match rng.below(4) {
+        0 => world.act(at, :join(Pair { entry, line: pick(edit rng, seen.lines()) }))
+        1 => {
+          wanted.amount = other.amount
+          world.act(at, :correct(line, :amount(other.amount)))
+        }
+        2 => {
+          wanted.date = other.date
+          world.act(at, :correct(line, :date(other.date)))
+        }
+        else => {
+          wanted.category = pick(edit rng, categories)
+          world.act(at, :correct(line, :category(wanted.category)))
+        }
+      }
+    }
+  }
+
+  for at in 0..names.size { world.set_online(at, true) }
+  world.sync()
+  synced = world.record_on(0)
+  counted = totals.purchases(synced, matching.pair_up(synced))
+  expect counted.size == lines.size
+  for each in counted {
+    some(LineId { line, .. }) = each.line else panic("there's a line for each entry")
+    expect each.purchase == match each.entry {
+      some(entry) => expected[entry]
+      none => Purchase {
+        date: line.date,
+        amount: 80,
+        category: "uncategorized",
+        shop: line.wording,
+      }
     }
   }
 }
