@@ -24,9 +24,12 @@
 9. What one of us corrects, restores, joins or separates by hand outranks every rule, whichever came
    first.
 10. Once a rule is forgotten, the report is as if there had never been one for those words and that
-    kind.
+    kind, except that a correction made meanwhile is still for the entry that its line then matched.
 11. A tip rule never ends or changes a match that there would be without it.
 12. In a match marked `(with tip)`, the bank charged more than the entry, by at most a quarter.
+13. No sync swaps or loses corrections made for two lookalike purchases, while both match lines of
+    that amount and neither was separated.
+14. A line's correction counts for one purchase at most.
 
 ## Other rules
 - Statements cover whole days. If two split a day, and each holds one of two identical purchases,
@@ -42,6 +45,9 @@
   A change is always newer than those that its phone had seen, whatever the phone's clock says.
 - But giving an entry the amount that the bank printed never replaces a correction to its line's
   amount, however the two were matched. To take back a line's correction, correct the line.
+- Which entry a line's correction is for goes by the matches just before it's saved. So correcting a
+  line that's removed, or left out by a rule, is for no entry. So are the corrections in a journal
+  that an earlier version wrote.
 - A line is matched by what the bank said and its shop rule, and an entry as corrected. So correcting
   an entry can end an automatic match. To change what a matched purchase counts for, correct its
   line's amount.

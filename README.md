@@ -52,6 +52,21 @@ order and among any others. Spending is positive, and refunds are negative.
 [NOTES.md](NOTES.md) has the finer points. A phone's rules are in src/phone.stet: it saves each change
 to a journal, and then swaps changes with the others. Matches are worked out afresh, and never synced.
 
+## Correcting a line
+Lookalike purchases can trade lines when phones sync. So a correction to a line's amount, date or
+category is made *for* the entry that the line then matches on that phone, if any. Forgetting a rule
+doesn't change that. While that entry matches another line with the same bank amount, the correction
+counts as one to that other line instead. Among those that count for one line and field, the newest
+wins.
+
+The rule has limits:
+- A correction counts where it was made if the line matched no entry, if its entry now has no line or
+  one with another amount, or if its entry has ever been separated from that line or an identical one.
+  It then counts for whichever purchase has that line, where it can replace an older correction with
+  no warning. So write a purchase down before you correct its line.
+- Removing, restoring and ignoring go by the copy that was named. A correction keeps that copy from
+  being left out by a rule, and not the one that it moves to.
+
 ## Rules
 A rule mends a shop once, for every card, and for lines that are imported earlier or later.
 

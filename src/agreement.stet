@@ -11,6 +11,8 @@ pub spec fn is_record_of(record: Record, history: History) -> Bool {
   has_entries_of(record, history)
     and has_lines_of(record, history)
     and has_corrections_of(record, history)
+    and has_matched_corrections_of(record, history)
+    and has_corrected_lines_of(record, history)
     and has_separations_of(record, history)
     and has_entry_joins_of(record, history)
     and has_line_joins_of(record, history)
@@ -62,6 +64,38 @@ pub spec fn has_corrections_of(record: Record, history: History) -> Bool {
   none_made_up = every key, kept in record.corrections {
     key.1 == kept.fix.field()
       and history.has(Change { stamp: kept.stamp, action: :correct(key.0, kept.fix) })
+  }
+
+  none_left_out and none_made_up
+}
+
+pub spec fn has_matched_corrections_of(record: Record, history: History) -> Bool {
+  none_left_out = every change: Change {
+    if history.has(change) and change.action is :correct_matched(pair, fix) {
+      record.matched_corrections.get((pair, fix.field())) is some(kept)
+        and kept.stamp >= change.stamp
+    }
+  }
+
+  none_made_up = every key, kept in record.matched_corrections {
+    key.1 == kept.fix.field()
+      and history.has(Change { stamp: kept.stamp, action: :correct_matched(key.0, kept.fix) })
+  }
+
+  none_left_out and none_made_up
+}
+
+pub spec fn has_corrected_lines_of(record: Record, history: History) -> Bool {
+  none_left_out = every change: Change {
+    if history.has(change) and change.action is :correct_matched(pair, _) {
+      record.corrected_while_matched.has(pair.line)
+    }
+  }
+
+  none_made_up = every line in record.corrected_while_matched {
+    any change: Change {
+      history.has(change) and change.action is :correct_matched(pair, _) and pair.line == line
+    }
   }
 
   none_left_out and none_made_up
@@ -183,6 +217,8 @@ pub proof fn only_one_record_fits(a: Record, b: Record, of_a: History, of_b: His
   prove a.written == b.written
   prove a.repeats == b.repeats
   prove a.corrections == b.corrections
+  prove a.matched_corrections == b.matched_corrections
+  prove a.corrected_while_matched == b.corrected_while_matched
   prove a.separations == b.separations
   prove a.newest_entry_join == b.newest_entry_join
   prove a.newest_line_join == b.newest_line_join

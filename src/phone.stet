@@ -5,6 +5,7 @@
 import ./agreement
 import ./history { History, Progress, Run }
 import ./journal { Journal }
+import ./matching
 import ./record { Action, Change, Entry, EntryId, Fix, Item, LineId, Pair, Purchase, Record, Stamp }
 import ./rules { Rule, RuleId }
 import ./statement { Line }
@@ -83,6 +84,10 @@ spec fn carries_out(action: Action, request: Request) -> Bool {
     :write(purchase) => action is :write(entry) and entry.purchase == purchase
     :statement(lines) => action == :statement(lines)
     :correct(item, fix) => action == :correct(item, fix)
+      or (action is :correct_matched(pair, made)
+        and item == :line(pair.line)
+        and made == fix
+        and fix is :amount(_) | :date(_) | :category(_))
     :join(pair) => action is :join(join) and join.pair == pair
     :separate(pair) => action == :separate(pair)
     :rule(rule) => action == :rule(rule)
@@ -111,6 +116,12 @@ fn Phone.action_for(self, request: Request) -> Action {
     :statement(lines) => :statement(lines)
     :correct(item, fix) => {
       if not @record.has(item) { fail Refusal.unknown(item) }
+      if item is :line(line)
+          and fix is :amount(_) | :date(_) | :category(_)
+          and matching.pair_up(@record).by_line.get(line) is some(entry) {
+        return :correct_matched(Pair { entry, line }, fix)
+      }
+
       :correct(item, fix)
     }
     :join(pair) => {
@@ -216,6 +227,8 @@ fn Phone.learn(edit self, change: Change) {
   prove agreement.has_entries_of(@record, @history)
   prove agreement.has_lines_of(@record, @history)
   prove agreement.has_corrections_of(@record, @history)
+  prove agreement.has_matched_corrections_of(@record, @history)
+  prove agreement.has_corrected_lines_of(@record, @history)
   prove agreement.has_separations_of(@record, @history)
   prove agreement.has_entry_joins_of(@record, @history)
   prove agreement.has_line_joins_of(@record, @history)
@@ -241,6 +254,7 @@ pub proof fn same_changes_same_record(a: Phone, b: Phone) {
 pub proof fn no_rule_hides_a_handled_line(phone: Phone, change: Change, id: LineId) {
   require phone.history.has(change)
   require (change.action is :correct(:line(corrected), _) and corrected == id)
+    or (change.action is :correct_matched(pair, _) and pair.line == id)
     or (change.action is :join(join) and join.pair.line == id)
   claim phone.record.should_count(:line(id)) == phone.record.is_present(:line(id))
 }

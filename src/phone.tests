@@ -279,3 +279,20 @@ test "any step may name a line that's left out" {
   hers.act(request)
   expect hers.phone.record.lines(status) == [line]
 }
+
+test "a line's correction is for the entry that it matched then, even if the rule is forgotten" {
+  var hers = Handset("ann")
+  given = rule("tesco", :shop("Groceries"))
+  pair = Pair { entry: ann(1), line }
+  hers.act(:write(food(4, 20, "Groceries")))
+  hers.act(:statement([line.line]))
+  hers.act(:correct(:line(line), :amount(1)))
+  hers.act(:rule(given))
+  hers.act(:correct(:line(line), :amount(2)))
+  hers.act(:correct(:line(line), :removed(false)))
+  hers.act(:forget(given.id()))
+
+  record = Handset("ann", hers.flash).phone.record
+  expect record.corrections_of(:line(line)).map(each => each.fix) == [:amount(1), :removed(false)]
+  expect record.matched_corrections.map((key, kept) => (key.0, kept.fix)) == [(pair, :amount(2))]
+}

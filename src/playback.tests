@@ -11,7 +11,7 @@ import ./record { Action, Change, EntryId, Fix, LineId, Pair, Purchase, Record, 
 import ./review
 import ./rules { Effect }
 import ./statement { Amount, Line }
-import ./totals
+import ./totals { Counted }
 
 // The gaps between these days straddle each edge of the matching windows. The last is in 2028.
 const all_days = [30, 31, 32, 33, 35, 36, 40, 41, 397]
@@ -238,9 +238,19 @@ fn Run.last_separation(self, entry: EntryId, line: Line) -> Int? {
   })
 }
 
-fn Run.last_amount(self, line: LineId) -> Amount? {
-  amounts = @asked.filter_map(request => {
-    if request is :correct(:line(id), :amount(amount)) and id == line { some(amount) } else { none }
+// The last amount that was given to the line, or that came to it with its entry.
+fn Run.last_amount(self, line: LineId, counted: [Counted]) -> Amount? {
+  amounts = @deeds.filter_map(deed => {
+    :correct(:line(named), :amount(amount)) = deed.request else return none
+    var id = named
+    if deed.made_for is some(entry)
+        and counted.first_where(each => each.entry == entry)?.line is some(now)
+        and now.line.amount == named.line.amount
+        and @last_separation(entry, named.line) is none {
+      id = now
+    }
+
+    if id == line { some(amount) } else { none }
   })
 
   copy amounts.last()
@@ -313,7 +323,7 @@ fn check_no_harm(run: Run) {
       expect run.asked[separated..].has(:join(Pair { entry, line }))
     }
 
-    if each.line is some(line) and run.last_amount(line) is some(amount) {
+    if each.line is some(line) and run.last_amount(line, counted) is some(amount) {
       expect each.purchase.amount == amount or each.purchase.amount != line.line.amount
     }
   }

@@ -54,6 +54,7 @@ pub type Action =
   | write(Entry)
   | statement(List<Line>)
   | correct(Item, Fix)
+  | correct_matched(Pair, Fix)  // It's to the line, for the entry that the line then matched.
   | join(Join)
   | separate(Pair)
   | rule(Rule)
@@ -77,7 +78,12 @@ pub type Record {
   pub readonly written: Map<EntryId, Purchase> = Map(),
   // The most times that each line has appeared in any one statement.
   pub readonly repeats: Map<Line, Size> = Map(),
+  // A line's corrections are in two maps, by whether they were made for an entry. placing.stet
+  // says which of them count for it.
   pub readonly corrections: Map<(Item, Field), Correction> = Map(),
+  pub readonly matched_corrections: Map<(Pair, Field), Correction> = Map(),
+  // The lines that `matched_corrections` names.
+  pub readonly corrected_while_matched: Set<LineId> = Set(),
   // These are by Line and not LineId, or a separated entry would just match the line's twin.
   pub readonly separations: Map<(EntryId, Line), Set<Stamp>> = Map(),
   pub readonly newest_entry_join: Map<EntryId, StampedJoin> = Map(),
@@ -88,6 +94,7 @@ pub type Record {
 }
   claim every entry, last in @newest_entry_join { last.pair.entry == entry }
   claim every key, kept in @corrections { kept.fix.field() == key.1 }
+  claim every key, kept in @matched_corrections { kept.fix.field() == key.1 }
   claim every _, count in @repeats { count > 0 }
   claim every _, stamps in @separations { not stamps.is_empty() }
 
@@ -130,6 +137,19 @@ pub fn Record.apply(edit self, change: Change) {
     @corrections.get(key) == kept
       or (change.action is :correct(item, fix)
         and key == (item, fix.field())
+        and change.stamp > kept.stamp)
+  }
+
+  // One that was made for an entry only gives way to a newer one for the same entry and line.
+  claim if change.action is :correct_matched(pair, fix) {
+    @matched_corrections.get((pair, fix.field())) is some(kept)
+      and (kept == Correction { stamp: change.stamp, fix } or kept.stamp >= change.stamp)
+  }
+
+  claim every key, kept in old @matched_corrections {
+    @matched_corrections.get(key) == kept
+      or (change.action is :correct_matched(pair, fix)
+        and key == (pair, fix.field())
         and change.stamp > kept.stamp)
   }
 
@@ -176,6 +196,10 @@ pub fn Record.apply(edit self, change: Change) {
     :correct(item, fix) => {
       add_correction(edit @corrections, item, Correction { stamp: change.stamp, fix })
     }
+    :correct_matched(pair, fix) => {
+      add_correction(edit @matched_corrections, pair, Correction { stamp: change.stamp, fix })
+      @corrected_while_matched.add(pair.line)
+    }
     :join(join) => {
       @add_join(StampedJoin { stamp: change.stamp, pair: join.pair })
       add_overrides(edit @overridden, join)
@@ -205,8 +229,12 @@ fn add_statement(edit repeats: Map<Line, Size>, lines: [Line]) {
   }
 }
 
-fn add_correction(edit corrections: Map<(Item, Field), Correction>, item: Item, new: Correction) {
-  key = (item, new.fix.field())
+pub fn add_correction<T: Key + Copy + Owned>(
+  edit corrections: Map<(T, Field), Correction>,
+  subject: T,
+  new: Correction,
+) {
+  key = (subject, new.fix.field())
   if corrections.get(key) is some(kept) and kept.stamp >= new.stamp { return }
   corrections[key] = new
 }
@@ -314,7 +342,9 @@ pub spec fn Record.is_present(self, item: Item) -> Bool {
 
 // Someone has corrected, removed, restored or joined this copy of the line.
 pub spec fn Record.was_handled(self, id: LineId) -> Bool {
-  @newest_line_join.has(id) or any field: Field { @corrections.has((:line(id), field)) }
+  @newest_line_join.has(id)
+    or @corrected_while_matched.has(id)
+    or any field: Field { @corrections.has((:line(id), field)) }
 }
 
 // An item that's present belongs in the totals, unless it's a line that a rule leaves out.
@@ -350,6 +380,7 @@ pub fn Record.is_removed(self, item: Item) -> Bool {
 fn Record.is_ignored(self, id: LineId) -> Bool {
   @rules.effect_on(id.line, :ignore) is not none
     and not @newest_line_join.has(id)
+    and not @corrected_while_matched.has(id)
     and @corrections_of(:line(id)).is_empty()
 }
 

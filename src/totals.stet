@@ -1,23 +1,31 @@
 // Turns a record and its matches into purchases, and adds those up.
 import ./matching { Match, Matches }
+import ./placing { Placed }
 import ./record { Correction, Entry, EntryId, Field, LineId, Pair, Purchase, Record }
 
 // A purchase as it's counted, with the entry and the line that it comes from.
 pub data Counted { entry: EntryId?, line: LineId?, purchase: Purchase }
 
-// Each field of a purchase shows the newer of the corrections to its entry and its line.
-spec fn shows_corrections(each: Counted, record: Record, found: Match?) -> Bool {
-  every field: Field { shows_newest(each, field, record, found) }
+// Each field of a purchase shows the newer of the corrections that count for its entry and its
+// line.
+spec fn shows_corrections(each: Counted, record: Record, placed: Placed, found: Match?) -> Bool {
+  every field: Field { shows_newest(each, field, record, placed, found) }
 }
 
-spec fn shows_newest(each: Counted, field: Field, record: Record, found: Match?) -> Bool {
+spec fn shows_newest(
+  each: Counted,
+  field: Field,
+  record: Record,
+  placed: Placed,
+  found: Match?,
+) -> Bool {
   var on_entry: Correction? = none, on_line: Correction? = none
   if each.entry is some(id) { on_entry = record.corrections.get((:entry(id), field)) }
-  if each.line is some(id) { on_line = record.corrections.get((:line(id), field)) }
+  if each.line is some(id) { on_line = placed.corrections.get((:line(id), field)) }
   if on_entry is some(kept)
       and each.entry is some(id)
       and found is some(matched)
-      and is_set_aside(kept, id, matched, record) {
+      and is_set_aside(kept, id, matched, record, placed) {
     on_entry = none
   }
 
@@ -31,32 +39,38 @@ spec fn shows_newest(each: Counted, field: Field, record: Record, found: Match?)
 
 // Only a correction to the entry's amount is set aside: one that a join by hand had seen, or one
 // that gives the bank's amount when the line's has been corrected.
-spec fn is_set_aside(on_entry: Correction, entry: EntryId, found: Match, record: Record) -> Bool {
+spec fn is_set_aside(
+  on_entry: Correction,
+  entry: EntryId,
+  found: Match,
+  record: Record,
+  placed: Placed,
+) -> Bool {
   :amount(amount) = on_entry.fix else return false
   (found.reason is :by_hand
       and record.overridden.has((Pair { entry, line: found.line }, on_entry.stamp)))
-    or (amount == found.line.line.amount and record.corrections.has((:line(found.line), :amount)))
+    or (amount == found.line.line.amount and placed.corrections.has((:line(found.line), :amount)))
 }
 
 // Once a line's amount is corrected, only correcting the line brings back the bank's amount.
-spec fn keeps_line_amount(each: Counted, record: Record) -> Bool {
+spec fn keeps_line_amount(each: Counted, placed: Placed) -> Bool {
   id = each.line else return true
-  on_line = record.corrections.get((:line(id), :amount)) else return true
+  on_line = placed.corrections.get((:line(id), :amount)) else return true
   each.purchase.shows(on_line.fix) or each.purchase.amount != id.line.amount
 }
 
 // A purchase with a line counts for what the bank charged, unless someone corrected an amount.
-spec fn shows_bank_amount(each: Counted, record: Record) -> Bool {
+spec fn shows_bank_amount(each: Counted, record: Record, placed: Placed) -> Bool {
   id = each.line else return true
   each.purchase.amount == id.line.amount
-    or record.corrections.has((:line(id), :amount))
+    or placed.corrections.has((:line(id), :amount))
     or (each.entry is some(entry) and record.corrections.has((:entry(entry), :amount)))
 }
 
 // A line with no entry and no corrected category has its rule's, if there's one.
-spec fn shows_ruled_category(each: Counted, record: Record) -> Bool {
+spec fn shows_ruled_category(each: Counted, record: Record, placed: Placed) -> Bool {
   id = each.line else return true
-  if each.entry is not none or record.corrections.has((:line(id), :category)) { return true }
+  if each.entry is not none or placed.corrections.has((:line(id), :category)) { return true }
   match record.rules.effect_on(id.line, :category) {
     some(effect) => effect == :category(each.purchase.category)
     none => each.purchase.category == "uncategorized"
@@ -89,18 +103,20 @@ pub fn purchases(record: Record, matches: Matches) -> List<Counted> {
     shows_corrections(
       each,
       record,
+      Placed(record, matches),
       if each.entry is some(id) { matches.by_entry.get(id) } else { none },
     )
   }
 
-  claim every each in result { keeps_line_amount(each, record) }
-  claim every each in result { shows_bank_amount(each, record) }
-  claim every each in result { shows_ruled_category(each, record) }
+  claim every each in result { keeps_line_amount(each, Placed(record, matches)) }
+  claim every each in result { shows_bank_amount(each, record, Placed(record, matches)) }
+  claim every each in result { shows_ruled_category(each, record, Placed(record, matches)) }
 
+  placed = Placed(record, matches)
   entries = record.entries()
-  written = entries.map(entry => count_entry(record, entry, matches.by_entry.get(entry.id)))
+  written = entries.map(entry => count_entry(record, placed, entry, matches.by_entry.get(entry.id)))
   unmatched = record.lines().filter(line => not matches.by_line.has(line))
-  imported = unmatched.map(line => count_line(record, line))
+  imported = unmatched.map(line => count_line(record, placed, line))
 
   prove every id: EntryId {
     written.count(each => each.entry == id) == entries.count(entry => entry.id == id)
@@ -129,10 +145,10 @@ pub proof fn no_line_vanishes(record: Record, matches: Matches, id: LineId) {
     == Int(record.is_present(:line(id)))
 }
 
-fn count_entry(record: Record, entry: Entry, found: Match?) -> Counted {
+fn count_entry(record: Record, placed: Placed, entry: Entry, found: Match?) -> Counted {
   claim result.entry == entry.id and result.line == found?.line
-  claim if entry.is_corrected_by(record) { shows_corrections(result, record, found) }
-  claim keeps_line_amount(result, record) and shows_bank_amount(result, record)
+  claim if entry.is_corrected_by(record) { shows_corrections(result, record, placed, found) }
+  claim keeps_line_amount(result, placed) and shows_bank_amount(result, record, placed)
 
   some(matched) = found
     else return Counted { entry: entry.id, line: none, purchase: entry.purchase }
@@ -140,42 +156,42 @@ fn count_entry(record: Record, entry: Entry, found: Match?) -> Counted {
   // Whoever joins a pair accepts the bank's amount in place of the one that they can see. Whoever
   // gives an entry the bank's amount is only mending the entry, so the line's correction stands.
   pair = Pair { entry: entry.id, line: matched.line }
-  is_line_corrected = record.corrections.has((:line(matched.line), :amount))
+  is_line_corrected = placed.corrections.has((:line(matched.line), :amount))
   from_entry = record.corrections_of(:entry(entry.id)).filter(correction => {
     :amount(amount) = correction.fix else return true
     is_seen = matched.reason is :by_hand and record.overridden.has((pair, correction.stamp))
     not (is_seen or (is_line_corrected and amount == matched.line.line.amount))
   })
 
-  both = from_entry + record.corrections_of(:line(matched.line))
+  both = from_entry + placed.on(matched.line)
   purchase = Purchase { ..entry.purchase, amount: matched.line.line.amount }.corrected(both)
 
   prove every field: Field {
-    if record.corrections.get((:line(matched.line), field)) is some(kept) {
+    if placed.corrections.get((:line(matched.line), field)) is some(kept) {
       both.has(kept) and purchase.respects(kept, both)
     }
   }
 
   prove every field: Field {
     if record.corrections.get((:entry(entry.id), field)) is some(kept)
-        and not is_set_aside(kept, entry.id, matched, record) {
+        and not is_set_aside(kept, entry.id, matched, record, placed) {
       both.has(kept) and purchase.respects(kept, both)
     }
   }
 
   prove every kept in both {
-    record.corrections.get((:line(matched.line), kept.fix.field())) == kept
+    placed.corrections.get((:line(matched.line), kept.fix.field())) == kept
       or (record.corrections.get((:entry(entry.id), kept.fix.field())) == kept
-        and not is_set_aside(kept, entry.id, matched, record))
+        and not is_set_aside(kept, entry.id, matched, record, placed))
   }
 
   Counted { entry: entry.id, line: matched.line, purchase }
 }
 
-fn count_line(record: Record, id: LineId) -> Counted {
+fn count_line(record: Record, placed: Placed, id: LineId) -> Counted {
   claim result.entry is none and result.line == id
-  claim shows_corrections(result, record, none) and keeps_line_amount(result, record)
-  claim shows_ruled_category(result, record) and shows_bank_amount(result, record)
+  claim shows_corrections(result, record, placed, none) and keeps_line_amount(result, placed)
+  claim shows_ruled_category(result, record, placed) and shows_bank_amount(result, record, placed)
 
   category = match record.rules.effect_on(id.line, :category) {
     some(:category(ruled)) => ruled
@@ -189,10 +205,10 @@ fn count_line(record: Record, id: LineId) -> Counted {
     shop: id.line.wording,
   }
 
-  corrections = record.corrections_of(:line(id))
+  corrections = placed.on(id)
   purchase = imported.corrected(corrections)
   prove every field: Field {
-    if record.corrections.get((:line(id), field)) is some(kept) {
+    if placed.corrections.get((:line(id), field)) is some(kept) {
       corrections.has(kept) and purchase.respects(kept, corrections) and purchase.shows(kept.fix)
     }
   }
