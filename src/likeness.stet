@@ -5,7 +5,7 @@ import ./rules { Rules }
 import ./statement { Amount, Line, words_of }
 
 // A card payment takes up to five days to reach the statement.
-const max_sure_delay = 5
+pub const max_sure_delay = 5
 
 // Beyond that, the bank may have been slow, or the entry may have been dated wrongly.
 pub const min_delay = -2
@@ -70,8 +70,11 @@ pub fn differs_by_tip(entry: Traits, line: Traits) -> Bool {
       and 4 * line.amount.units <= 5 * entry.amount.units
       and compare(entry, line) == :similar([:amount]))
 
-  (bill, charged) = (entry.amount.units, line.amount.units)
-  0 < bill < charged and charged - bill <= bill / 4 and compare(entry, line) == :similar([:amount])
+  is_tip(entry.amount, line.amount) and compare(entry, line) == :similar([:amount])
+}
+
+pub fn is_tip(bill: Amount, charged: Amount) -> Bool {
+  0 < bill.units < charged.units and charged.units - bill.units <= bill.units / 4
 }
 
 // Banks cut long names short, and run words together.

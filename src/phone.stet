@@ -5,8 +5,8 @@
 import ./agreement
 import ./history { History, Progress, Run }
 import ./journal { Journal }
-import ./matching
 import ./record { Action, Change, Entry, EntryId, Fix, Item, LineId, Pair, Purchase, Record, Stamp }
+import ./rivals
 import ./rules { Rule, RuleId }
 import ./statement { Line }
 
@@ -118,7 +118,7 @@ fn Phone.action_for(self, request: Request) -> Action {
       if not @record.has(item) { fail Refusal.unknown(item) }
       if item is :line(line)
           and fix is :amount(_) | :date(_) | :category(_)
-          and matching.pair_up(@record).by_line.get(line) is some(entry) {
+          and rivals.entry_matching(line, @record) is some(entry) {
         return :correct_matched(Pair { entry, line }, fix)
       }
 

@@ -482,6 +482,20 @@ pub fn Record.lines(self, status: Status = :counted) -> List<LineId> {
   lines
 }
 
+// Returns the record as it would be if it had only these entries and lines, for matching them.
+pub fn Record.excerpt(self, entries: Set<EntryId>, lines: Set<Line>) -> Record {
+  var written = Map<EntryId, Purchase>(), repeats = Map<Line, Size>()
+  for id in entries {
+    if @written.get(id) is some(purchase) { written[id] = purchase }
+  }
+
+  for line in lines {
+    if @repeats.get(line) is some(count) { repeats[line] = count }
+  }
+
+  Record { ..self, written, repeats, matched_corrections: Map() }
+}
+
 // This stays true if the pair is later joined by hand.
 pub fn Record.was_separated(self, pair: Pair) -> Bool {
   @separations.has((pair.entry, pair.line.line))

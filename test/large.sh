@@ -62,3 +62,11 @@ awk '$6 == "Tesco" { $4 -= 4 } { print } END { print "ann rule tesco tip" }' sto
 "$PROGRAM" tips.txt ./*.csv --crashes 0 > out
 awk '$2 == "TOTAL" { total += $3 } END { print total }' out | diff expected -
 test "$(grep -c 'TESCO.* (with tip)$' out)" = 3120
+
+# After each month's sync, Ben corrects its Tesco lines to 1.00, so each day comes to 9.00.
+awk '{ print } $6 == "Tesco" {
+  posted = sprintf("%s%02d", substr($3, 1, 8), substr($3, 9) + 2)
+  fixes = fixes "ben correct visa " posted " " $4 " \"TESCO STORES\" amount 1\n"
+} $1 == "sync" { printf "%s", fixes; fixes = "" }' story.txt > fixes.txt
+"$PROGRAM" fixes.txt ./*.csv --crashes 0 > out
+test "$(awk '$2 == "TOTAL" { total += $3 } END { print total }' out)" = $((9 * 3120))

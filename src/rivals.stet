@@ -1,0 +1,70 @@
+// Finds the entry that one line matches, without matching the whole record.
+//
+// A phone asks this each time that a line is corrected, and only a few purchases can bear on it.
+import time { DayNumber }
+import ./likeness { max_sure_delay }
+import ./matching
+import ./record { EntryId, LineId, Record }
+import ./rules { Rules }
+import ./statement { Amount, Line }
+
+// An entry as corrected, or a line as the bank printed it.
+type Spot<T> { of: read T, day: DayNumber, amount: Amount }
+
+// This is the entry that `pair_up` gives the line.
+pub fn entry_matching(id: LineId, record: Record) -> EntryId? {
+  var (entries, lines) = rivals_for(id.line, record)
+
+  // A join by hand can take one of them from any distance.
+  for entry, last in record.newest_entry_join {
+    if entries.has(entry) or lines.has(last.pair.line.line) {
+      entries.add(entry)
+      lines.add(last.pair.line.line)
+    }
+  }
+
+  copy matching.pair_up(record.excerpt(entries, lines)).by_line.get(id)
+}
+
+// Returns the entries that could take the line, the other lines that those could take, and so on.
+fn rivals_for(start: Line, record: Record) -> (Set<EntryId>, Set<Line>) {
+  var all_entries = List<Spot<EntryId>>(), all_lines = List<Spot<Line>>()
+  for id, written in record.written {
+    var date = written.date, amount = written.amount
+    if record.corrections.get((:entry(id), :date))?.fix is some(:date(new)) { date = new }
+    if record.corrections.get((:entry(id), :amount))?.fix is some(:amount(new)) { amount = new }
+    all_entries.push(Spot { of: id, day: date.day_number(), amount })
+  }
+
+  for line, _ in record.repeats {
+    all_lines.push(Spot { of: line, day: line.date.day_number(), amount: line.amount })
+  }
+
+  all_entries.sort_by_int(spot => spot.day)
+  all_lines.sort_by_int(spot => spot.day)
+
+  var entries = Set<EntryId>(), lines = Set.of([start]), waiting: List<Line> = [start]
+  while waiting.pop() is some(line) {
+    for entry in dated_from(line.date.day_number() - max_sure_delay, all_entries) {
+      if not could_pay(entry.amount, line, record.rules) or not entries.add(entry.of) { continue }
+      for other in dated_from(entry.day, all_lines) {
+        if could_pay(entry.amount, other.of, record.rules) and lines.add(other.of) {
+          waiting.push(other.of)
+        }
+      }
+    }
+  }
+
+  (entries, lines)
+}
+
+// Returns the spots from this day to the last that a payment may take to reach the statement.
+fn dated_from<T>(day: Int, spots: [Spot<T>]) -> [Spot<T>] {
+  later = spots[spots.partition_point(spot => spot.day < day)..]
+  later[..later.partition_point(spot => spot.day <= day + max_sure_delay)]
+}
+
+fn could_pay(bill: Amount, line: Line, rules: Rules) -> Bool {
+  bill == line.amount
+    or (likeness.is_tip(bill, line.amount) and rules.effect_on(line, :tip) is not none)
+}
