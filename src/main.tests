@@ -1252,3 +1252,64 @@ test "a correction stays with its line if its entry is separated from it, or has
 
     """)
 }
+
+test "removing a different card's lines on each phone raises a warning for each" with scenarios {
+  text = """
+    phones ann ben
+    ann import visa s.csv
+    ben import barclaycard s.csv
+    sync
+    ann offline
+    ann remove barclaycard 2027-01-05 54.30 TESCO
+    ann remove barclaycard 2027-01-06 3.20 PRET
+    ann remove barclaycard 2027-01-06 3.20 PRET copy 2
+    ann remove barclaycard 2027-01-07 40.00 SHELL
+    ben remove visa 2027-01-05 54.30 TESCO
+    ben remove visa 2027-01-06 3.20 PRET
+    ben remove visa 2027-01-06 3.20 PRET copy 2
+    ben remove visa 2027-01-07 40.00 SHELL
+    ann online
+    sync
+    ann report
+    ann restore visa 2027-01-05 54.30 TESCO
+    ann remove visa 2027-01-07 40.00 SHELL
+    """
+
+  rows = """
+    2027-01-05,TESCO,54.30
+    2027-01-06,PRET,3.20
+    2027-01-06,PRET,3.20
+    2027-01-07,SHELL,40.00
+
+    """
+
+  expect_reports(text, [("s.csv", rows)], """
+    == On ann's phone, at line 16 ==
+
+    {nothing_spent}
+
+    Warnings
+      ann removed barclaycard 2027-01-05 54.30 TESCO and ben removed visa 2027-01-05 54.30 TESCO, so is this purchase missing?
+      ann removed barclaycard 2027-01-06 3.20 PRET and ben removed visa 2027-01-06 3.20 PRET, so is this purchase missing?
+      ann removed barclaycard 2027-01-07 40.00 SHELL and ben removed visa 2027-01-07 40.00 SHELL, so is this purchase missing?
+
+    == On every phone, after syncing ==
+
+    Monthly totals
+      2027-01  uncategorized  54.30
+      2027-01  TOTAL          54.30
+
+    Matches
+      none
+
+    Unmatched
+      -  2027-01-05  54.30  uncategorized  -  visa 2027-01-05 54.30 TESCO
+
+    Doubtful pairs, counted as two purchases for now
+      none
+
+    Warnings
+      ann removed barclaycard 2027-01-06 3.20 PRET and ben removed visa 2027-01-06 3.20 PRET, so is this purchase missing?
+
+    """)
+}
