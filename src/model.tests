@@ -69,7 +69,7 @@ pub fn Model.rows(self) -> Rows {
     doubts: @doubt_rows(matches).sorted(),
     rules: @rule_rows(),
     left_out: @imported().filter(id => @is_left_out(id)).map(id => "{id}"),
-    warnings: @card_rows() + @removal_rows(),
+    warnings: @card_rows() + @removal_rows() + @two_line_rows(),
   }
 }
 
@@ -439,6 +439,28 @@ fn Model.removal_rows(self) -> List<Text> {
         warned.push((entry.key, line.line))
         rows.push(
           "{one} removed {entry.key} and {other} removed {line}, so is this purchase missing?"
+        )
+      }
+    }
+  }
+
+  rows
+}
+
+fn Model.two_line_rows(self) -> List<Text> {
+  var rows = List<Text>(), warned = List<(Line, Line)>()
+  lines = @imported(removed: true)
+  for at, first in lines {
+    for second in lines[at + 1..] {
+      if first.line.card != second.line.card
+          and second.line == Line { ..first.line, card: second.line.card }
+          and @remover(:line(first)) is some(one)
+          and @remover(:line(second)) is some(other)
+          and one != other
+          and not warned.has((first.line, second.line)) {
+        warned.push((first.line, second.line))
+        rows.push(
+          "{one} removed {first} and {other} removed {second}, so is this purchase missing?"
         )
       }
     }

@@ -421,15 +421,12 @@ test "no doubtful purchase vanishes unmentioned when each partner removes a diff
   }
 }
 
-// A random history removes too little to raise many warnings.
-test "the report agrees with the model after each phone removes many items" {
-  seed = each(0..100)
-  run = random_run(seed, each(Mix.all))
-  var rng = random.new(seed), after = copy run.records[0], deeds = run.deeds
+// Removes most of the items, each on the phone of one of these authors.
+fn remove_many(edit rng: Rng, authors: [Text], edit after: Record, edit deeds: List<Deed>) {
   entries = after.entries().map(entry => Item.entry(entry.id))
   for item in entries + (after.lines() + after.lines(:left_out)).map(id => Item.line(id)) {
     if rng.chance(0.3) { continue }
-    author = pick(edit rng, run.deeds).author
+    author = pick(edit rng, authors)
     after.apply(late_removal(author, item))
     deeds.push(Deed {
       number: deeds.size,
@@ -438,7 +435,14 @@ test "the report agrees with the model after each phone removes many items" {
       seen: [],
     })
   }
+}
 
+// A random history removes too little to raise many warnings.
+test "the report agrees with the model after each phone removes many items" {
+  seed = each(0..100)
+  run = random_run(seed, each(Mix.all))
+  var rng = random.new(seed), after = copy run.records[0], deeds = run.deeds
+  remove_many(edit rng, run.deeds.map(deed => deed.author), edit after, edit deeds)
   expect model.rows_of(report.text(after)) == Model { deeds }.rows()
 }
 
@@ -450,6 +454,30 @@ test "no three lines are doubled unmentioned when a statement is imported under 
   warnings = model.rows_of(report.text(record_of(imports))).warnings
   question = "the cards amex and visa have {lines.size} lines in common, so are they one card?"
   expect warnings == if lines.size < 3 { [] } else { [question] }
+}
+
+test "no purchase vanishes unmentioned when the partners keep its line under different names" {
+  var rng = random.new(each(0..100))
+  habits = random_habits(edit rng)
+  lines = habits.statement(edit rng)
+  imports = all_cards.map(card => Action.statement(lines.map(line => Line { ..line, card })))
+  var after = record_of(imports)
+  for id in after.lines() {
+    if rng.chance(0.8) {
+      after.apply(late_removal(pick(edit rng, ["ann", "ben"]), :line(id)))
+    }
+  }
+
+  warnings = model.rows_of(report.text(after)).warnings
+  for id in record_of(imports[..1]).lines() {
+    twin = LineId { ..id, line: Line { ..id.line, card: all_cards[1] } }
+    if after.counts(:line(id)) or after.counts(:line(twin)) { continue }
+
+    // Whoever removes both means the purchase to go. The warning may name earlier copies.
+    names = [id, twin].map(each => "{LineId { ..each, nth: 1 }}")
+    expect after.remover_of(:line(id)) == after.remover_of(:line(twin))
+      or warnings.any(row => names.all(name => row.contains(name)))
+  }
 }
 
 // A random history imports too little, on too few cards, to try the warnings' order.
@@ -473,7 +501,11 @@ test "the report agrees with the model when many cards overlap, in any order of 
   }
 
   rng.shuffle(edit changes)
-  expect model.rows_of(report.text(record_after(changes))) == Model { deeds }.rows()
+  var after = record_after(changes)
+  expect model.rows_of(report.text(after)) == Model { deeds }.rows()
+
+  remove_many(edit rng, ["ann", "ben", "tablet"], edit after, edit deeds)
+  expect model.rows_of(report.text(after)) == Model { deeds }.rows()
 }
 
 test "a report doesn't depend on the order that changes arrive in" (seed: Int) {
