@@ -30,6 +30,7 @@
 13. No sync swaps or loses corrections made for two lookalike purchases, while both match lines of
     that amount and neither was separated.
 14. A line's correction counts for one purchase at most.
+15. A warning changes no total, match or doubtful pair.
 
 ## Other rules
 - Statements cover whole days. If two split a day, and each holds one of two identical purchases,

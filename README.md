@@ -118,6 +118,10 @@ no total, match or doubtful pair, and the exit code is still 0.
   or a doubtful pair. To end the warning, restore a half, separate the two, or remove both on one
   phone. These are in order of the entry and then the line, oldest first. Identical lines raise one
   warning for an entry, which names the first copy that qualifies.
+- **The same question about two lines.** They're on different cards, have the same date, amount and
+  wording, and were last removed on different phones, as when we each answer "are they one card?" by
+  removing the other name's lines. Identical lines raise one warning for each two cards, which names
+  the first copies that qualify.
 
 ## What's proved and what's tested
 The proofs are about what a phone records and works out. Reading stories and statements, splitting

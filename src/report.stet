@@ -6,7 +6,7 @@ import ./record { LineId, Purchase, Record }
 import ./review { Concern }
 import ./rules { RuleId }
 import ./totals { Cents, Counted }
-import ./warnings
+import ./warnings { Removal }
 
 type Row = List<Text>
 
@@ -137,10 +137,16 @@ fn warning_rows(record: Record) -> List<Row> {
   }
 
   for missing in warnings.missing_purchases(record) {
-    of_entry = "{missing.entry_remover} removed {missing.pair.entry}"
-    of_line = "{missing.line_remover} removed {missing.pair.line}"
-    rows.push(["{of_entry} and {of_line}, so is this purchase missing?"])
+    entry = Removal { id: missing.pair.entry, remover: missing.entry_remover }
+    rows.push(missing_row(entry, Removal { id: missing.pair.line, remover: missing.line_remover }))
   }
 
+  for (first, second) in warnings.missing_lines(record) { rows.push(missing_row(first, second)) }
+
   rows
+}
+
+fn missing_row<A: Shown, B: Shown>(first: Removal<A>, second: Removal<B>) -> Row {
+  removals = "{first.remover} removed {first.id} and {second.remover} removed {second.id}"
+  ["{removals}, so is this purchase missing?"]
 }

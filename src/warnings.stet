@@ -15,8 +15,7 @@ pub data Overlap { first: Text, second: Text, common_lines: Int }
 pub fn overlaps(record: Record) -> List<Overlap> {
   var copies = Map<(Date, Amount, Text), Map<Text, Int>>()
   for id in record.lines() {
-    Line { date, card, amount, wording } = id.line
-    copies.get_or_insert((date, amount, wording), Map()).increment(card)
+    copies.get_or_insert(without_card(id.line), Map()).increment(id.line.card)
   }
 
   var common = Map<(Text, Text), Int>()
@@ -187,3 +186,27 @@ fn missing_with(entry: EntryId, lines: [LineId], record: Record) -> List<Missing
 
   found
 }
+
+// An entry or a line, and the phone that last removed it.
+pub data Removal<T> { id: T, remover: Text }
+
+// Returns the removed lines that may be one purchase under two cards' names, in order of the first
+// line and then the second.
+pub fn missing_lines(record: Record) -> List<(Removal<LineId>, Removal<LineId>)> {
+  removed = record.lines(:removed).map(id => Removal { id, remover: record.remover_of(:line(id)) })
+  alike = removed.group_by(each => without_card(each.id.line))
+
+  var found = List<(Removal<LineId>, Removal<LineId>)>(), warned = Set<(Line, Line)>()
+  for first in removed {
+    for second in alike[without_card(first.id.line)] {
+      if first.id.line.card >= second.id.line.card or first.remover == second.remover { continue }
+
+      // One warning covers identical lines.
+      if warned.add((first.id.line, second.id.line)) { found.push((first, second)) }
+    }
+  }
+
+  found
+}
+
+fn without_card(line: Line) -> (Date, Amount, Text) { (line.date, line.amount, line.wording) }

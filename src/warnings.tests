@@ -93,3 +93,51 @@ test "a removed line is compared with its shop rule's words" {
 test "an ignore rule doesn't end the warning about a removed line" {
   expect is_missing_after([("ann", :rule(rule("luigis", :ignore)))])
 }
+
+const on_amex = first(Line { ..dinner.line, card: "amex" })
+
+// Each of these lines is imported three times, and then removed on the named phone.
+fn lines_missing_after(removals: [(Str, LineId)], later: [(Str, Action)] = []) -> List<Text> {
+  imports = removals.map(((phone, id)) => (phone, Action.statement([id.line; 3])))
+  after = record_by(imports + removals.map(((phone, id)) => (phone, remove(:line(id)))) + later)
+  missing_lines(after).map(((a, b)) => "{a.id.line.card} {a.id.nth}, {b.id.line.card} {b.id.nth}")
+}
+
+test "two removed lines raise a warning only if they differ in their card and nothing else" {
+  expect lines_missing_after([("ann", dinner), ("ben", on_amex)]) == ["amex 1, visa 1"]
+  other = each(
+    second(dinner.line),
+    first(Line { ..on_amex.line, date: day(6) }),
+    first(Line { ..on_amex.line, amount: 46.01 }),
+    first(Line { ..on_amex.line, wording: "LUIGIS 2" }),
+  )
+
+  expect lines_missing_after([("ann", dinner), ("ben", other)]) == []
+}
+
+test "only restoring a line, or removing both on one phone, ends a warning about two lines" {
+  removals: List<(Str, LineId)> = [("ann", dinner), ("ben", on_amex)]
+  (item, other) = each((Item.line(dinner), "ben"), (Item.line(on_amex), "ann"))
+  expect lines_missing_after(removals, [(other, :correct(item, :removed(false)))]) == []
+  expect lines_missing_after(removals, [(other, remove(item))]) == []
+
+  idle: Action = each(
+    :correct(item, :amount(1)),
+    :rule(rule("luigis", :ignore)),
+    separate(ann(1), dinner),
+    join(ann(1), dinner),
+  )
+
+  expect lines_missing_after(removals, [(other, idle)]) == ["amex 1, visa 1"]
+}
+
+test "identical lines raise one warning for each two cards, with the first copies that qualify" {
+  on_joint = first(Line { ..dinner.line, card: "joint" })
+  expect lines_missing_after([
+    ("ann", on_amex),
+    ("ben", second(on_amex.line)),
+    ("ann", on_joint),
+    ("ann", dinner),
+    ("ben", second(dinner.line)),
+  ]) == ["amex 1, visa 2", "amex 2, joint 1", "joint 1, visa 2"]
+}
