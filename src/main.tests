@@ -1313,3 +1313,88 @@ test "removing a different card's lines on each phone raises a warning for each"
 
     """)
 }
+
+test "removing each other's entry for a tipped dinner, and its line, raises a warning"
+    with scenarios {
+  text = """
+    phones ann ben
+    ann import visa s.csv
+    ann write 2027-01-04 40.00 food Luigis
+    ben write 2027-01-04 40.00 food Dinner
+    ann rule luigis tip
+    sync
+    ann offline
+    ann remove ben-1
+    ben remove ann-1
+    ben remove visa 2027-01-05 46.00 'LUIGIS TRATTORIA'
+    """
+
+  rows = "2027-01-05,LUIGIS TRATTORIA,46.00\n"
+  expect_reports(text, [("s.csv", rows)], """
+    == On every phone, after syncing ==
+
+    {nothing_spent}
+
+    Rules
+      luigis tip (0 lines)
+
+    Warnings
+      ben removed ann-1 and ann removed ben-1, so is this purchase missing?
+
+    """)
+}
+
+test "removing each other's entry for a cash purchase raises a warning" with scenarios {
+  text = """
+    phones ann ben
+    ann write 2027-01-09 12.00 food Market
+    ben write 2027-01-09 21.00 food Veg
+    ben correct ben-1 amount 12
+    ann write 2027-01-03 5.00 fun Fair
+    ben write 2027-01-03 5.00 fun Fair
+    # These two are a day apart, so they raise no warning.
+    ann write 2027-01-15 8.00 car Parking
+    ben write 2027-01-16 8.00 car Parking
+    sync
+    ann offline
+    ann remove ben-1
+    ann remove ben-2
+    ann remove ben-3
+    ben remove ann-1
+    ben remove ann-2
+    ben remove ann-3
+    ann online
+    sync
+    ben report
+    ben restore ann-2
+    """
+
+  expect_reports(text, [], """
+    == On ben's phone, at line 20 ==
+
+    {nothing_spent}
+
+    Warnings
+      ben removed ann-2 and ann removed ben-2, so is this purchase missing?
+      ben removed ann-1 and ann removed ben-1, so is this purchase missing?
+
+    == On every phone, after syncing ==
+
+    Monthly totals
+      2027-01  fun    5.00
+      2027-01  TOTAL  5.00
+
+    Matches
+      none
+
+    Unmatched
+      ann-2  2027-01-03  5.00  fun  Fair
+
+    Doubtful pairs, counted as two purchases for now
+      none
+
+    Warnings
+      ben removed ann-1 and ann removed ben-1, so is this purchase missing?
+
+    """)
+}
