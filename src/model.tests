@@ -69,7 +69,7 @@ pub fn Model.rows(self) -> Rows {
     doubts: @doubt_rows(matches).sorted(),
     rules: @rule_rows(),
     left_out: @imported().filter(id => @is_left_out(id)).map(id => "{id}"),
-    warnings: @card_rows() + @removal_rows() + @two_line_rows(),
+    warnings: @card_rows() + @removal_rows() + @two_entry_rows() + @two_line_rows(),
   }
 }
 
@@ -439,6 +439,26 @@ fn Model.removal_rows(self) -> List<Text> {
         warned.push((entry.key, line.line))
         rows.push(
           "{one} removed {entry.key} and {other} removed {line}, so is this purchase missing?"
+        )
+      }
+    }
+  }
+
+  rows
+}
+
+fn Model.two_entry_rows(self) -> List<Text> {
+  var rows = List<Text>()
+  entries = @entries(removed: true).entry_list().sorted_by(each => (each.value.date, each.key))
+  for at, first in entries {
+    for second in entries[at + 1..] {
+      if first.value.date == second.value.date
+          and first.value.amount == second.value.amount
+          and @remover(:entry(first.key)) is some(one)
+          and @remover(:entry(second.key)) is some(other)
+          and one != other {
+        rows.push(
+          "{one} removed {first.key} and {other} removed {second.key}, so is this purchase missing?"
         )
       }
     }

@@ -7,7 +7,7 @@ import ./journal { Flash }
 import ./matching
 import ./model { Deed, Model }
 import ./phone { Request }
-import ./record { Action, Change, EntryId, Fix, LineId, Pair, Purchase, Record, Stamp }
+import ./record { Action, Change, Entry, EntryId, Fix, LineId, Pair, Purchase, Record, Stamp }
 import ./review
 import ./rules { Effect }
 import ./statement { Amount, Line }
@@ -415,9 +415,36 @@ test "no doubtful purchase vanishes unmentioned when each partner removes a diff
 
     // Only a join by hand or a tip can put an entry in question with a line that's nothing like it.
     // The line's own entry then still counts for the purchase.
-    expect doubt.concern is :taken_by(holder)
-      and matches.by_entry[holder].reason is :by_hand | :with_tip
-      and after.counts(:entry(holder))
+    :taken_by(holder) = doubt.concern else panic("only a spare entry goes unmentioned")
+    expect matches.by_entry[holder].reason is :by_hand | :with_tip and after.counts(:entry(holder))
+
+    // Once that's gone too, there's a warning about it and the spare entry or the line.
+    for remover in ["ann", "ben", "tablet"] {
+      var gone = copy after
+      gone.apply(late_removal(remover, :entry(holder)))
+      expect model.rows_of(report.text(gone)).warnings.any(row => {
+        names_entry(row, holder) and (names_entry(row, entry) or row.contains(name))
+      })
+    }
+  }
+}
+
+fn names_entry(warning: Str, id: EntryId) -> Bool {
+  warning.contains("removed {id} and ") or warning.contains("removed {id}, ")
+}
+
+test "no purchase vanishes unmentioned when both write it down, and each removes the other's entry" {
+  synced = random_run(each(0..100), each(Mix.all)).records[0]
+  double = EntryId { author: "ben", number: 1000 }
+  for entry in synced.entries() {
+    purchase = Purchase { ..entry.purchase, category: "other", shop: "Something else" }
+    written: Action = :write(Entry { id: double, purchase })
+    var after = copy synced
+    after.apply(Change { stamp: Stamp { time: 999_999, author: "ben" }, action: written })
+    after.apply(late_removal("ann", :entry(double)))
+    after.apply(late_removal("ben", :entry(entry.id)))
+    warnings = model.rows_of(report.text(after)).warnings
+    expect warnings.any(row => names_entry(row, entry.id) and names_entry(row, double))
   }
 }
 
