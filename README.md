@@ -118,10 +118,26 @@ no total, match or doubtful pair, and the exit code is still 0.
   or a doubtful pair. To end the warning, restore a half, separate the two, or remove both on one
   phone. These are in order of the entry and then the line, oldest first. Identical lines raise one
   warning for an entry, which names the first copy that qualifies.
+- **The same question about two entries.** They have the same date and amount, as corrected, and were
+  last removed on different phones, as when we both write a purchase down and each removes the other's.
 - **The same question about two lines.** They're on different cards, have the same date, amount and
   wording, and were last removed on different phones, as when we each answer "are they one card?" by
   removing the other name's lines. Identical lines raise one warning for each two cards, which names
   the first copies that qualify.
+
+Warnings come in that order. The last two kinds go by their first item and then their second, with
+items in order of date and then name. Neither asks whether another item still counts, or about rules,
+joins or separations. To end one, restore one of its items, or remove both on one phone.
+
+Some doubles still raise no warning. A purchase can vanish unmentioned if we each remove one of:
+- two entries whose dates or amounts differ at all, even by a day or a tip
+- two cards' lines that differ in date, amount or wording
+- two lines on one card, as when the bank rewords a line between statements
+- an entry and a line that were separated, or that are nothing alike and weren't joined.
+
+So it can if both are removed on one phone, or if one is removed and a rule leaves the other out. And
+while both still count, there's no warning about two entries for a cash purchase, or about two cards
+that have fewer than three lines in common.
 
 ## What's proved and what's tested
 The proofs are about what a phone records and works out. Reading stories and statements, splitting

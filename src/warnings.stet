@@ -190,6 +190,26 @@ fn missing_with(entry: EntryId, lines: [LineId], record: Record) -> List<Missing
 // An entry or a line, and the phone that last removed it.
 pub data Removal<T> { id: T, remover: Text }
 
+// Returns the removed entries that may be one purchase that was written down twice, in order of the
+// first entry and then the second.
+pub fn missing_entries(record: Record) -> List<(Removal<EntryId>, Removal<EntryId>)> {
+  removed = record.entries(:removed).map(entry => {
+    removal = Removal { id: entry.id, remover: record.remover_of(:entry(entry.id)) }
+    (removal, (entry.purchase.date, entry.purchase.amount))
+  })
+
+  alike = removed.group_by(((_, payment)) => payment)
+
+  var found = List<(Removal<EntryId>, Removal<EntryId>)>()
+  for (first, payment) in removed {
+    for (second, _) in alike[payment] {
+      if first.id < second.id and first.remover != second.remover { found.push((first, second)) }
+    }
+  }
+
+  found
+}
+
 // Returns the removed lines that may be one purchase under two cards' names, in order of the first
 // line and then the second.
 pub fn missing_lines(record: Record) -> List<(Removal<LineId>, Removal<LineId>)> {

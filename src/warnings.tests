@@ -1,4 +1,4 @@
-import ./helpers { ann, day, first, join, record_after, rule, second, separate, visa, write }
+import ./helpers { ann, ben, day, first, join, record_after, rule, second, separate, visa, write }
 import ./record { Action, Change, Item, Stamp }
 
 // Each action is done on the named phone, after those before it.
@@ -92,6 +92,41 @@ test "a removed line is compared with its shop rule's words" {
 
 test "an ignore rule doesn't end the warning about a removed line" {
   expect is_missing_after([("ann", :rule(rule("luigis", :ignore)))])
+}
+
+fn entries_missing_after(later: [(Str, Action)]) -> List<Text> {
+  both_removed: List<(Str, Action)> = [
+    ("ben", write(ben(1), 4, 40, "Dinner")),
+    ("ann", write(ann(1), 4, 40, "Luigi's")),
+    ("ann", remove(:entry(ben(1)))),
+    ("ben", remove(:entry(ann(1)))),
+  ]
+
+  missing_entries(record_by(both_removed + later)).map(((a, b)) => "{a.id} {b.id}")
+}
+
+test "a warning about two entries ends with a restore, one phone's removals or a correction" {
+  expect entries_missing_after([]) == ["ann-1 ben-1"]
+  (item, other) = each((Item.entry(ann(1)), "ann"), (Item.entry(ben(1)), "ben"))
+  fix: record.Fix = each(:removed(false), :removed(true), :date(day(5)), :amount(40.01))
+  expect entries_missing_after([(other, :correct(item, fix))]) == []
+}
+
+test "a warning about two entries doesn't ask what else counts, or about joins or separations" {
+  idle = each(write(ann(2), 4, 40, "Luigi's"), join(ann(1), dinner), separate(ann(1), dinner))
+  expect entries_missing_after([("ann", :statement([dinner.line])), ("ann", idle)])
+    == ["ann-1 ben-1"]
+}
+
+test "each two entries raise their own warning, in order of the first and then the second" {
+  expect entries_missing_after([
+    ("ann", write(ann(2), 4, 5, "Market")),
+    ("ann", write(ann(10), 4, 40, "Market")),
+    ("ben", write(ben(2), 4, 5, "Market")),
+    ("ann", remove(:entry(ann(2)))),
+    ("tablet", remove(:entry(ann(10)))),
+    ("ben", remove(:entry(ben(2)))),
+  ]) == ["ann-1 ann-10", "ann-1 ben-1", "ann-2 ben-2", "ann-10 ben-1"]
 }
 
 const on_amex = first(Line { ..dinner.line, card: "amex" })
