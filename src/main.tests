@@ -1398,3 +1398,40 @@ test "removing each other's entry for a cash purchase raises a warning" with sce
 
     """)
 }
+
+test "mending a typo in a tipped meal leaves its line's corrected amount" with scenarios {
+  text = """
+    phones ann ben
+    ann import visa s.csv
+    ann rule luigis tip
+    ann write 2027-01-04 64.00 food Luigis
+    ann correct visa 2027-01-05 46.00 'LUIGIS TRATTORIA' amount 23
+    ann correct ann-1 amount 40
+    # Nobody corrected this one's line, so the entry's correction stays.
+    ann write 2027-01-20 3.00 food Luigis
+    ann correct ann-2 amount 30
+    """
+
+  rows = "2027-01-05,LUIGIS TRATTORIA,46.00\n2027-01-21,LUIGIS TRATTORIA,35.00\n"
+  expect_reports(text, [("s.csv", rows)], """
+    == On every phone, after syncing ==
+
+    Monthly totals
+      2027-01  food   53.00
+      2027-01  TOTAL  53.00
+
+    Matches
+      ann-1  2027-01-04  23.00  food  Luigis  visa 2027-01-05 46.00 'LUIGIS TRATTORIA' (with tip)
+      ann-2  2027-01-20  30.00  food  Luigis  visa 2027-01-21 35.00 'LUIGIS TRATTORIA' (with tip)
+
+    Unmatched
+      none
+
+    Doubtful pairs, counted as two purchases for now
+      none
+
+    Rules
+      luigis tip (2 lines)
+
+    """)
+}
