@@ -338,7 +338,9 @@ fn Model.joined_purchase(self, found: Match, matches: [Match]) -> Purchase {
   var corrections = @counting_for([:entry(found.pair.entry), :line(found.pair.line)], matches)
   if corrections.filter(is_entry_amount).last() is some(last) {
     as_printed: Request = :correct(:entry(found.pair.entry), :amount(found.pair.line.line.amount))
+    is_line_corrected = corrections.any(deed => deed.request is :correct(:line(_), :amount(_)))
     if last.request == as_printed
+        or (found.how == :with_tip and is_line_corrected)
         or (found.how == :by_hand and @was_joined_despite(found.pair, last.number)) {
       corrections.retain(deed => not is_entry_amount(deed))
     }

@@ -301,7 +301,7 @@ fn check_rules(run: Run) {
 
 // These hold whatever the model says: nothing is lost or doubled, no separation is ignored, no
 // rule hides a line that someone handled, and a line's corrected amount doesn't slip back to the
-// bank's.
+// bank's, or give way to its entry's unless someone joined the two by hand.
 fn check_no_harm(run: Run) {
   counted = totals.purchases(run.records[0], matching.pair_up(run.records[0]))
   entries = run.written.keys().filter(id => not run.was_removed(:entry(id)))
@@ -325,6 +325,8 @@ fn check_no_harm(run: Run) {
 
     if each.line is some(line) and run.last_amount(line, counted) is some(amount) {
       expect each.purchase.amount == amount or each.purchase.amount != line.line.amount
+      expect each.purchase.amount == amount
+        or (each.entry is some(entry) and run.asked.has(:join(Pair { entry, line })))
     }
   }
 }

@@ -59,6 +59,13 @@ spec fn keeps_line_amount(each: Counted, placed: Placed) -> Bool {
   each.purchase.shows(on_line.fix) or each.purchase.amount != id.line.amount
 }
 
+// In a match with a tip, nothing that's done to the entry replaces the line's corrected amount.
+spec fn keeps_share(each: Counted, placed: Placed, found: Match?) -> Bool {
+  some(Match { line, reason: :with_tip }) = found else return true
+  on_line = placed.corrections.get((:line(line), :amount)) else return true
+  each.purchase.shows(on_line.fix)
+}
+
 // A purchase with a line counts for what the bank charged, unless someone corrected an amount.
 spec fn shows_bank_amount(each: Counted, record: Record, placed: Placed) -> Bool {
   id = each.line else return true
@@ -109,6 +116,12 @@ pub fn purchases(record: Record, matches: Matches) -> List<Counted> {
   }
 
   claim every each in result { keeps_line_amount(each, Placed(record, matches)) }
+  claim every each in result {
+    if each.entry is some(id) {
+      keeps_share(each, Placed(record, matches), matches.by_entry.get(id))
+    }
+  }
+
   claim every each in result { shows_bank_amount(each, record, Placed(record, matches)) }
   claim every each in result { shows_ruled_category(each, record, Placed(record, matches)) }
 
@@ -149,6 +162,7 @@ fn count_entry(record: Record, placed: Placed, entry: Entry, found: Match?) -> C
   claim result.entry == entry.id and result.line == found?.line
   claim if entry.is_corrected_by(record) { shows_corrections(result, record, placed, found) }
   claim keeps_line_amount(result, placed) and shows_bank_amount(result, record, placed)
+  claim keeps_share(result, placed, found)
 
   some(matched) = found
     else return Counted { entry: entry.id, line: none, purchase: entry.purchase }
