@@ -1,11 +1,7 @@
 # Notes
 
 ## Open questions
-- **Should a tip be added to an entry whose amount we corrected?** A match with a tip counts for what
-  the bank charged, but rules 4 and 9 say that no import or rule undoes a correction, and the program
-  keeps those. So if 64.00 is corrected to 40.00 and the bank shows 46.00, the two match `(with tip)`
-  and count for 40.00. As in any match, that also replaces an older correction to the line's amount.
-  Joining the pair by hand, or correcting either half to 46.00, brings in the tip.
+None.
 
 ## Rules that must always hold
 1. A statement line counts once, however many overlapping statements we import, on either phone.
@@ -45,7 +41,8 @@
 - Of two corrections to one field, the newer wins, even if one is to the entry and one to its line.
   A change is always newer than those that its phone had seen, whatever the phone's clock says.
 - But giving an entry the amount that the bank printed never replaces a correction to its line's
-  amount, however the two were matched. To take back a line's correction, correct the line.
+  amount, however the two were matched. In a match with a tip, no correction to the entry's amount
+  does. To take back a line's correction, correct the line.
 - Which entry a line's correction is for goes by the matches just before it's saved. So correcting a
   line that's removed, or left out by a rule, is for no entry. So are the corrections in a journal
   that an earlier version wrote.

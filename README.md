@@ -94,6 +94,7 @@ applies, and then the newest.
   have matched a taken line in this way is listed as doubtful. The match is marked `(with tip)`, and
   counts for what the bank charged, unless someone corrected an amount. So an entry that was
   *corrected* to 40.00 still counts for 40.00, until you join the pair by hand or correct it again.
+  But a correction to the line's amount always comes first, so mending the entry doesn't undo our share.
 
 Rules are saved and synced like corrections. For the same words and kind, the newest `rule` or `forget`
 stands. It's a mistake to forget a rule that the phone doesn't have, to give words or a shop's name

@@ -37,8 +37,8 @@ spec fn shows_newest(
   }
 }
 
-// Only a correction to the entry's amount is set aside: one that a join by hand had seen, or one
-// that gives the bank's amount when the line's has been corrected.
+// Only a correction to the entry's amount is set aside: one that a join by hand had seen, or, when
+// the line's has been corrected, one that gives the bank's amount or is in a match with a tip.
 spec fn is_set_aside(
   on_entry: Correction,
   entry: EntryId,
@@ -49,7 +49,8 @@ spec fn is_set_aside(
   :amount(amount) = on_entry.fix else return false
   (found.reason is :by_hand
       and record.overridden.has((Pair { entry, line: found.line }, on_entry.stamp)))
-    or (amount == found.line.line.amount and placed.corrections.has((:line(found.line), :amount)))
+    or ((amount == found.line.line.amount or found.reason is :with_tip)
+      and placed.corrections.has((:line(found.line), :amount)))
 }
 
 // Once a line's amount is corrected, only correcting the line brings back the bank's amount.
@@ -168,13 +169,15 @@ fn count_entry(record: Record, placed: Placed, entry: Entry, found: Match?) -> C
     else return Counted { entry: entry.id, line: none, purchase: entry.purchase }
 
   // Whoever joins a pair accepts the bank's amount in place of the one that they can see. Whoever
-  // gives an entry the bank's amount is only mending the entry, so the line's correction stands.
+  // gives an entry the bank's amount, or the bill's before a tip, is only mending the entry, so the
+  // line's correction stands.
   pair = Pair { entry: entry.id, line: matched.line }
   is_line_corrected = placed.corrections.has((:line(matched.line), :amount))
   from_entry = record.corrections_of(:entry(entry.id)).filter(correction => {
     :amount(amount) = correction.fix else return true
     is_seen = matched.reason is :by_hand and record.overridden.has((pair, correction.stamp))
-    not (is_seen or (is_line_corrected and amount == matched.line.line.amount))
+    is_mending = amount == matched.line.line.amount or matched.reason is :with_tip
+    not (is_seen or (is_line_corrected and is_mending))
   })
 
   both = from_entry + placed.on(matched.line)

@@ -82,7 +82,7 @@ test "a match with a tip takes the bank's amount, unless someone corrected an am
     ([meal, to_share, to_bank], "1 food 2300"),
     ([typo, to_bill], "1 food 4000"),
     ([typo, to_bill, to_share], "1 food 2300"),
-    ([typo, to_share, to_bill], "1 food 4000"),
+    ([typo, to_share, to_bill], "1 food 2300"),
     ([typo, to_bill, to_bank], "1 food 4600"),
   )
 
