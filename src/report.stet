@@ -141,8 +141,8 @@ fn warning_rows(record: Record) -> List<Row> {
     rows.push(missing_row(entry, Removal { id: missing.pair.line, remover: missing.line_remover }))
   }
 
-  for (first, second) in warnings.missing_entries(record) { rows.push(missing_row(first, second)) }
-  for (first, second) in warnings.missing_lines(record) { rows.push(missing_row(first, second)) }
+  for each in warnings.missing_entries(record) { rows.push(missing_row(each.first, each.second)) }
+  for each in warnings.missing_lines(record) { rows.push(missing_row(each.first, each.second)) }
 
   rows
 }

@@ -43,11 +43,15 @@ spec fn last_remover(item: Item, record: Record) -> Text? {
   if record.has(item) and last.fix is :removed(true) { last.stamp.author } else { none }
 }
 
+spec fn are_removed_apart(first: Item, second: Item, record: Record) -> Bool {
+  last_remover(first, record) is some(one)
+    and last_remover(second, record) is some(other)
+    and one != other
+}
+
 // Two phones removed the halves, and nobody has restored one or removed both.
 spec fn is_open(entry: EntryId, line: LineId, record: Record) -> Bool {
-  last_remover(:entry(entry), record) is some(one)
-    and last_remover(:line(line), record) is some(other)
-    and one != other
+  are_removed_apart(:entry(entry), :line(line), record)
 }
 
 // They were last joined by hand to each other, and haven't been separated since.
@@ -190,39 +194,145 @@ fn missing_with(entry: EntryId, lines: [LineId], record: Record) -> List<Missing
 // An entry or a line, and the phone that last removed it.
 pub data Removal<T> { id: T, remover: Text }
 
-// Returns the removed entries that may be one purchase that was written down twice, in order of the
-// first entry and then the second.
-pub fn missing_entries(record: Record) -> List<(Removal<EntryId>, Removal<EntryId>)> {
-  removed = record.entries(:removed).map(entry => {
-    removal = Removal { id: entry.id, remover: record.remover_of(:entry(entry.id)) }
-    (removal, (entry.purchase.date, entry.purchase.amount))
-  })
+// Two removed items that may be one purchase, so that each phone was relying on the other item.
+pub data MissingDouble<T> { first: Removal<T>, second: Removal<T> }
 
-  alike = removed.group_by(((_, payment)) => payment)
+spec fn are_doubled_entries(a: Entry, b: Entry, record: Record) -> Bool {
+  a.id < b.id
+    and a.purchase.date == b.purchase.date
+    and a.purchase.amount == b.purchase.amount
+    and are_removed_apart(:entry(a.id), :entry(b.id), record)
+}
 
-  var found = List<(Removal<EntryId>, Removal<EntryId>)>()
-  for (first, payment) in removed {
-    for (second, _) in alike[payment] {
-      if first.id < second.id and first.remover != second.remover { found.push((first, second)) }
+spec fn names_entry_removers(missing: MissingDouble<EntryId>, record: Record) -> Bool {
+  last_remover(:entry(missing.first.id), record) == missing.first.remover
+    and last_remover(:entry(missing.second.id), record) == missing.second.remover
+    and missing.first.remover != missing.second.remover
+}
+
+spec fn names_entries(found: [MissingDouble<EntryId>], a: EntryId, b: EntryId) -> Bool {
+  any missing in found { missing.first.id == a and missing.second.id == b }
+}
+
+// They're in order of the first entry, and then the second.
+pub fn missing_entries(record: Record) -> List<MissingDouble<EntryId>> {
+  claim every missing in result { names_entry_removers(missing, record) }
+  claim every a in record.entries(:removed) {
+    every b in record.entries(:removed) {
+      if are_doubled_entries(a, b, record) { names_entries(result, a.id, b.id) }
     }
+  }
+
+  entries = record.entries(:removed)
+  prove every entry in entries { record.has_status(:entry(entry.id), :removed) }
+  alike = entries.group_by(payment_of)
+
+  var found = List<MissingDouble<EntryId>>()
+  for at, entry in entries {
+    invariant every missing in found { names_entry_removers(missing, record) }
+    invariant every a in entries[..at] {
+      every b in entries {
+        if are_doubled_entries(a, b, record) { names_entries(found, a.id, b.id) }
+      }
+    }
+
+    others = alike[payment_of(entry)]
+    prove every other in others { entries.has(other) }
+    prove every other in entries {
+      if are_doubled_entries(entry, other, record) { others.has(other) }
+    }
+
+    found.append(doubles_of_entry(entry.id, others, record))
   }
 
   found
 }
 
-// Returns the removed lines that may be one purchase under two cards' names, in order of the first
-// line and then the second.
-pub fn missing_lines(record: Record) -> List<(Removal<LineId>, Removal<LineId>)> {
-  removed = record.lines(:removed).map(id => Removal { id, remover: record.remover_of(:line(id)) })
-  alike = removed.group_by(each => without_card(each.id.line))
+fn payment_of(entry: Entry) -> (Date, Amount) { (entry.purchase.date, entry.purchase.amount) }
 
-  var found = List<(Removal<LineId>, Removal<LineId>)>(), warned = Set<(Line, Line)>()
-  for first in removed {
-    for second in alike[without_card(first.id.line)] {
-      if first.id.line.card >= second.id.line.card or first.remover == second.remover { continue }
+fn doubles_of_entry(id: EntryId, alike: [Entry], record: Record) -> List<MissingDouble<EntryId>> {
+  proved require record.has_status(:entry(id), :removed)
+  proved require every other in alike { record.has_status(:entry(other.id), :removed) }
+  claim every missing in result { names_entry_removers(missing, record) }
+  claim every other in alike {
+    if id < other.id and are_removed_apart(:entry(id), :entry(other.id), record) {
+      names_entries(result, id, other.id)
+    }
+  }
+
+  first = Removal { id, remover: record.remover_of(:entry(id)) }
+  alike.filter_map(other => {
+    if other.id <= id { return none }
+    second = Removal { id: other.id, remover: record.remover_of(:entry(other.id)) }
+    if first.remover == second.remover { none } else { some(MissingDouble { first, second }) }
+  })
+}
+
+spec fn are_doubled_lines(a: LineId, b: LineId, record: Record) -> Bool {
+  a.line.card < b.line.card
+    and a.line.date == b.line.date
+    and a.line.amount == b.line.amount
+    and a.line.wording == b.line.wording
+    and are_removed_apart(:line(a), :line(b), record)
+}
+
+spec fn is_true_of_lines(missing: MissingDouble<LineId>, record: Record) -> Bool {
+  are_doubled_lines(missing.first.id, missing.second.id, record)
+    and last_remover(:line(missing.first.id), record) == missing.first.remover
+    and last_remover(:line(missing.second.id), record) == missing.second.remover
+}
+
+spec fn names_lines(found: [MissingDouble<LineId>], a: Line, b: Line) -> Bool {
+  any missing in found { missing.first.id.line == a and missing.second.id.line == b }
+}
+
+// They're in order of the first line, and then the second.
+pub fn missing_lines(record: Record) -> List<MissingDouble<LineId>> {
+  claim every missing in result { is_true_of_lines(missing, record) }
+
+  // No two lines are left out, though identical lines may stand for them.
+  claim every a: LineId {
+    every b: LineId {
+      if are_doubled_lines(a, b, record) { names_lines(result, a.line, b.line) }
+    }
+  }
+
+  lines = record.lines(:removed)
+  prove every id: LineId { lines.has(id) == record.has_status(:line(id), :removed) }
+  alike = lines.group_by(id => without_card(id.line))
+
+  var found = List<MissingDouble<LineId>>(), warned = Set<(Line, Line)>()
+  for at, id in lines {
+    invariant every missing in found { is_true_of_lines(missing, record) }
+    invariant every key in warned { names_lines(found, key.0, key.1) }
+    invariant every a in lines[..at] {
+      every b: LineId {
+        if are_doubled_lines(a, b, record) { warned.has((a.line, b.line)) }
+      }
+    }
+
+    first = Removal { id, remover: record.remover_of(:line(id)) }
+    others = alike[without_card(id.line)]
+    prove every b: LineId {
+      others.has(b) == (lines.has(b) and without_card(b.line) == without_card(id.line))
+    }
+
+    spec before = warned
+    for place, other in others {
+      invariant every missing in found { is_true_of_lines(missing, record) }
+      invariant every key in warned { names_lines(found, key.0, key.1) }
+      invariant every key in before { warned.has(key) }
+      invariant every b in others[..place] {
+        if are_doubled_lines(id, b, record) { warned.has((id.line, b.line)) }
+      }
+
+      if other.line.card <= id.line.card { continue }
+      second = Removal { id: other, remover: record.remover_of(:line(other)) }
 
       // One warning covers identical lines.
-      if warned.add((first.id.line, second.id.line)) { found.push((first, second)) }
+      if first.remover != second.remover and warned.add((id.line, other.line)) {
+        found.push(MissingDouble { first, second })
+      }
     }
   }
 

@@ -102,7 +102,7 @@ fn entries_missing_after(later: [(Str, Action)]) -> List<Text> {
     ("ben", remove(:entry(ann(1)))),
   ]
 
-  missing_entries(record_by(both_removed + later)).map(((a, b)) => "{a.id} {b.id}")
+  missing_entries(record_by(both_removed + later)).map(each => "{each.first.id} {each.second.id}")
 }
 
 test "a warning about two entries ends with a restore, one phone's removals or a correction" {
@@ -135,7 +135,9 @@ const on_amex = first(Line { ..dinner.line, card: "amex" })
 fn lines_missing_after(removals: [(Str, LineId)], later: [(Str, Action)] = []) -> List<Text> {
   imports = removals.map(((phone, id)) => (phone, Action.statement([id.line; 3])))
   after = record_by(imports + removals.map(((phone, id)) => (phone, remove(:line(id)))) + later)
-  missing_lines(after).map(((a, b)) => "{a.id.line.card} {a.id.nth}, {b.id.line.card} {b.id.nth}")
+  missing_lines(after).map(each => {
+    [each.first.id, each.second.id].map(id => "{id.line.card} {id.nth}").join(", ")
+  })
 }
 
 test "two removed lines raise a warning only if they differ in their card and nothing else" {
