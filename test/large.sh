@@ -70,3 +70,15 @@ awk '{ print } $6 == "Tesco" {
 } $1 == "sync" { printf "%s", fixes; fixes = "" }' story.txt > fixes.txt
 "$PROGRAM" fixes.txt ./*.csv --crashes 0 > out
 test "$(awk '$2 == "TOTAL" { total += $3 } END { print total }' out)" = $((9 * 3120))
+
+# Each removes the other's entry for every coffee, and a different card's line for every fare.
+awk '{ print } $1 == "ann" && $6 == "Pret" {
+  fare = sprintf("%s%02d 2.00 \"TFL TRAVEL\"", substr($3, 1, 8), substr($3, 9) + 2)
+  n++
+  removals = removals "ann remove ben-" 2 * n - 1 "\nben remove ann-" n "\n"
+  removals = removals "ann remove amex " fare "\nben remove visa " fare "\n"
+} $1 == "ann" && $2 == "import" { print "ann import amex", $4 } END { printf "%s", removals }' \
+  story.txt > doubles.txt
+"$PROGRAM" doubles.txt ./*.csv --crashes 0 > out
+test "$(grep -c '^  ben removed ann-.* and ann removed ben-.*missing?$' out)" = 3120
+test "$(grep -c '^  ann removed amex .* and ben removed visa .*missing?$' out)" = 3120
