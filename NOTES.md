@@ -52,9 +52,9 @@ None.
 - Joining a pair by hand takes the bank's amount in place of the entry's. A correction to the line's
   amount still counts, and so does one to the entry's that no joining phone had seen.
 - Removing one half of a match leaves the other half counted. Importing doesn't restore a line.
-- A warning about two removals compares the entry as corrected, and the line as the bank printed it,
-  with its shop rule. It doesn't ask whether another item still counts for them, or whether an ignore
-  rule fits the line.
+- A warning about a removed entry and line compares the entry as corrected, and the line as the bank
+  printed it, with its shop rule. It doesn't ask whether another item still counts for them, or whether
+  an ignore rule fits the line.
 - That warning is also raised if the entry's last join by hand is the line's last too, and no
   separation of the two is newer. An older one doesn't stop it, even one that keeps them apart.
 - Two cards' lines are compared as the bank printed them, whatever has been corrected since.

@@ -94,7 +94,8 @@ applies, and then the newest.
   have matched a taken line in this way is listed as doubtful. The match is marked `(with tip)`, and
   counts for what the bank charged, unless someone corrected an amount. So an entry that was
   *corrected* to 40.00 still counts for 40.00, until you join the pair by hand or correct it again.
-  But a correction to the line's amount always comes first, so mending the entry doesn't undo our share.
+  But a correction to the entry's amount never replaces one to the line's, so mending a typo doesn't
+  undo our share.
 
 Rules are saved and synced like corrections. For the same words and kind, the newest `rule` or `forget`
 stands. It's a mistake to forget a rule that the phone doesn't have, to give words or a shop's name
@@ -161,20 +162,30 @@ These rules are proved, except where they say otherwise:
 - **Separations.** A phone's record never forgets a separation, and the pair is never matched
   automatically again, even through an identical line. Joining the pair by hand overrides, for good,
   the separations that the phone has heard of. The pair stays apart until all have been overridden.
+- **Where a line's correction counts.** It counts for the line that the rule under
+  [Correcting a line](#correcting-a-line) gives, and gives way only to a newer one that counts there.
+  So it counts for one line at most. One that was made for an entry goes to that entry's line and no
+  other, while that has the same amount and the entry was never separated from the corrected line.
+  Those two consequences assume what Agreeing does, below. Finding the entry that a correction is made
+  for is only tested.
 - **Corrections.** The record keeps a correction until a newer one is made to the same field of the
-  same item. If both halves of a match have one, the purchase shows the newer. But a correction to the
-  entry's amount doesn't count if a join by hand overrides it, or if it only repeats the bank's amount
-  and the line's was corrected. So once a line's amount is corrected, only correcting the line brings
-  back the bank's. Which correction a join overrides is only tested.
-- **What nobody corrected.** A purchase with a line counts for what the bank charged, if neither half's
-  amount was corrected. A line with no entry and no corrected category has its rule's category, or else
-  is uncategorized. Every other uncorrected date, amount, category and shop is only tested.
+  same item, and for the same entry if it has one. If one counts for each half of a match, the purchase
+  shows the newer. But a correction to the entry's amount doesn't count if a join by hand overrides it.
+  Nor does it if one counts for the line's amount, and the entry's only repeats the bank's amount or
+  the match is with a tip. So while a correction counts for a line's amount, no correction to the entry
+  brings back the bank's, and a match with a tip counts for just that amount. Which correction a join
+  overrides is only tested.
+- **What nobody corrected.** A purchase with a line counts for what the bank charged, if no correction
+  counts for either half's amount. A line with no entry, and no correction that counts for its category,
+  has its rule's category, or else is uncategorized. Every other uncorrected date, amount, category and
+  shop is only tested.
 - **Rules.** For the same words and kind, the newest `rule` or `forget` stands. A rule fits a line that
   has its words, whole, together and in order. If several of one kind fit, the one with most words
   applies, and then the newest. A line is left out just when an ignore rule fits it, it isn't removed,
   and nobody has corrected, restored or joined that copy. What's proved above of corrections and
   separations holds whatever the rules are. Only tested: what a shop rule adds, the list of rules with
-  their counts, and that a forgotten rule leaves the report as if it had never been.
+  their counts, and that a forgotten rule leaves the report as if it had never been, apart from which
+  entries the corrections are for.
 - **Totals.** Each category's monthly total is the sum of its purchases. The TOTAL rows are only tested.
 - **Doubtful pairs.** None has a removed or left-out half. A separated pair is listed only as one that
   another phone joined. Finding the right pairs is only tested, and that includes spare entries.
@@ -182,9 +193,15 @@ These rules are proved, except where they say otherwise:
   that line or an identical one in two cases: they're alike and were never separated, or they were last
   joined to each other and haven't been separated since. Each such warning names halves that really
   were removed, and the two phones that last removed them. It isn't proved that every doubtful pair is
-  covered: a spare entry that's nothing like its line raises no warning, even if nothing is left to
-  count for the purchase ([REVIEWS.md](REVIEWS.md)). Only tested: what counts as alike, that no other
-  pair gets a warning, which copy is named, the order, and all of the warning about cards.
+  covered: a spare entry that's nothing like its line raises no warning while the line's own entry
+  counts, and that there's one once that's removed too is only tested. Also only tested: what counts as
+  alike, that no other pair gets a warning, which copy is named, the order, and all of the warning
+  about cards.
+- **Warnings about doubles.** Two entries with the same date and amount, as corrected, raise a warning
+  if they were last removed on different phones. So do two cards' lines with the same date, amount and
+  wording, though identical lines may stand for them. Each such warning names the two phones that last
+  removed its items, and no other two lines raise one. Only tested: that no other two entries do, that
+  none is repeated, which copies are named, and the order.
 - **Newer changes.** A change is newer than all that its phone has, whatever the clock says, and a new
   entry gets a number that the phone doesn't have.
 - **Syncing.** A phone takes in a change only once its storage has reported that change saved. A message
@@ -203,4 +220,6 @@ only by examples.
 
 Ten years of spending (9,360 entries and 12,480 lines) plays in half a second with `--crashes 0`, and
 in about 13 seconds by default, since a phone rereads its journal after each of some 600 crashes.
-With 400 rules, it plays in under a second with `--crashes 0`.
+With `--crashes 0`, it plays in under a second with 400 rules, and in about one with 3,120 corrections
+to lines. A correction takes longer where purchases of one amount run on with no gap of a few days: ten
+years of daily coffees, each of them corrected, take 14 seconds.

@@ -1,4 +1,6 @@
 # Reviews
+Since these were written, the first review's bug 1 and gap 6 have been mended, and so have the second's
+bug and gap 1. Of the first's gap 1, the lost share is mended, and the owner has kept the rest.
 
 ## 2027-01-07, after the ticket for tips
 Two bugs were found, and the second is slight. All the stories below begin with these two steps:

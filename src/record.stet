@@ -482,7 +482,8 @@ pub fn Record.lines(self, status: Status = :counted) -> List<LineId> {
   lines
 }
 
-// Returns the record as it would be if it had only these entries and lines, for matching them.
+// Returns a record with only these entries and lines. It's only good for matching them, since it
+// leaves out `matched_corrections`, which no match depends on.
 pub fn Record.excerpt(self, entries: Set<EntryId>, lines: Set<Line>) -> Record {
   var written = Map<EntryId, Purchase>(), repeats = Map<Line, Size>()
   for id in entries {
