@@ -1435,3 +1435,376 @@ test "mending a typo in a tipped meal leaves its line's corrected amount" with s
 
     """)
 }
+
+test "three phones count overlapping statements once, whatever their case, spacing and columns"
+    with scenarios {
+  text = """
+    phones ann ben tablet
+    ann offline
+    ann import visa jan.csv
+    ben import VISA feb.csv
+    tablet write 2027-01-30 3.20 coffee Pret
+    ann crash
+    """
+
+  jan = """
+    date,description,amount
+    2027-01-29,TESCO STORES,54.30
+    2027-01-31,PRET A MANGER,3.20
+
+    """
+
+  feb = """
+    Amount,Ref,Description,Date
+    3.20,a,pret  a manger,2027-01-31
+    3.20,b,Pret A Manger,2027-01-31
+    -10.00,c,Tesco Stores,2027-02-02
+
+    """
+
+  expected = """
+    == On every phone, after syncing ==
+
+    Monthly totals
+      2027-01  coffee           3.20
+      2027-01  uncategorized   57.50
+      2027-01  TOTAL           60.70
+      2027-02  uncategorized  -10.00
+      2027-02  TOTAL          -10.00
+
+    Matches
+      tablet-1  2027-01-30  3.20  coffee  Pret  visa 2027-01-31 3.20 'PRET A MANGER'
+
+    Unmatched
+      -  2027-01-29   54.30  uncategorized  -  visa 2027-01-29 54.30 'TESCO STORES'
+      -  2027-01-31    3.20  uncategorized  -  visa 2027-01-31 3.20 'PRET A MANGER' copy 2
+      -  2027-02-02  -10.00  uncategorized  -  visa 2027-02-02 -10.00 'TESCO STORES'
+
+    Doubtful pairs, counted as two purchases for now
+      none
+
+    """
+
+  with_story(text, () => {
+    write_file("jan.csv", jan)
+    write_file("feb.csv", feb)
+    result = run_command("story.txt jan.csv feb.csv --seed 7 --loss 60 --repeats 30 --crashes 20")
+    expect result.exit_code == 0
+    expect result.stdout == expected
+  })
+}
+
+test "a join that hadn't heard of a separation is doubtful until it's made again" with scenarios {
+  text = """
+    phones ann ben
+    ann write 2027-01-16 40.00 food Luigis
+    ann import visa s.csv
+    sync
+    ann offline
+    ann separate ann-1 visa 2027-01-18 46.00 LUIGIS
+    ben join ann-1 visa 2027-01-18 46.00 LUIGIS
+    ann online
+    sync
+    ann report
+    ann join ann-1 visa 2027-01-18 46.00 LUIGIS
+    """
+
+  meal = "2027-01-18,LUIGIS,46.00\n"
+  expect_reports(text, [("s.csv", meal)], """
+    == On ann's phone, at line 10 ==
+
+    Monthly totals
+      2027-01  food           40.00
+      2027-01  uncategorized  46.00
+      2027-01  TOTAL          86.00
+
+    Matches
+      none
+
+    Unmatched
+      ann-1  2027-01-16  40.00  food           Luigis
+      -      2027-01-18  46.00  uncategorized  -       visa 2027-01-18 46.00 LUIGIS
+
+    Doubtful pairs, counted as two purchases for now
+      ann-1  2027-01-16  40.00  Luigis  visa 2027-01-18 46.00 LUIGIS  one phone joined these while another separated them
+
+    == On every phone, after syncing ==
+
+    Monthly totals
+      2027-01  food   46.00
+      2027-01  TOTAL  46.00
+
+    Matches
+      ann-1  2027-01-16  46.00  food  Luigis  visa 2027-01-18 46.00 LUIGIS (by hand)
+
+    Unmatched
+      none
+
+    Doubtful pairs, counted as two purchases for now
+      none
+
+    """)
+}
+
+test "a corrected entry can match, and a join replaces only the amount that it had seen"
+    with scenarios {
+  text = """
+    phones ann ben
+    ann write 2027-02-04 8.50 health Bots
+    ann write 2027-01-10 30.00 food Dinner
+    ann write 2027-01-20 20.00 home Shelf
+    ann import visa s.csv
+    ann correct ann-1 date 2027-01-04
+    ann correct ann-1 shop Boots
+    ann correct ann-2 amount 40
+    sync
+    ann offline
+    ann correct ann-3 amount 12
+    # Ben has seen the correction to ann-2, but not the one to ann-3.
+    ben join ann-2 visa 2027-01-11 46.00 LUIGIS
+    ben join ann-3 visa 2027-01-21 24.99 AMZN
+    """
+
+  rows = """
+    2027-01-05,BOOTS,8.50
+    2027-01-11,LUIGIS,46.00
+    2027-01-21,AMZN,24.99
+
+    """
+
+  expect_reports(text, [("s.csv", rows)], """
+    == On every phone, after syncing ==
+
+    Monthly totals
+      2027-01  food    46.00
+      2027-01  health   8.50
+      2027-01  home    12.00
+      2027-01  TOTAL   66.50
+
+    Matches
+      ann-1  2027-01-04   8.50  health  Boots   visa 2027-01-05 8.50 BOOTS
+      ann-2  2027-01-10  46.00  food    Dinner  visa 2027-01-11 46.00 LUIGIS (by hand)
+      ann-3  2027-01-20  12.00  home    Shelf   visa 2027-01-21 24.99 AMZN (by hand)
+
+    Unmatched
+      none
+
+    Doubtful pairs, counted as two purchases for now
+      none
+
+    """)
+}
+
+test "a correction follows its entry when an older coffee moves each match on by a line"
+    with scenarios {
+  text = """
+    phones ann ben
+    ann import visa s.csv
+    sync
+    ann offline
+    ann write 2027-01-03 3.20 coffee Pret
+    ann write 2027-01-05 3.20 coffee Pret
+    ann write 2027-01-09 3.20 coffee Pret
+    # This line matches ann-3 only because ann-1 and ann-2 have taken the earlier ones.
+    ann correct visa 2027-01-10 3.20 PRET category work
+    # Ben's older coffee moves each of Ann's on by one line.
+    ben write 2027-01-01 3.20 coffee Pret
+    """
+
+  rows = """
+    2027-01-06,PRET,3.20
+    2027-01-08,PRET,3.20
+    2027-01-10,PRET,3.20
+    2027-01-14,PRET,3.20
+
+    """
+
+  expect_reports(text, [("s.csv", rows)], """
+    == On every phone, after syncing ==
+
+    Monthly totals
+      2027-01  coffee   9.60
+      2027-01  work     3.20
+      2027-01  TOTAL   12.80
+
+    Matches
+      ben-1  2027-01-01  3.20  coffee  Pret  visa 2027-01-06 3.20 PRET
+      ann-1  2027-01-03  3.20  coffee  Pret  visa 2027-01-08 3.20 PRET
+      ann-2  2027-01-05  3.20  coffee  Pret  visa 2027-01-10 3.20 PRET
+      ann-3  2027-01-09  3.20  work    Pret  visa 2027-01-14 3.20 PRET
+
+    Unmatched
+      none
+
+    Doubtful pairs, counted as two purchases for now
+      none
+
+    """)
+}
+
+test "a correction follows its entry after a rule is forgotten, but not to another amount"
+    with scenarios {
+  text = """
+    phones ann ben
+    ann import visa s.csv
+    # A correction is still for its entry once the rule that matched them is forgotten.
+    ann write 2027-01-04 2.80 transport Tube
+    ann rule tfl shop Tube
+    ann correct visa 2027-01-05 2.80 TFL amount 1.40
+    ann forget tfl shop
+    # It doesn't go with its entry to a line with another amount.
+    ann write 2027-01-20 46.00 food Luigis
+    ann correct visa 2027-01-21 46.00 LUIGIS amount 23
+    ann join ann-2 visa 2027-01-22 50.00 LUIGIS
+    """
+
+  rows = """
+    2027-01-05,TFL,2.80
+    2027-01-06,TUBE,2.80
+    2027-01-21,LUIGIS,46.00
+    2027-01-22,LUIGIS,50.00
+
+    """
+
+  expect_reports(text, [("s.csv", rows)], """
+    == On every phone, after syncing ==
+
+    Monthly totals
+      2027-01  food           50.00
+      2027-01  transport       1.40
+      2027-01  uncategorized  25.80
+      2027-01  TOTAL          77.20
+
+    Matches
+      ann-1  2027-01-04   1.40  transport  Tube    visa 2027-01-06 2.80 TUBE
+      ann-2  2027-01-20  50.00  food       Luigis  visa 2027-01-22 50.00 LUIGIS (by hand)
+
+    Unmatched
+      -  2027-01-05   2.80  uncategorized  -  visa 2027-01-05 2.80 TFL
+      -  2027-01-21  23.00  uncategorized  -  visa 2027-01-21 46.00 LUIGIS
+
+    Doubtful pairs, counted as two purchases for now
+      none
+
+    """)
+}
+
+test "the four kinds of warning come in order" with scenarios {
+  text = """
+    phones ann ben
+    ann import visa s.csv
+    ben import amex s.csv
+    ann import visa d.csv
+    ann write 2027-01-16 40.00 food Luigis
+    ann write 2027-01-09 12.00 food Market
+    ben write 2027-01-09 12.00 food Veg
+    sync
+    ann offline
+    ann remove amex 2027-01-02 10.00 TESCO
+    ann remove ben-1
+    ann remove ann-1
+    ben remove visa 2027-01-02 10.00 TESCO
+    ben remove ann-2
+    ben remove visa 2027-01-18 46.00 LUIGIS
+    """
+
+  rows = """
+    2027-01-02,TESCO,10.00
+    2027-01-25,SHELL,40.00
+    2027-01-26,NETFLIX,10.99
+    2027-01-27,BOOTS,8.50
+
+    """
+
+  meal = "2027-01-18,LUIGIS,46.00\n"
+  expect_reports(text, [("s.csv", rows), ("d.csv", meal)], """
+    == On every phone, after syncing ==
+
+    Monthly totals
+      2027-01  uncategorized  118.98
+      2027-01  TOTAL          118.98
+
+    Matches
+      none
+
+    Unmatched
+      -  2027-01-25  40.00  uncategorized  -  amex 2027-01-25 40.00 SHELL
+      -  2027-01-25  40.00  uncategorized  -  visa 2027-01-25 40.00 SHELL
+      -  2027-01-26  10.99  uncategorized  -  amex 2027-01-26 10.99 NETFLIX
+      -  2027-01-26  10.99  uncategorized  -  visa 2027-01-26 10.99 NETFLIX
+      -  2027-01-27   8.50  uncategorized  -  amex 2027-01-27 8.50 BOOTS
+      -  2027-01-27   8.50  uncategorized  -  visa 2027-01-27 8.50 BOOTS
+
+    Doubtful pairs, counted as two purchases for now
+      none
+
+    Warnings
+      the cards amex and visa have 3 lines in common, so are they one card?
+      ann removed ann-1 and ben removed visa 2027-01-18 46.00 LUIGIS, so is this purchase missing?
+      ben removed ann-2 and ann removed ben-1, so is this purchase missing?
+      ann removed amex 2027-01-02 10.00 TESCO and ben removed visa 2027-01-02 10.00 TESCO, so is this purchase missing?
+
+    """)
+}
+
+test "identical lines raise one question, a refund none, and a spare entry one" with scenarios {
+  text = """
+    phones ann ben
+    ann import visa s.csv
+    # Identical lines raise one question, about a free one, and the refund raises none.
+    ann write 2027-01-04 40.00 food Luigis
+    ben write 2027-01-04 46.00 food Luigis
+    # One shopping trip is written down twice, under different names.
+    ann write 2027-01-20 20.00 food Tesco
+    ben write 2027-01-20 20.00 food Shopping
+    """
+
+  rows = """
+    2027-01-05,LUIGIS,46.00
+    2027-01-05,LUIGIS,46.00
+    2027-01-05,LUIGIS,46.00
+    2027-01-06,LUIGIS,-40.00
+    2027-01-21,TESCO,20.00
+
+    """
+
+  expect_reports(text, [("s.csv", rows)], """
+    == On every phone, after syncing ==
+
+    Monthly totals
+      2027-01  food           126.00
+      2027-01  uncategorized   52.00
+      2027-01  TOTAL          178.00
+
+    Matches
+      ben-1  2027-01-04  46.00  food  Luigis  visa 2027-01-05 46.00 LUIGIS
+      ann-2  2027-01-20  20.00  food  Tesco   visa 2027-01-21 20.00 TESCO
+
+    Unmatched
+      ann-1  2027-01-04   40.00  food           Luigis
+      -      2027-01-05   46.00  uncategorized  -         visa 2027-01-05 46.00 LUIGIS copy 2
+      -      2027-01-05   46.00  uncategorized  -         visa 2027-01-05 46.00 LUIGIS copy 3
+      -      2027-01-06  -40.00  uncategorized  -         visa 2027-01-06 -40.00 LUIGIS
+      ben-2  2027-01-20   20.00  food           Shopping
+
+    Doubtful pairs, counted as two purchases for now
+      ann-1  2027-01-04  40.00  Luigis    visa 2027-01-05 46.00 LUIGIS copy 2  the amounts differ
+      ben-2  2027-01-20  20.00  Shopping  visa 2027-01-21 20.00 TESCO          the line matches ann-2, so was this written down twice?
+
+    """)
+}
+
+test "a statement with a bad row ends the run, and no earlier report is printed" with scenarios {
+  text = """
+    phones ann ben
+    ann write 2027-01-04 9.00 food Aldi
+    ann report
+    ann import visa s.csv
+    """
+
+  with_story(text, () => {
+    write_file("s.csv", "date,description,amount\n2027-01-05,ALDI,9.00\n2027-01-06,TESCO,twelve\n")
+    expect run_command("story.txt s.csv")
+      == failure(1, "story.txt:4: s.csv: line 3: expected an amount such as 12.50")
+  })
+}
