@@ -1,13 +1,15 @@
-// Works out which line each correction counts for.
+// Works out which corrections count for each entry and each line.
 //
-// A sync can give an entry another of two lookalike lines, so a correction that was made for the
-// entry goes with it. Like the matches, this is worked out afresh, and never saved or sent.
+// The record has corrections where they were made, and the matches can change that in two ways. A
+// sync can give an entry another of two lookalike lines, so a line's correction that was made for
+// the entry goes with it. And a match can set aside a correction to its entry's amount. Like the
+// matches, this is worked out afresh, and never saved or sent.
 import ./agreement
 import ./history { History }
-import ./matching { Matches }
-import ./record { Change, Correction, Field, Item, LineId, Pair, Record, add_correction }
+import ./matching { Match, Matches }
+import ./record { Change, Correction, EntryId, Field, Item, LineId, Pair, Record, add_correction }
 
-// The newest of the corrections that count for each field of each item.
+// The newest of the corrections that count for each field of each item. A total needs no others.
 pub type Placed { pub readonly corrections: Map<(Item, Field), Correction> }
   claim every key, kept in @corrections { kept.fix.field() == key.1 }
 
@@ -42,13 +44,60 @@ spec fn belongs_to(correction: Correction, item: Item, record: Record, matches: 
     })
 }
 
+// Only a correction to a matched entry's amount is set aside: one that a join by hand had seen, or,
+// when the line's has been corrected, one that gives the bank's amount or is in a match with a tip.
+spec fn is_set_aside(
+  made: Correction,
+  entry: EntryId,
+  record: Record,
+  matches: Matches,
+  corrections: Map<(Item, Field), Correction>,
+) -> Bool {
+  :amount(amount) = made.fix else return false
+  found = matches.by_entry.get(entry) else return false
+  (found.reason is :by_hand
+      and record.overridden.has((Pair { entry, line: found.line }, made.stamp)))
+    or ((amount == found.line.line.amount or found.reason is :with_tip)
+      and corrections.has((:line(found.line), :amount)))
+}
+
 pub fn Placed.new(record: Record, matches: Matches) -> Placed {
-  // No correction is in the wrong place, and none is lost but to a newer one in the same place.
+  // No correction is in the wrong place.
   claim every key, kept in result.corrections { belongs_to(kept, key.0, record, matches) }
-  claim every key, made in record.corrections { has_as_new(result.corrections, key.0, made) }
+
+  // None of a line's is lost but to a newer one in the same place.
+  claim every key, made in record.corrections {
+    if key.0 is :line(_) { has_as_new(result.corrections, key.0, made) }
+  }
+
   claim every key, made in record.matched_corrections {
     every id: LineId {
       if counts_for(key.0, id, record, matches) { has_as_new(result.corrections, :line(id), made) }
+    }
+  }
+
+  // An entry's correction counts just when it isn't set aside.
+  claim every key, made in record.corrections {
+    if key.0 is :entry(id) {
+      result.corrections.has(key) != is_set_aside(made, id, record, matches, result.corrections)
+    }
+  }
+
+  var corrections = moved_with_entries(record, matches)
+  set_aside_amounts(edit corrections, record, matches)
+  Placed { corrections }
+}
+
+// Returns all of the record's corrections, with each of a line's on the line that it counts for.
+fn moved_with_entries(record: Record, matches: Matches) -> Map<(Item, Field), Correction> {
+  claim every key, kept in result {
+    kept.fix.field() == key.1 and belongs_to(kept, key.0, record, matches)
+  }
+
+  claim every key, made in record.corrections { has_as_new(result, key.0, made) }
+  claim every key, made in record.matched_corrections {
+    every id: LineId {
+      if counts_for(key.0, id, record, matches) { has_as_new(result, :line(id), made) }
     }
   }
 
@@ -70,7 +119,7 @@ pub fn Placed.new(record: Record, matches: Matches) -> Placed {
     add_correction(edit corrections, Item.line(line_for(made, record, matches)), correction)
   }
 
-  Placed { corrections }
+  corrections
 }
 
 // `made` has the line that was corrected, and the entry that it then matched.
@@ -82,12 +131,55 @@ fn line_for(made: Pair, record: Record, matches: Matches) -> LineId {
   if is_same_amount and not record.was_separated(made) { now.line } else { made.line }
 }
 
-pub fn Placed.on(self, id: LineId) -> List<Correction> {
-  claim every each: Correction {
-    result.has(each) == (@corrections.get((:line(id), each.fix.field())) == each)
+fn set_aside_amounts(
+  edit corrections: Map<(Item, Field), Correction>,
+  record: Record,
+  matches: Matches,
+) {
+  proved require every key, kept in corrections { kept.fix.field() == key.1 }
+  claim every key, kept in corrections { (old corrections).get(key) == kept }
+  claim every key, made in old corrections {
+    corrections.has(key)
+      != (key.0 is :entry(id) and is_set_aside(made, id, record, matches, old corrections))
   }
 
-  Field.all.filter_map(field => copy @corrections.get((:line(id), field)))
+  for entry, found in matches.by_entry {
+    invariant every key, kept in corrections { (old corrections).get(key) == kept }
+    invariant every key, made in old corrections {
+      corrections.has(key)
+        != (key.0 is :entry(id)
+          and not _rest.has(id)
+          and is_set_aside(made, id, record, matches, old corrections))
+    }
+
+    made = corrections.get((:entry(entry), :amount)) else continue
+    is_line_corrected = corrections.has((:line(found.line), :amount))
+    if is_replaced_by_join(made, entry, found, record)
+        or (is_line_corrected and only_mends_entry(made, found)) {
+      _ = corrections.swap_remove((:entry(entry), :amount))
+    }
+  }
+}
+
+// Whoever joins a pair accepts the bank's amount in place of the one that they can see.
+fn is_replaced_by_join(amount: Correction, entry: EntryId, found: Match, record: Record) -> Bool {
+  found.reason is :by_hand
+    and record.overridden.has((Pair { entry, line: found.line }, amount.stamp))
+}
+
+// Whoever gives an entry one of these amounts doesn't mean to undo a correction to its line.
+fn only_mends_entry(amount: Correction, found: Match) -> Bool {
+  repeats_bank_amount = amount.fix == :amount(found.line.line.amount)
+  is_bill_before_tip = found.reason is :with_tip
+  repeats_bank_amount or is_bill_before_tip
+}
+
+pub fn Placed.on(self, item: Item) -> List<Correction> {
+  claim every each: Correction {
+    result.has(each) == (@corrections.get((item, each.fix.field())) == each)
+  }
+
+  Field.all.filter_map(field => copy @corrections.get((item, field)))
 }
 
 // A line's correction counts for one line at most, and totals.stet puts a line in one purchase.
@@ -100,13 +192,13 @@ pub proof fn no_correction_counts_twice(
   b: LineId,
 ) {
   require agreement.is_record_of(record, history), agreement.has_no_clash(history)
-  claim if Placed(record, matches).on(a).has(correction)
-      and Placed(record, matches).on(b).has(correction) {
+  claim if Placed(record, matches).on(:line(a)).has(correction)
+      and Placed(record, matches).on(:line(b)).has(correction) {
     a == b
   }
 
   placed = Placed(record, matches)
-  if placed.on(a).has(correction) and placed.on(b).has(correction) {
+  if placed.on(:line(a)).has(correction) and placed.on(:line(b)).has(correction) {
     prove belongs_to(correction, :line(a), record, matches)
     prove belongs_to(correction, :line(b), record, matches)
     belongs_to_one_line(record, history, matches, correction, a, b)
@@ -148,6 +240,6 @@ pub proof fn no_correction_is_swapped(
   claim if matches.by_line.get(id) == made.entry {
     has_as_new(Placed(record, matches).corrections, :line(id), correction)
   } else {
-    not Placed(record, matches).on(id).has(correction)
+    not Placed(record, matches).on(:line(id)).has(correction)
   }
 }
