@@ -293,6 +293,7 @@ test "a line's correction is for the entry that it matched then, even if the rul
   hers.act(:forget(given.id()))
 
   record = Handset("ann", hers.flash).phone.record
-  expect record.corrections_of(:line(line)).map(each => each.fix) == [:amount(1), :removed(false)]
+  expect record.corrections.map((key, kept) => (key.0, kept.fix))
+    == [(:line(line), :amount(1)), (:line(line), :removed(false))]
   expect record.matched_corrections.map((key, kept) => (key.0, kept.fix)) == [(pair, :amount(2))]
 }

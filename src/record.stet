@@ -78,8 +78,8 @@ pub type Record {
   pub readonly written: Map<EntryId, Purchase> = Map(),
   // The most times that each line has appeared in any one statement.
   pub readonly repeats: Map<Line, Size> = Map(),
-  // A line's corrections are in two maps, by whether they were made for an entry. placing.stet
-  // says which of them count for it.
+  // Corrections are kept where they were made. Those to a line that then matched an entry are in
+  // `matched_corrections`, and all others in `corrections`. placing.stet says which of them count.
   pub readonly corrections: Map<(Item, Field), Correction> = Map(),
   pub readonly matched_corrections: Map<(Pair, Field), Correction> = Map(),
   // The lines that `matched_corrections` names.
@@ -381,7 +381,7 @@ fn Record.is_ignored(self, id: LineId) -> Bool {
   @rules.effect_on(id.line, :ignore) is not none
     and not @newest_line_join.has(id)
     and not @corrected_while_matched.has(id)
-    and @corrections_of(:line(id)).is_empty()
+    and not Field.all.any(field => @corrections.has((:line(id), field)))
 }
 
 fn Record.status_of(self, item: Item) -> Status {
@@ -400,18 +400,33 @@ pub fn Record.remover_of(self, item: Item) -> Text {
   @corrections[(item, :removed)].stamp.author
 }
 
-pub fn Record.corrections_of(self, item: Item) -> List<Correction> {
-  claim every each: Correction {
-    result.has(each) == (@corrections.get((item, each.fix.field())) == each)
-  }
-
-  Field.all.filter_map(field => copy @corrections.get((item, field)))
-}
-
 pub spec fn Entry.is_corrected_by(self, record: Record) -> Bool {
   every field: Field {
     if record.corrections.get((:entry(@id), field)) is some(kept) { @purchase.shows(kept.fix) }
   }
+}
+
+// Returns an entry that has been written, as corrected.
+pub fn Record.entry(self, id: EntryId) -> Entry {
+  require @written.has(id)
+  claim result.id == id and result.is_corrected_by(self)
+
+  written = @written[id]
+  (date, amount) = @payment_of(id, written)
+  category = if @fix_to(id, :category) is some(:category(new)) { new } else { written.category }
+  shop = if @fix_to(id, :shop) is some(:shop(new)) { new } else { written.shop }
+  Entry { id, purchase: Purchase { date, amount, category, shop } }
+}
+
+// Returns an entry's date and amount as corrected, without the cost of copying its text.
+pub fn Record.payment_of(self, id: EntryId, written: Purchase) -> (Date, Amount) {
+  date = if @fix_to(id, :date) is some(:date(new)) { new } else { written.date }
+  amount = if @fix_to(id, :amount) is some(:amount(new)) { new } else { written.amount }
+  (date, amount)
+}
+
+fn Record.fix_to(self, id: EntryId, field: Field) -> read Fix? {
+  @corrections.get((:entry(id), field))?.fix
 }
 
 // Returns the entries that have this status, as corrected, oldest first.
@@ -423,25 +438,14 @@ pub fn Record.entries(self, status: Status = :counted) -> List<Entry> {
   claim every entry in result { entry.is_corrected_by(self) }
 
   var entries = List<Entry>()
-  for id, written in @written {
+  for id, _ in @written {
     invariant every entry in entries { entry.is_corrected_by(self) }
     invariant every other: EntryId {
       entries.count(entry => entry.id == other)
         == Int(@has_status(:entry(other), status) and not _rest.has(other))
     }
 
-    if @status_of(:entry(id)) != status { continue }
-    corrections = @corrections_of(:entry(id))
-    entry = Entry { id, purchase: written.corrected(corrections) }
-    prove every field: Field {
-      if @corrections.get((:entry(id), field)) is some(kept) {
-        corrections.has(kept)
-          and entry.purchase.respects(kept, corrections)
-          and entry.purchase.shows(kept.fix)
-      }
-    }
-
-    entries.push(entry)
+    if @status_of(:entry(id)) == status { entries.push(@entry(id)) }
   }
 
   entries.sort_by(entry => (entry.purchase.date, entry.id))

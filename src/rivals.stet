@@ -30,9 +30,7 @@ pub fn entry_matching(id: LineId, record: Record) -> EntryId? {
 fn rivals_for(start: Line, record: Record) -> (Set<EntryId>, Set<Line>) {
   var all_entries = List<Spot<EntryId>>(), all_lines = List<Spot<Line>>()
   for id, written in record.written {
-    var date = written.date, amount = written.amount
-    if record.corrections.get((:entry(id), :date))?.fix is some(:date(new)) { date = new }
-    if record.corrections.get((:entry(id), :amount))?.fix is some(:amount(new)) { amount = new }
+    (date, amount) = record.payment_of(id, written)
     all_entries.push(Spot { of: id, day: date.day_number(), amount })
   }
 
