@@ -6,7 +6,7 @@ import ./record { LineId, Purchase, Record }
 import ./review { Concern }
 import ./rules { RuleId }
 import ./totals { Cents, Counted }
-import ./warnings { Removal }
+import ./warnings { Missing }
 
 type Row = List<Text>
 
@@ -136,18 +136,15 @@ fn warning_rows(record: Record) -> List<Row> {
     rows.push(["{cards} have {overlap.common_lines} lines in common, so are they one card?"])
   }
 
-  for missing in warnings.missing_purchases(record) {
-    entry = Removal { id: missing.pair.entry, remover: missing.entry_remover }
-    rows.push(missing_row(entry, Removal { id: missing.pair.line, remover: missing.line_remover }))
-  }
-
-  for each in warnings.missing_entries(record) { rows.push(missing_row(each.first, each.second)) }
-  for each in warnings.missing_lines(record) { rows.push(missing_row(each.first, each.second)) }
+  for missing in warnings.missing_halves(record) { rows.push(missing_row(missing)) }
+  for missing in warnings.missing_entries(record) { rows.push(missing_row(missing)) }
+  for missing in warnings.missing_lines(record) { rows.push(missing_row(missing)) }
 
   rows
 }
 
-fn missing_row<A: Shown, B: Shown>(first: Removal<A>, second: Removal<B>) -> Row {
+fn missing_row<A: Shown, B: Shown>(missing: Missing<A, B>) -> Row {
+  (first, second) = (missing.first, missing.second)
   removals = "{first.remover} removed {first.id} and {second.remover} removed {second.id}"
   ["{removals}, so is this purchase missing?"]
 }

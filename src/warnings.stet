@@ -35,8 +35,23 @@ pub fn overlaps(record: Record) -> List<Overlap> {
     .sorted_by(each => (each.first, each.second))
 }
 
-// Each phone removed one half, so each may have been relying on the other half to count.
-pub data MissingPurchase { pair: Pair, entry_remover: Text, line_remover: Text }
+// The id of an entry or a line.
+trait Id { item(self) -> Item }
+
+EntryId is Id {
+  fn item(self) -> Item { :entry(self) }
+}
+
+LineId is Id {
+  fn item(self) -> Item { :line(self) }
+}
+
+// An entry or a line, and the phone that last removed it.
+pub data Removal<T> { id: T, remover: Text }
+
+// Two items that may be one purchase, and that different phones removed. Each phone may have been
+// relying on the other item to count.
+pub data Missing<A, B> { first: Removal<A>, second: Removal<B> }
 
 spec fn last_remover(item: Item, record: Record) -> Text? {
   last = try record.corrections.get((item, :removed))
@@ -49,9 +64,27 @@ spec fn are_removed_apart(first: Item, second: Item, record: Record) -> Bool {
     and one != other
 }
 
-// Two phones removed the halves, and nobody has restored one or removed both.
-spec fn is_open(entry: EntryId, line: LineId, record: Record) -> Bool {
-  are_removed_apart(:entry(entry), :line(line), record)
+// The warning names two different phones, and they're those that last removed its items.
+spec fn names_removers<A: Id, B: Id>(missing: Missing<A, B>, record: Record) -> Bool {
+  last_remover(missing.first.id.item(), record) == missing.first.remover
+    and last_remover(missing.second.id.item(), record) == missing.second.remover
+    and missing.first.remover != missing.second.remover
+}
+
+// A warning about a line covers identical lines too.
+spec fn stands_for(named: Item, item: Item) -> Bool {
+  named == item or (named is :line(one) and item is :line(other) and one.line == other.line)
+}
+
+spec fn mentions<A: Id, B: Id>(found: [Missing<A, B>], first: A, second: B) -> Bool {
+  any missing in found {
+    stands_for(missing.first.id.item(), first.item())
+      and stands_for(missing.second.id.item(), second.item())
+  }
+}
+
+fn removal_of<T: Id + Copy>(id: T, record: Record) -> Removal<T> {
+  Removal { id, remover: record.remover_of(id.item()) }
 }
 
 // They were last joined by hand to each other, and haven't been separated since.
@@ -66,53 +99,45 @@ spec fn was_separated(entry: EntryId, line: LineId, record: Record) -> Bool {
   record.separations.has((entry, line.line))
 }
 
-spec fn MissingPurchase.is_true_of(self, record: Record) -> Bool {
-  Pair { entry, line } = @pair
-  is_open(entry, line, record)
-    and (is_left_joined(entry, line, record) or not was_separated(entry, line, record))
-    and last_remover(:entry(entry), record) == @entry_remover
-    and last_remover(:line(line), record) == @line_remover
+// The entry and the line may be one purchase, since they're joined, or alike and never separated.
+spec fn may_be_halves(entry: Entry, id: LineId, record: Record) -> Bool {
+  is_left_joined(entry.id, id, record)
+    or (not was_separated(entry.id, id, record)
+      and compare(of_entry(entry.purchase), of_line(id.line, record.rules)) != :unrelated)
 }
 
-spec fn mentions(found: [MissingPurchase], entry: EntryId, line: Line) -> Bool {
-  any missing in found {
-    missing.pair.entry == entry and missing.pair.line.line == line
+// Nobody has separated the two, or else they've been joined since.
+spec fn may_be_paired(entry: EntryId, line: LineId, record: Record) -> Bool {
+  is_left_joined(entry, line, record) or not was_separated(entry, line, record)
+}
+
+spec fn are_true_of_halves(found: [Missing<EntryId, LineId>], record: Record) -> Bool {
+  every missing in found {
+    names_removers(missing, record) and may_be_paired(missing.first.id, missing.second.id, record)
   }
 }
 
-// They're in the order that doubtful pairs have: by entry, and then by line.
-pub fn missing_purchases(record: Record) -> List<MissingPurchase> {
-  claim every missing in result { missing.is_true_of(record) }
-
-  // No pair that's joined or alike is left out, though an identical line may stand for its line.
-  claim every entry in record.entries(:removed) {
-    every id: LineId {
-      if is_open(entry.id, id, record)
-          and (is_left_joined(entry.id, id, record)
-            or (not was_separated(entry.id, id, record)
-              and compare(of_entry(entry.purchase), of_line(id.line, record.rules))
-                != :unrelated)) {
-        mentions(result, entry.id, id.line)
-      }
+// Each line that may be the entry's other half is mentioned, if different phones removed the two.
+spec fn covers_halves(found: [Missing<EntryId, LineId>], entry: Entry, record: Record) -> Bool {
+  every id: LineId {
+    if are_removed_apart(:entry(entry.id), :line(id), record) and may_be_halves(entry, id, record) {
+      mentions(found, entry.id, id)
     }
   }
+}
+
+// Finds an entry and a line. They're in the order that doubtful pairs have: by entry, then by line.
+pub fn missing_halves(record: Record) -> List<Missing<EntryId, LineId>> {
+  claim are_true_of_halves(result, record)
+  claim every entry in record.entries(:removed) { covers_halves(result, entry, record) }
 
   candidates = Candidates(record, :removed)
   entries = record.entries(:removed)
 
-  var found = List<MissingPurchase>()
+  var found = List<Missing<EntryId, LineId>>()
   for at, entry in entries {
-    invariant every done in entries[..at] {
-      every id: LineId {
-        if is_open(done.id, id, record)
-            and (is_left_joined(done.id, id, record)
-              or (not was_separated(done.id, id, record)
-                and compare(of_entry(done.purchase), of_line(id.line, record.rules))
-                  != :unrelated)) {
-          mentions(found, done.id, id.line)
-        }
-      }
-    }
+    invariant are_true_of_halves(found, record)
+    invariant every done in entries[..at] { covers_halves(found, done, record) }
 
     found.append(missing_with(entry.id, other_halves(entry, candidates, record), record))
   }
@@ -124,8 +149,7 @@ pub fn missing_purchases(record: Record) -> List<MissingPurchase> {
 fn other_halves(entry: Entry, candidates: Candidates, record: Record) -> List<LineId> {
   proved require every line in candidates.all { record.has_status(:line(line.id), :removed) }
   claim every id in result {
-    record.has_status(:line(id), :removed)
-      and (is_left_joined(entry.id, id, record) or not was_separated(entry.id, id, record))
+    record.has_status(:line(id), :removed) and may_be_paired(entry.id, id, record)
   }
 
   claim every id: LineId {
@@ -158,44 +182,36 @@ fn other_halves(entry: Entry, candidates: Candidates, record: Record) -> List<Li
   lines
 }
 
-fn missing_with(entry: EntryId, lines: [LineId], record: Record) -> List<MissingPurchase> {
+fn missing_with(entry: EntryId, lines: [LineId], record: Record) -> List<Missing<EntryId, LineId>> {
   proved require record.has_status(:entry(entry), :removed)
   proved require every id in lines {
-    record.has_status(:line(id), :removed)
-      and (is_left_joined(entry, id, record) or not was_separated(entry, id, record))
+    record.has_status(:line(id), :removed) and may_be_paired(entry, id, record)
   }
 
-  claim every missing in result { missing.is_true_of(record) }
+  claim are_true_of_halves(result, record)
   claim every id in lines {
-    if is_open(entry, id, record) { mentions(result, entry, id.line) }
+    if are_removed_apart(:entry(entry), :line(id), record) { mentions(result, entry, id) }
   }
 
-  entry_remover = record.remover_of(:entry(entry))
+  first = removal_of(entry, record)
 
-  var found = List<MissingPurchase>()
-  for at, line in lines {
-    invariant every missing in found { missing.is_true_of(record) and missing.pair.entry == entry }
+  var found = List<Missing<EntryId, LineId>>()
+  for at, id in lines {
+    invariant are_true_of_halves(found, record)
+    invariant every missing in found { missing.first.id == entry }
     invariant every done in lines[..at] {
-      if is_open(entry, done, record) { mentions(found, entry, done.line) }
+      if are_removed_apart(:entry(entry), :line(done), record) { mentions(found, entry, done) }
     }
 
     // One warning covers identical lines.
-    if found.last() is some(last) and last.pair.line.line == line.line { continue }
+    if found.last() is some(last) and last.second.id.line == id.line { continue }
 
-    line_remover = record.remover_of(:line(line))
-    if line_remover != entry_remover {
-      found.push(MissingPurchase { pair: Pair { entry, line }, entry_remover, line_remover })
-    }
+    second = removal_of(id, record)
+    if first.remover != second.remover { found.push(Missing { first, second }) }
   }
 
   found
 }
-
-// An entry or a line, and the phone that last removed it.
-pub data Removal<T> { id: T, remover: Text }
-
-// Two removed items that may be one purchase, so that each phone was relying on the other item.
-pub data MissingDouble<T> { first: Removal<T>, second: Removal<T> }
 
 spec fn are_doubled_entries(a: Entry, b: Entry, record: Record) -> Bool {
   a.id < b.id
@@ -204,22 +220,12 @@ spec fn are_doubled_entries(a: Entry, b: Entry, record: Record) -> Bool {
     and are_removed_apart(:entry(a.id), :entry(b.id), record)
 }
 
-spec fn names_entry_removers(missing: MissingDouble<EntryId>, record: Record) -> Bool {
-  last_remover(:entry(missing.first.id), record) == missing.first.remover
-    and last_remover(:entry(missing.second.id), record) == missing.second.remover
-    and missing.first.remover != missing.second.remover
-}
-
-spec fn names_entries(found: [MissingDouble<EntryId>], a: EntryId, b: EntryId) -> Bool {
-  any missing in found { missing.first.id == a and missing.second.id == b }
-}
-
-// They're in order of the first entry, and then the second.
-pub fn missing_entries(record: Record) -> List<MissingDouble<EntryId>> {
-  claim every missing in result { names_entry_removers(missing, record) }
+// Finds two entries. They're in order of the first entry, and then the second.
+pub fn missing_entries(record: Record) -> List<Missing<EntryId, EntryId>> {
+  claim every missing in result { names_removers(missing, record) }
   claim every a in record.entries(:removed) {
     every b in record.entries(:removed) {
-      if are_doubled_entries(a, b, record) { names_entries(result, a.id, b.id) }
+      if are_doubled_entries(a, b, record) { mentions(result, a.id, b.id) }
     }
   }
 
@@ -227,12 +233,12 @@ pub fn missing_entries(record: Record) -> List<MissingDouble<EntryId>> {
   prove every entry in entries { record.has_status(:entry(entry.id), :removed) }
   alike = entries.group_by(payment_of)
 
-  var found = List<MissingDouble<EntryId>>()
+  var found = List<Missing<EntryId, EntryId>>()
   for at, entry in entries {
-    invariant every missing in found { names_entry_removers(missing, record) }
+    invariant every missing in found { names_removers(missing, record) }
     invariant every a in entries[..at] {
       every b in entries {
-        if are_doubled_entries(a, b, record) { names_entries(found, a.id, b.id) }
+        if are_doubled_entries(a, b, record) { mentions(found, a.id, b.id) }
       }
     }
 
@@ -250,21 +256,25 @@ pub fn missing_entries(record: Record) -> List<MissingDouble<EntryId>> {
 
 fn payment_of(entry: Entry) -> (Date, Amount) { (entry.purchase.date, entry.purchase.amount) }
 
-fn doubles_of_entry(id: EntryId, alike: [Entry], record: Record) -> List<MissingDouble<EntryId>> {
+fn doubles_of_entry(
+  id: EntryId,
+  alike: [Entry],
+  record: Record,
+) -> List<Missing<EntryId, EntryId>> {
   proved require record.has_status(:entry(id), :removed)
   proved require every other in alike { record.has_status(:entry(other.id), :removed) }
-  claim every missing in result { names_entry_removers(missing, record) }
+  claim every missing in result { names_removers(missing, record) }
   claim every other in alike {
     if id < other.id and are_removed_apart(:entry(id), :entry(other.id), record) {
-      names_entries(result, id, other.id)
+      mentions(result, id, other.id)
     }
   }
 
-  first = Removal { id, remover: record.remover_of(:entry(id)) }
+  first = removal_of(id, record)
   alike.filter_map(other => {
     if other.id <= id { return none }
-    second = Removal { id: other.id, remover: record.remover_of(:entry(other.id)) }
-    if first.remover == second.remover { none } else { some(MissingDouble { first, second }) }
+    second = removal_of(other.id, record)
+    if first.remover == second.remover { none } else { some(Missing { first, second }) }
   })
 }
 
@@ -276,24 +286,27 @@ spec fn are_doubled_lines(a: LineId, b: LineId, record: Record) -> Bool {
     and are_removed_apart(:line(a), :line(b), record)
 }
 
-spec fn is_true_of_lines(missing: MissingDouble<LineId>, record: Record) -> Bool {
-  are_doubled_lines(missing.first.id, missing.second.id, record)
-    and last_remover(:line(missing.first.id), record) == missing.first.remover
-    and last_remover(:line(missing.second.id), record) == missing.second.remover
+spec fn are_true_of_lines(found: [Missing<LineId, LineId>], record: Record) -> Bool {
+  every missing in found {
+    names_removers(missing, record)
+      and are_doubled_lines(missing.first.id, missing.second.id, record)
+  }
 }
 
-spec fn names_lines(found: [MissingDouble<LineId>], a: Line, b: Line) -> Bool {
-  any missing in found { missing.first.id.line == a and missing.second.id.line == b }
+spec fn mentions_each(found: [Missing<LineId, LineId>], lines: Set<(Line, Line)>) -> Bool {
+  every key in lines {
+    mentions(found, LineId { line: key.0, nth: 1 }, LineId { line: key.1, nth: 1 })
+  }
 }
 
-// They're in order of the first line, and then the second.
-pub fn missing_lines(record: Record) -> List<MissingDouble<LineId>> {
-  claim every missing in result { is_true_of_lines(missing, record) }
+// Finds two cards' lines. They're in order of the first line, and then the second.
+pub fn missing_lines(record: Record) -> List<Missing<LineId, LineId>> {
+  claim are_true_of_lines(result, record)
 
   // No two lines are left out, though identical lines may stand for them.
   claim every a: LineId {
     every b: LineId {
-      if are_doubled_lines(a, b, record) { names_lines(result, a.line, b.line) }
+      if are_doubled_lines(a, b, record) { mentions(result, a, b) }
     }
   }
 
@@ -301,17 +314,17 @@ pub fn missing_lines(record: Record) -> List<MissingDouble<LineId>> {
   prove every id: LineId { lines.has(id) == record.has_status(:line(id), :removed) }
   alike = lines.group_by(id => without_card(id.line))
 
-  var found = List<MissingDouble<LineId>>(), warned = Set<(Line, Line)>()
+  var found = List<Missing<LineId, LineId>>(), warned = Set<(Line, Line)>()
   for at, id in lines {
-    invariant every missing in found { is_true_of_lines(missing, record) }
-    invariant every key in warned { names_lines(found, key.0, key.1) }
+    invariant are_true_of_lines(found, record)
+    invariant mentions_each(found, warned)
     invariant every a in lines[..at] {
       every b: LineId {
         if are_doubled_lines(a, b, record) { warned.has((a.line, b.line)) }
       }
     }
 
-    first = Removal { id, remover: record.remover_of(:line(id)) }
+    first = removal_of(id, record)
     others = alike[without_card(id.line)]
     prove every b: LineId {
       others.has(b) == (lines.has(b) and without_card(b.line) == without_card(id.line))
@@ -319,19 +332,19 @@ pub fn missing_lines(record: Record) -> List<MissingDouble<LineId>> {
 
     spec before = warned
     for place, other in others {
-      invariant every missing in found { is_true_of_lines(missing, record) }
-      invariant every key in warned { names_lines(found, key.0, key.1) }
+      invariant are_true_of_lines(found, record)
+      invariant mentions_each(found, warned)
       invariant every key in before { warned.has(key) }
       invariant every b in others[..place] {
         if are_doubled_lines(id, b, record) { warned.has((id.line, b.line)) }
       }
 
       if other.line.card <= id.line.card { continue }
-      second = Removal { id: other, remover: record.remover_of(:line(other)) }
+      second = removal_of(other, record)
 
       // One warning covers identical lines.
       if first.remover != second.remover and warned.add((id.line, other.line)) {
-        found.push(MissingDouble { first, second })
+        found.push(Missing { first, second })
       }
     }
   }

@@ -20,7 +20,7 @@ fn is_missing_after(later: [(Str, Action)]) -> Bool {
     ("ben", remove(:line(dinner))),
   ]
 
-  not missing_purchases(record_by(both_removed + later)).is_empty()
+  not missing_halves(record_by(both_removed + later)).is_empty()
 }
 
 test "restoring a half, or one partner removing both, ends the warning" {
@@ -56,7 +56,7 @@ test "a joined line takes its place by date, and an identical line before it sta
   (early, late) = (first(visa(-30, 1, "BUS")), first(visa(90, 1, "BUS")))
   (joined, expected): (LineId, List<LineId>) =
     each((early, [early, dinner]), (late, [dinner, late]), (second(dinner.line), [dinner]))
-  found = missing_purchases(record_by([
+  found = missing_halves(record_by([
     ("ann", write(ann(1), 4, 40, "Luigi's")),
     ("ann", :statement([early.line, dinner.line, dinner.line, late.line])),
     ("ann", join(ann(1), joined)),
@@ -65,7 +65,7 @@ test "a joined line takes its place by date, and an identical line before it sta
     ("ben", remove(:line(joined))),
   ]))
 
-  expect found.map(missing => missing.pair.line) == expected
+  expect found.map(missing => missing.second.id) == expected
 }
 
 test "a removed entry is compared as corrected, and a removed line as the bank printed it" {
@@ -81,7 +81,7 @@ test "a removal that arrives before its item raises no warning yet" {
     ("ben", remove(:line(dinner))),
   ])
 
-  expect missing_purchases(early) == []
+  expect missing_halves(early) == []
 }
 
 test "a removed line is compared with its shop rule's words" {
