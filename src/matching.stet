@@ -25,11 +25,19 @@ fn Matches.add(edit self, pair: Pair, reason: Reason) {
   @by_line[pair.line] = pair.entry
 }
 
+// An entry chooses its line from among candidates.
+data Chooser { id: EntryId, traits: Traits }
 pub data Candidate { id: LineId, traits: Traits }
 
-// The rules are asked last, since that's the slow part.
-pub fn Candidate.fits_with_tip(self, entry: Traits, rules: Rules) -> Bool {
-  likeness.differs_by_tip(entry, @traits) and rules.effect_on(@id.line, :tip) is not none
+// Says whether the entry would choose this line for this reason, if it were free and not separated.
+pub fn Candidate.fits(self, entry: Traits, reason: Reason, rules: Rules) -> Bool {
+  match reason {
+    :automatic => likeness.compare(entry, @traits) == :same
+    // The rules are asked last, since that's the slow part.
+    :with_tip =>
+      likeness.differs_by_tip(entry, @traits) and rules.effect_on(@id.line, :tip) is not none
+    :by_hand => false
+  }
 }
 
 // The record's lines that have one status, oldest first.
@@ -95,8 +103,41 @@ pub fn pair_up(record: Record) -> Matches {
     }
   }
 
-  var matches = Matches {}
   entries = record.entries()
+  (choosers, candidates) = (in_choosing_order(entries), Candidates(record))
+  prove every chooser in choosers { record.should_count(:entry(chooser.id)) }
+
+  prove every chooser in choosers {
+    every entry in entries {
+      if entry.id == chooser.id { entry.purchase.amount == chooser.traits.amount }
+    }
+  }
+
+  var matches = joined_by_hand(entries, record)
+  matches.choose_lines(:automatic, choosers, candidates, record)
+
+  prove matches.all_count_in(record)
+  prove every id, found in matches.by_entry {
+    found.reason is not :with_tip and respects_separations(record, id, found)
+  }
+
+  // Tips come last, so that they take nothing from another match.
+  if record.rules.all().any(rule => rule.effect == :tip) {
+    matches.choose_lines(:with_tip, choosers, candidates, record)
+  }
+
+  matches
+}
+
+// An entry's last join stands, if its line counts and no separation keeps the two apart.
+fn joined_by_hand(entries: [Entry], record: Record) -> Matches {
+  proved require every entry in entries { record.should_count(:entry(entry.id)) }
+  claim result.all_count_in(record)
+  claim every id, found in result.by_entry {
+    found.reason is :by_hand and respects_separations(record, id, found)
+  }
+
+  var matches = Matches {}
   for entry in entries {
     invariant matches.all_count_in(record)
     invariant every id, found in matches.by_entry {
@@ -109,54 +150,28 @@ pub fn pair_up(record: Record) -> Matches {
     }
   }
 
-  (choosers, candidates) = (in_choosing_order(entries), Candidates(record))
-  prove every chooser in choosers { record.should_count(:entry(chooser.0)) }
-
-  prove every chooser in choosers {
-    every entry in entries {
-      if entry.id == chooser.0 { entry.purchase.amount == chooser.1.amount }
-    }
-  }
-
-  matches.choose_lines(choosers, candidates, record, with_tip: false)
-
-  prove matches.all_count_in(record)
-  prove every id, found in matches.by_entry {
-    found.reason is not :with_tip and respects_separations(record, id, found)
-  }
-
-  // Tips come last, so that they take nothing from another match.
-  if record.rules.all().any(rule => rule.effect == :tip) {
-    matches.choose_lines(choosers, candidates, record, with_tip: true)
-  }
-
   matches
 }
 
 // What's true of a match that an entry chose for itself.
-spec fn is_chosen(
-  id: EntryId,
-  found: Match,
-  choosers: [(EntryId, Traits)],
-  record: Record,
-  with_tip: Bool,
-) -> Bool {
+spec fn is_chosen(id: EntryId, found: Match, choosers: [Chooser], record: Record) -> Bool {
   record.should_count(:line(found.line))
     and not record.separations.has((id, found.line.line))
-    and (found.reason is :with_tip) == with_tip
     and any chooser in choosers {
-      chooser.0 == id
-        and if with_tip { is_fair_tip(chooser.1.amount, found.line.line, record.rules) }
+      chooser.id == id
+        and if found.reason is :with_tip {
+          is_fair_tip(chooser.traits.amount, found.line.line, record.rules)
+        }
     }
 }
 
 // Each entry that has no line yet takes the oldest free one that fits.
 fn Matches.choose_lines(
   edit self,
-  choosers: [(EntryId, Traits)],
+  reason: Reason,
+  choosers: [Chooser],
   candidates: Candidates,
   record: Record,
-  with_tip: Bool,
 ) {
   proved require every line in candidates.all {
     record.should_count(:line(line.id)) and line.traits.amount == line.id.line.amount
@@ -165,44 +180,41 @@ fn Matches.choose_lines(
   // No match is ended or changed.
   claim every entry, found in old @by_entry { @by_entry.get(entry) == found }
   claim every entry, found in @by_entry {
-    (old @by_entry).get(entry) == found or is_chosen(entry, found, choosers, record, with_tip)
+    (old @by_entry).get(entry) == found
+      or (found.reason == reason and is_chosen(entry, found, choosers, record))
   }
 
-  for (id, traits) in choosers {
+  for chooser in choosers {
     invariant every entry, found in old @by_entry { @by_entry.get(entry) == found }
     invariant every entry, found in @by_entry {
-      (old @by_entry).get(entry) == found or is_chosen(entry, found, choosers, record, with_tip)
+      (old @by_entry).get(entry) == found
+        or (found.reason == reason and is_chosen(entry, found, choosers, record))
     }
 
-    if @by_entry.has(id) { continue }
-    near = candidates.near(traits)
+    if @by_entry.has(chooser.id) { continue }
+    near = candidates.near(chooser.traits)
     at = near.find_where(line => {
-      if @by_line.has(line.id) { return false }
-      fits = if with_tip {
-        line.fits_with_tip(traits, record.rules)
-      } else {
-        likeness.compare(traits, line.traits) == :same
-      }
-
-      fits and not record.was_separated(Pair { entry: id, line: line.id })
+      not @by_line.has(line.id)
+        and line.fits(chooser.traits, reason, record.rules)
+        and not record.was_separated(Pair { entry: chooser.id, line: line.id })
     }) else continue
 
     prove candidates.all.has(near[at])
-    @add(Pair { entry: id, line: near[at].id }, if with_tip { :with_tip } else { :automatic })
+    @add(Pair { entry: chooser.id, line: near[at].id }, reason)
   }
 }
 
 // The oldest entry takes the oldest line that fits. Taking the closest date would strand Monday's
 // coffee when each day's reaches the statement two days late. Within a day, "Tesco Petrol" chooses
 // before "Tesco", which has more lines to choose from.
-fn in_choosing_order(entries: [Entry]) -> List<(EntryId, Traits)> {
+fn in_choosing_order(entries: [Entry]) -> List<Chooser> {
   claim every chooser in result {
     any entry in entries {
-      entry.id == chooser.0 and entry.purchase.amount == chooser.1.amount
+      entry.id == chooser.id and entry.purchase.amount == chooser.traits.amount
     }
   }
 
   entries
-    .map(entry => (entry.id, likeness.of_entry(entry.purchase)))
-    .sorted_by(((id, traits)) => (traits.day, -traits.words.size, id))
+    .map(entry => Chooser { id: entry.id, traits: likeness.of_entry(entry.purchase) })
+    .sorted_by(each => (each.traits.day, -each.traits.words.size, each.id))
 }

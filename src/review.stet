@@ -58,7 +58,7 @@ pub fn doubts(record: Record, matches: Matches) -> List<Doubt> {
       for twin in twins {
         holder = matches.by_line.get(twin.id) else continue
         if alike == :same
-            or twin.fits_with_tip(traits, record.rules)
+            or twin.fits(traits, :with_tip, record.rules)
             or is_same_payment(entry.purchase, purchases[holder], twin.id.line) {
           pair = Pair { entry: entry.id, line: twin.id }
           found.push(Doubt { pair, concern: :taken_by(holder) })
