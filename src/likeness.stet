@@ -4,7 +4,9 @@ import ./record { Purchase }
 import ./rules { Rules }
 import ./statement { Amount, Line, words_of }
 
-// A card payment takes up to five days to reach the statement.
+// A card payment takes up to five days to reach the statement. rivals.stet searches just these
+// days.
+pub const min_sure_delay = 0
 pub const max_sure_delay = 5
 
 // Beyond that, the bank may have been slow, or the entry may have been dated wrongly.
@@ -57,7 +59,7 @@ pub fn compare(entry: Traits, line: Traits) -> Likeness {
 
   // One word in common isn't enough, or "Pret coffee" would be "COSTA COFFEE".
   if shared == 0 or shared < entry.words.size { differences.push(:wording) }
-  if delay < 0 { differences.push(:line_is_early) }
+  if delay < min_sure_delay { differences.push(:line_is_early) }
   if delay > max_sure_delay { differences.push(:line_is_late) }
   if differences.is_empty() { :same } else { :similar(differences) }
 }

@@ -31,6 +31,12 @@ pub data Candidate { id: LineId, traits: Traits }
 
 // Says whether the entry would choose this line for this reason, if it were free and not separated.
 pub fn Candidate.fits(self, entry: Traits, reason: Reason, rules: Rules) -> Bool {
+  // rivals.stet only looks at these days and amounts, so a wider match has to widen them too.
+  claim if result and @traits.amount == @id.line.amount {
+    likeness.min_sure_delay <= @traits.day - entry.day <= likeness.max_sure_delay
+      and could_pay(entry.amount, @id.line, rules)
+  }
+
   match reason {
     :automatic => likeness.compare(entry, @traits) == :same
     // The rules are asked last, since that's the slow part.
@@ -38,6 +44,12 @@ pub fn Candidate.fits(self, entry: Traits, reason: Reason, rules: Rules) -> Bool
       likeness.differs_by_tip(entry, @traits) and rules.effect_on(@id.line, :tip) is not none
     :by_hand => false
   }
+}
+
+// Going by its amount alone, an entry for this bill might choose the line.
+pub fn could_pay(bill: Amount, line: Line, rules: Rules) -> Bool {
+  bill == line.amount
+    or (likeness.is_tip(bill, line.amount) and rules.effect_on(line, :tip) is not none)
 }
 
 // The record's lines that have one status, oldest first.

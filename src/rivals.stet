@@ -1,11 +1,12 @@
 // Finds the entry that one line matches, without matching the whole record.
 //
 // A phone asks this each time that a line is corrected, and only a few purchases can bear on it.
+// What may match is for matching.stet to say, where a claim keeps it within the days and amounts
+// that are searched here.
 import time { DayNumber }
-import ./likeness { max_sure_delay }
-import ./matching
+import ./likeness { max_sure_delay, min_sure_delay }
+import ./matching { could_pay }
 import ./record { EntryId, LineId, Record }
-import ./rules { Rules }
 import ./statement { Amount, Line }
 
 // An entry as corrected, or a line as the bank printed it.
@@ -43,9 +44,10 @@ fn rivals_for(start: Line, record: Record) -> (Set<EntryId>, Set<Line>) {
 
   var entries = Set<EntryId>(), lines = Set.of([start]), waiting: List<Line> = [start]
   while waiting.pop() is some(line) {
-    for entry in dated_from(line.date.day_number() - max_sure_delay, all_entries) {
+    posted = line.date.day_number()
+    for entry in between(posted - max_sure_delay, posted - min_sure_delay, all_entries) {
       if not could_pay(entry.amount, line, record.rules) or not entries.add(entry.of) { continue }
-      for other in dated_from(entry.day, all_lines) {
+      for other in between(entry.day + min_sure_delay, entry.day + max_sure_delay, all_lines) {
         if could_pay(entry.amount, other.of, record.rules) and lines.add(other.of) {
           waiting.push(other.of)
         }
@@ -56,13 +58,8 @@ fn rivals_for(start: Line, record: Record) -> (Set<EntryId>, Set<Line>) {
   (entries, lines)
 }
 
-// Returns the spots from this day to the last that a payment may take to reach the statement.
-fn dated_from<T>(day: Int, spots: [Spot<T>]) -> [Spot<T>] {
-  later = spots[spots.partition_point(spot => spot.day < day)..]
-  later[..later.partition_point(spot => spot.day <= day + max_sure_delay)]
-}
-
-fn could_pay(bill: Amount, line: Line, rules: Rules) -> Bool {
-  bill == line.amount
-    or (likeness.is_tip(bill, line.amount) and rules.effect_on(line, :tip) is not none)
+// The spots are in order of their days.
+fn between<T>(first_day: Int, last_day: Int, spots: [Spot<T>]) -> [Spot<T>] {
+  later = spots[spots.partition_point(spot => spot.day < first_day)..]
+  later[..later.partition_point(spot => spot.day <= last_day)]
 }
