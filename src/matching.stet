@@ -52,12 +52,13 @@ pub fn could_pay(bill: Amount, line: Line, rules: Rules) -> Bool {
     or (likeness.is_tip(bill, line.amount) and rules.effect_on(line, :tip) is not none)
 }
 
-// The record's lines that have one status, oldest first.
+// Lines that an entry is compared with, oldest first.
 pub type Candidates { pub readonly all: List<Candidate> }
   claim every at, line in @all {
     every earlier in 0..at { @all[earlier].traits.day <= line.traits.day }
   }
 
+// Returns the record's lines that have this status.
 pub fn Candidates.new(record: Record, status: Status = :counted) -> Candidates {
   claim every line in result.all { record.has_status(:line(line.id), status) }
   claim every line in result.all { line.traits == likeness.of_line(line.id.line, record.rules) }
@@ -67,10 +68,15 @@ pub fn Candidates.new(record: Record, status: Status = :counted) -> Candidates {
     }
   }
 
-  lines = record.lines(status)
-  Candidates {
-    all: lines.map(id => Candidate { id, traits: likeness.of_line(id.line, record.rules) }),
+  Candidates.of(record.lines(status), record.rules)
+}
+
+fn Candidates.of(lines: [LineId], rules: Rules) -> Candidates {
+  proved require every at, id in lines {
+    every earlier in 0..at { lines[earlier].line.date <= id.line.date }
   }
+
+  Candidates { all: lines.map(id => Candidate { id, traits: likeness.of_line(id.line, rules) }) }
 }
 
 // Returns the lines whose dates are close enough for them to resemble the entry.
@@ -115,15 +121,64 @@ pub fn pair_up(record: Record) -> Matches {
     }
   }
 
-  entries = record.entries()
-  (choosers, candidates) = (in_choosing_order(entries), Candidates(record))
-  prove every chooser in choosers { record.should_count(:entry(chooser.id)) }
+  pair_among(record.entries(), Candidates(record), record)
+}
 
-  prove every chooser in choosers {
-    every entry in entries {
-      if entry.id == chooser.id { entry.purchase.amount == chooser.traits.amount }
+// Returns the entry that the line gets when only these entries and lines are matched. With an entry
+// has to come any line that it was joined to.
+pub fn holder_among(
+  id: LineId,
+  entries: Set<EntryId>,
+  lines: Set<Line>,
+  record: Record,
+) -> EntryId? {
+  counted = entries.filter_map(entry => {
+    if record.counts(:entry(entry)) { some(record.entry(entry)) } else { none }
+  })
+
+  candidates = Candidates.of(counted_copies(lines, record), record.rules)
+  copy pair_among(counted, candidates, record).by_line.get(id)
+}
+
+// They're oldest first.
+fn counted_copies(lines: Set<Line>, record: Record) -> List<LineId> {
+  claim every id in result { record.should_count(:line(id)) }
+
+  var copies = List<LineId>()
+  for line in lines {
+    invariant every id in copies { record.should_count(:line(id)) }
+
+    for earlier in 0..record.count_of(line) {
+      invariant every id in copies { record.should_count(:line(id)) }
+
+      each = LineId { line, nth: earlier + 1 }
+      if record.counts(:line(each)) { copies.push(each) }
     }
   }
+
+  copies.sort()
+  copies
+}
+
+// Matches in three passes: by hand, automatically, and with a tip.
+fn pair_among(entries: [Entry], candidates: Candidates, record: Record) -> Matches {
+  proved require every entry in entries { record.should_count(:entry(entry.id)) }
+  proved require every line in candidates.all {
+    record.should_count(:line(line.id)) and line.traits.amount == line.id.line.amount
+  }
+
+  claim result.all_count_in(record)
+  claim every entry, found in result.by_entry { respects_separations(record, entry, found) }
+  claim every id, found in result.by_entry {
+    if found.reason is :with_tip {
+      any entry in entries {
+        entry.id == id and is_fair_tip(entry.purchase.amount, found.line.line, record.rules)
+      }
+    }
+  }
+
+  choosers = in_choosing_order(entries)
+  prove every chooser in choosers { record.should_count(:entry(chooser.id)) }
 
   var matches = joined_by_hand(entries, record)
   matches.choose_lines(:automatic, choosers, candidates, record)

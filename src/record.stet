@@ -486,21 +486,6 @@ pub fn Record.lines(self, status: Status = :counted) -> List<LineId> {
   lines
 }
 
-// Returns a record with only these entries and lines. It's only good for matching them, since it
-// leaves out `matched_corrections`, which no match depends on.
-pub fn Record.excerpt(self, entries: Set<EntryId>, lines: Set<Line>) -> Record {
-  var written = Map<EntryId, Purchase>(), repeats = Map<Line, Size>()
-  for id in entries {
-    if @written.get(id) is some(purchase) { written[id] = purchase }
-  }
-
-  for line in lines {
-    if @repeats.get(line) is some(count) { repeats[line] = count }
-  }
-
-  Record { ..self, written, repeats, matched_corrections: Map() }
-}
-
 // This stays true if the pair is later joined by hand.
 pub fn Record.was_separated(self, pair: Pair) -> Bool {
   @separations.has((pair.entry, pair.line.line))

@@ -24,7 +24,7 @@ pub fn entry_matching(id: LineId, record: Record) -> EntryId? {
     }
   }
 
-  copy matching.pair_up(record.excerpt(entries, lines)).by_line.get(id)
+  matching.holder_among(id, entries, lines, record)
 }
 
 // Returns the entries that could take the line, the other lines that those could take, and so on.
