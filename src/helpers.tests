@@ -1,6 +1,10 @@
 // Short ways to write a record's history in a test.
+import random { Rng }
 import time { Date }
-import ./record { Action, Change, Entry, EntryId, Join, LineId, Pair, Purchase, Record, Stamp }
+import ./phone { Request }
+import ./record {
+  Action, Change, Entry, EntryId, Item, Join, LineId, Pair, Purchase, Record, Stamp,
+}
 import ./rules { Effect, Rule }
 import ./statement { Amount, Line, words_of }
 
@@ -16,6 +20,8 @@ pub fn visa(on: Int, amount: Amount, wording: Str) -> Line {
 pub fn first(line: Line) -> LineId { LineId { line, nth: 1 } }
 
 pub fn second(line: Line) -> LineId { LineId { line, nth: 2 } }
+
+pub const dinner = first(visa(5, 46, "LUIGIS"))
 
 pub fn ann(number: Int) -> EntryId { EntryId { author: "ann", number } }
 
@@ -36,6 +42,15 @@ pub fn join(entry: EntryId, line: LineId, overrides: [Int] = []) -> Action {
 
 pub fn separate(entry: EntryId, line: LineId) -> Action { :separate(Pair { entry, line }) }
 
+pub fn remove(item: Item) -> Action { :correct(item, :removed(true)) }
+
+pub fn restore(item: Item) -> Action { :correct(item, :removed(false)) }
+
+// A phone is asked with a Request, and saves an Action.
+pub fn ask_to_remove(item: Item) -> Request { :correct(item, :removed(true)) }
+
+pub fn ask_to_restore(item: Item) -> Request { :correct(item, :removed(false)) }
+
 pub fn rule(words: Str, effect: Effect) -> Rule { Rule { words: words_of(words), effect } }
 
 pub fn stamp(time: Int) -> Stamp { Stamp { time, author: "ann" } }
@@ -52,3 +67,5 @@ pub fn record_after(changes: [Change]) -> Record {
 }
 
 pub fn record_of(actions: [Action]) -> Record { record_after(stamped(actions)) }
+
+pub fn pick<T: Copy>(edit rng: Rng, choices: [T]) -> T { choices[rng.below(choices.size)] }

@@ -1,4 +1,6 @@
-import ./helpers { ann, ben, first, join, record_of, rule, second, separate, visa, write }
+import ./helpers {
+  ann, ben, dinner, first, join, record_of, remove, rule, second, separate, visa, write,
+}
 import ./record { Action, Item }
 import ./statement { Line }
 
@@ -86,7 +88,7 @@ test "what's removed, or hasn't arrived yet, matches nothing" {
   joined: List<Action> = [write_coffee(ann(1), 4), join(ann(1), line)]
   expect pairs(joined) == []
   item = each(Item.entry(ann(1)), Item.line(line))
-  expect pairs(joined + [:statement([coffee(5)]), :correct(item, :removed(true))]) == []
+  expect pairs(joined + [:statement([coffee(5)]), remove(item)]) == []
 }
 
 test "a shop rule makes no match against a separation or a join, whichever came first" {
@@ -103,8 +105,6 @@ test "a shop rule makes no match against a separation or a join, whichever came 
   expect pairs(start + each(ruled + by_hand, by_hand + ruled)) == expected
 }
 
-const dinner = first(visa(5, 46, "LUIGIS"))
-
 fn tip_rule() -> List<Action> { [:rule(rule("luigis", :tip))] }
 
 test "a tip rule yields to whatever was done by hand, whichever came first" {
@@ -119,7 +119,7 @@ test "a tip rule yields to whatever was done by hand, whichever came first" {
     ([separate(ann(1), twin)], []),
     ([join(ann(1), other)], [(ann(1), other)]),
     ([write(ben(1), 4, 3, "Bus"), join(ben(1), dinner)], [(ann(1), twin), (ben(1), dinner)]),
-    ([:correct(:line(dinner), :removed(true))], [(ann(1), twin)]),
+    ([remove(:line(dinner))], [(ann(1), twin)]),
     ([:correct(:entry(ann(1)), :amount(30))], []),
   )
 

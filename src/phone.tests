@@ -1,5 +1,5 @@
 import ./chip { Chip }
-import ./helpers { ann, ben, first, food, rule, visa }
+import ./helpers { ann, ask_to_remove, ask_to_restore, ben, first, food, rule, visa }
 import ./journal { Flash, PowerCut }
 import ./matching
 import ./record { LineId }
@@ -218,7 +218,7 @@ test "a phone refuses to act on what it doesn't have" {
   expect hers.act(each(Request.join(pair), Request.separate(pair))) fails Refusal.unknown(
     :line(line)
   )
-  hers.act(:correct(:entry(ann(1)), :removed(true)))
+  hers.act(ask_to_remove(:entry(ann(1))))
   expect hers.act(:join(pair)) fails Refusal.removed(:entry(ann(1)))
 }
 
@@ -226,7 +226,7 @@ test "a phone has only the copies of a line that were imported" {
   var hers = Handset("ann")
   hers.act(:statement([line.line]))
   item: Item = :line(LineId { ..line, nth: each(0, 2) })
-  expect hers.act(:correct(item, :removed(true))) fails Refusal.unknown(item)
+  expect hers.act(ask_to_remove(item)) fails Refusal.unknown(item)
 }
 
 test "a pair with a removed half can't be joined, but can be separated for when it's restored" {
@@ -235,11 +235,11 @@ test "a pair with a removed half can't be joined, but can be separated for when 
   half = each(pair.halves())
   hers.act(tesco())
   hers.act(:statement([line.line]))
-  hers.act(:correct(half, :removed(true)))
+  hers.act(ask_to_remove(half))
   expect hers.act(:join(pair)) fails Refusal.removed(half)
 
   hers.act(:separate(pair))
-  hers.act(:correct(half, :removed(false)))
+  hers.act(ask_to_restore(half))
   expect matching.pair_up(hers.phone.record).by_entry.is_empty()
 }
 
@@ -272,8 +272,8 @@ test "any step may name a line that's left out" {
     (:join(pair), :counted),
     (:separate(pair), :left_out),
     (:correct(:line(line), :amount(1)), :counted),
-    (:correct(:line(line), :removed(false)), :counted),
-    (:correct(:line(line), :removed(true)), :removed),
+    (ask_to_restore(:line(line)), :counted),
+    (ask_to_remove(:line(line)), :removed),
   )
 
   hers.act(request)
@@ -289,7 +289,7 @@ test "a line's correction is for the entry that it matched then, even if the rul
   hers.act(:correct(:line(line), :amount(1)))
   hers.act(:rule(given))
   hers.act(:correct(:line(line), :amount(2)))
-  hers.act(:correct(:line(line), :removed(false)))
+  hers.act(ask_to_restore(:line(line)))
   hers.act(:forget(given.id()))
 
   record = Handset("ann", hers.flash).phone.record

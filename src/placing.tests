@@ -1,7 +1,8 @@
-import ./helpers {
-  ann, ben, first, join, record_after, record_of, rule, second, separate, stamped, visa, write,
-}
 import random
+import ./helpers {
+  ann, ben, first, join, record_after, record_of, remove, rule, second, separate, stamped, visa,
+  write,
+}
 import ./matching
 import ./record { Action, EntryId }
 import ./statement { Amount }
@@ -36,7 +37,7 @@ fn amounts_after(later: [Action]) -> List<Amount> { amounts_in(record_of(tickets
 
 test "a correction goes with its entry for as long as that matches another line" {
   expect amounts_after([]) == [80, 60]
-  expect amounts_after([:correct(:entry(each(ann(1), ben(1))), :removed(true))]) == [60, 80]
+  expect amounts_after([remove(:entry(each(ann(1), ben(1))))]) == [60, 80]
 }
 
 test "a correction doesn't go to a line with another amount" {

@@ -2,7 +2,9 @@
 // from the list of what people asked for, and not by the program's own functions.
 import random { Rng }
 import ./chip { Chip }
-import ./helpers { food, record_after, record_of, rule }
+import ./helpers {
+  ask_to_remove, ask_to_restore, food, pick, record_after, record_of, remove, rule,
+}
 import ./journal { Flash }
 import ./matching
 import ./model { Deed, Model }
@@ -28,8 +30,6 @@ const all_rule_words = ["pret", "tesco", "petrol", "tesco petrol", "petrol tesco
 
 // A history uses few days, amounts and shops, so that its purchases often look alike.
 data Habits { days: List<Int>, amounts: List<Amount>, shops: List<Text>, cards: List<Text> }
-
-fn pick<T: Copy>(edit rng: Rng, choices: [T]) -> T { choices[rng.below(choices.size)] }
 
 fn some_of<T: Copy>(edit rng: Rng, choices: [T], at_most: Int) -> List<T> {
   count = rng.between(1, at_most)
@@ -79,10 +79,10 @@ fn Habits.request(self, edit rng: Rng, seen: Record, asked: [Request]) -> Reques
     13..=15 => :correct(item, :amount(other.amount))
     16 => :correct(item, :date(other.date))
     17 => :correct(:entry(pair.entry), :shop(other.shop))
-    18 => :correct(item, :removed(true))
+    18 => ask_to_remove(item)
     else => {
       removed = asked.filter_map(removed_by).filter(each => seen.has(each))
-      :correct(pick(edit rng, removed + [item]), :removed(false))
+      ask_to_restore(pick(edit rng, removed + [item]))
     }
   }
 }
@@ -169,9 +169,8 @@ fn random_run(seed: Int, mix: Mix = :no_rules) -> Run {
       // The phone crashed before it saved the change. Before the second try, it heard that half of
       // the pair had been removed, or that the rule had been forgotten.
       expect match refusal {
-        :removed(item) => request is :join(pair)
-          and pair.halves().has(item)
-          and asked.has(:correct(item, :removed(true)))
+        :removed(item) =>
+          request is :join(pair) and pair.halves().has(item) and asked.has(ask_to_remove(item))
         :no_such_rule(id) => request == :forget(id) and asked.has(request)
         :unknown(_) => false
       }
@@ -216,7 +215,7 @@ fn random_run(seed: Int, mix: Mix = :no_rules) -> Run {
 
 fn Run.was_removed(self, item: Item) -> Bool {
   last = @asked.find_last_where(request => removed_by(request) == item) else return false
-  not @asked[last..].has(:correct(item, :removed(false)))
+  not @asked[last..].has(ask_to_restore(item))
 }
 
 fn Run.expected_lines(self) -> List<LineId> {
@@ -397,7 +396,7 @@ test "no sync swaps, loses or doubles the corrections that were made for lookali
 
 // A removal that's newer than all of a random history's changes.
 fn late_removal(author: Str, item: Item) -> Change {
-  Change { stamp: Stamp { time: 1_000_000, author }, action: :correct(item, :removed(true)) }
+  Change { stamp: Stamp { time: 1_000_000, author }, action: remove(item) }
 }
 
 test "no doubtful purchase vanishes unmentioned when each partner removes a different half" {
@@ -457,12 +456,7 @@ fn remove_many(edit rng: Rng, authors: [Text], edit after: Record, edit deeds: L
     if rng.chance(0.3) { continue }
     author = pick(edit rng, authors)
     after.apply(late_removal(author, item))
-    deeds.push(Deed {
-      number: deeds.size,
-      author,
-      request: :correct(item, :removed(true)),
-      seen: [],
-    })
+    deeds.push(Deed { number: deeds.size, author, request: ask_to_remove(item), seen: [] })
   }
 }
 

@@ -1,7 +1,7 @@
 import random
 import ./helpers {
-  ann, day, first, food, join, record_after, record_of, rule, second, separate, stamped, visa,
-  write,
+  ann, day, first, food, join, record_after, record_of, remove, restore, rule, second, separate,
+  stamped, visa, write,
 }
 
 test "overlapping statements count each line once, and identical lines stay two" {
@@ -30,10 +30,9 @@ test "lines that differ in any way are different purchases" {
 test "a removed line isn't brought back by another import, and its twin stays" {
   coffee = visa(4, 3.20, "PRET")
   both: Action = :statement([coffee, coffee])
-  remove: Action = :correct(:line(first(coffee)), :removed(true))
-  expect record_of([both, remove, both]).lines() == [second(coffee)]
-  expect record_of([both, remove, :correct(:line(first(coffee)), :removed(false))]).lines().size
-    == 2
+  removal = remove(:line(first(coffee)))
+  expect record_of([both, removal, both]).lines() == [second(coffee)]
+  expect record_of([both, removal, restore(:line(first(coffee)))]).lines().size == 2
 }
 
 test "each field keeps its newest correction, whatever order they arrive in" (seed: Int) {
@@ -62,8 +61,8 @@ test "a rule never leaves out a copy that was ever corrected, restored or joined
     [:correct(:line(kept), :category("savings"))],
     [:correct(:line(kept), :amount(50))],
     [:correct(:line(kept), :date(day(4)))],
-    [:correct(:line(kept), :removed(false))],
-    [:correct(:line(kept), :removed(true)), :correct(:line(kept), :removed(false))],
+    [restore(:line(kept))],
+    [remove(:line(kept)), restore(:line(kept))],
     [join(ann(1), kept), separate(ann(1), kept)],
     [join(ann(1), kept), join(ann(1), first(visa(5, 9, "BUS")))],
   )
@@ -73,10 +72,7 @@ test "a rule never leaves out a copy that was ever corrected, restored or joined
 }
 
 test "a removed line isn't left out, and one that was only separated is" {
-  merged = ignoring_transfers([
-    :correct(:line(first(transfer)), :removed(true)),
-    separate(ann(1), second(transfer)),
-  ])
+  merged = ignoring_transfers([remove(:line(first(transfer))), separate(ann(1), second(transfer))])
 
   expect merged.lines() == []
   expect merged.lines(:removed) == [first(transfer)]

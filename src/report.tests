@@ -1,4 +1,4 @@
-import ./helpers { ann, ben, first, join, record_of, rule, visa, write }
+import ./helpers { ann, ben, first, join, record_of, remove, rule, visa, write }
 
 test "an empty record has every section" {
   expect text(Record()) == """
@@ -74,7 +74,7 @@ test "a rule's row counts each copy that it fits and that isn't removed, even if
     :rule(rule("boots", :ignore)),
     :rule(rule("tesco", :tip)),
     :statement([fuel, shopping, shopping, shopping]),
-    :correct(:line(first(shopping)), :removed(true)),
+    remove(:line(first(shopping))),
   ])
 
   expect text(merged).cut_text("\n\nRules\n").1

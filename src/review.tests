@@ -1,4 +1,6 @@
-import ./helpers { ann, ben, first, join, record_of, rule, second, separate, visa, write }
+import ./helpers {
+  ann, ben, dinner, first, join, record_of, remove, restore, rule, second, separate, visa, write,
+}
 import ./record { Action, Item, LineId }
 import ./statement { Amount }
 
@@ -8,31 +10,30 @@ fn listed(actions: [Action]) -> List<(EntryId, LineId, Concern)> {
     .map(each => (each.pair.entry, each.pair.line, each.concern))
 }
 
-const dinner = first(visa(5, 46, "LUIGIS"))
-
-fn tipped() -> List<Action> { [write(ann(1), 4, 40, "Luigi's"), :statement([dinner.line])] }
+// The entry is for the bill, and the bank charged more. No rule allows for a tip.
+fn meal() -> List<Action> { [write(ann(1), 4, 40, "Luigi's"), :statement([dinner.line])] }
 
 test "a similar pair is listed until someone joins or separates it" {
-  expect listed(tipped()) == [(ann(1), dinner, :differs([:amount]))]
-  expect listed(tipped() + [join(ann(1), dinner)]) == []
-  expect listed(tipped() + [separate(ann(1), dinner)]) == []
+  expect listed(meal()) == [(ann(1), dinner, :differs([:amount]))]
+  expect listed(meal() + [join(ann(1), dinner)]) == []
+  expect listed(meal() + [separate(ann(1), dinner)]) == []
 }
 
 test "a matched entry or line isn't offered to something merely similar" {
-  expect listed(tipped() + [:statement([visa(5, 40, "LUIGIS")])]) == []
-  expect listed(tipped() + [write(ben(1), 4, 46, "Luigi's")]) == []
+  expect listed(meal() + [:statement([visa(5, 40, "LUIGIS")])]) == []
+  expect listed(meal() + [write(ben(1), 4, 46, "Luigi's")]) == []
 }
 
 test "identical lines raise one question, about a free one" {
   more: List<Action> = [write(ben(1), 4, 46, "Luigi's"), :statement([dinner.line; 3])]
-  expect listed(tipped() + more) == [(ann(1), second(dinner.line), :differs([:amount]))]
+  expect listed(meal() + more) == [(ann(1), second(dinner.line), :differs([:amount]))]
 }
 
 test "a purchase that both partners wrote down is listed, whatever they called it" {
   spare = each(write(ben(1), 5, 46, "Luigis"), write(ben(1), 4, 46, "dinner out"))
   twice: List<Action> = [write(ann(1), 4, 46, "Luigi's"), spare, :statement([dinner.line])]
   expect listed(twice) == [(ben(1), dinner, :taken_by(ann(1)))]
-  expect listed(twice + [:correct(:entry(ben(1)), :removed(true))]) == []
+  expect listed(twice + [remove(:entry(ben(1)))]) == []
 }
 
 test "a purchase that both wrote down is listed, whichever of two identical lines it took" {
@@ -48,7 +49,7 @@ test "a purchase that both wrote down is listed, whichever of two identical line
 }
 
 test "a purchase that both wrote down is still listed once one of them is joined by hand" {
-  twice = tipped() + [write(ben(1), 4, each(40, 46), "dinner out"), join(ann(1), dinner)]
+  twice = meal() + [write(ben(1), 4, each(40, 46), "dinner out"), join(ann(1), dinner)]
   expect listed(twice) == [(ben(1), dinner, :taken_by(ann(1)))]
 }
 
@@ -83,22 +84,22 @@ test "a spare entry is listed if it would have matched a taken line with a tip" 
 }
 
 test "a purchase that both wrote down is still listed once one of them is matched with a tip" {
-  twice = tipped() + [write(ben(1), 4, each(40, 46), "dinner out"), :rule(rule("luigis", :tip))]
+  twice = meal() + [write(ben(1), 4, each(40, 46), "dinner out"), :rule(rule("luigis", :tip))]
   expect listed(twice) == [(ben(1), dinner, :taken_by(ann(1)))]
 }
 
 test "a join that lost to an unseen separation is listed until someone decides again" {
-  dispute = tipped() + [separate(ann(1), dinner), join(ann(1), dinner)]
+  dispute = meal() + [separate(ann(1), dinner), join(ann(1), dinner)]
   expect listed(dispute) == [(ann(1), dinner, :disputed)]
   expect listed(dispute + [separate(ann(1), dinner)]) == []
   expect listed(dispute + [join(ann(1), dinner, [2])]) == []
 }
 
 test "a pair isn't listed while either half is removed" {
-  dispute = tipped() + [separate(ann(1), dinner), join(ann(1), dinner)]
-  doubtful = each(tipped(), dispute)
+  dispute = meal() + [separate(ann(1), dinner), join(ann(1), dinner)]
+  doubtful = each(meal(), dispute)
   half = each(Item.entry(ann(1)), Item.line(dinner))
-  removed = doubtful + [:correct(half, :removed(true))]
+  removed = doubtful + [remove(half)]
   expect listed(removed) == []
-  expect listed(removed + [:correct(half, :removed(false))]) == listed(doubtful)
+  expect listed(removed + [restore(half)]) == listed(doubtful)
 }

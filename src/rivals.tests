@@ -1,12 +1,10 @@
-import random { Rng }
-import ./helpers { ann, day, first, join, record_of, rule, separate, visa, write }
+import random
+import ./helpers { ann, day, first, join, pick, record_of, remove, rule, separate, visa, write }
 import ./record { Action, Item }
 
 // Each can be the next with a tip.
 const amounts: [Amount; 4] = [4, 5, 6, 7.50]
 const shops = ["PRET", "TESCO"]
-
-fn pick<T: Copy>(edit rng: Rng, choices: [T]) -> T { choices[rng.below(choices.size)] }
 
 test "a line's entry can depend on a purchase from a year before" {
   lines = List.filled_by(365, at => visa(at + 6, 4, "PRET"))
@@ -34,7 +32,7 @@ test "each line gets the entry that matching the whole record gives it" {
       separate(entry, line),
       :correct(:entry(entry), :date(day(on))),
       :correct(:entry(entry), :amount(amount)),
-      :correct(pick(edit rng, [Item.entry(entry), Item.line(line)]), :removed(true)),
+      remove(pick(edit rng, [Item.entry(entry), Item.line(line)])),
     ]
 
     if rng.chance(0.5) { actions.push(pick(edit rng, others)) }

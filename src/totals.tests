@@ -1,4 +1,6 @@
-import ./helpers { ann, ben, day, first, join, record_of, rule, second, separate, visa, write }
+import ./helpers {
+  ann, ben, day, dinner, first, join, record_of, rule, second, separate, visa, write,
+}
 import ./record { Action }
 
 fn sums(actions: [Action]) -> List<Text> {
@@ -9,7 +11,6 @@ fn sums(actions: [Action]) -> List<Text> {
 }
 
 const tesco = first(visa(33, 20, "TESCO"))
-const dinner = first(visa(5, 46, "LUIGIS"))
 
 fn shopping() -> List<Action> { [write(ann(1), 31, 20, "Tesco"), :statement([tesco.line])] }
 

@@ -1,4 +1,7 @@
-import ./helpers { ann, ben, day, first, join, record_after, rule, second, separate, visa, write }
+import ./helpers {
+  ann, ben, day, dinner, first, join, record_after, remove, restore, rule, second, separate, visa,
+  write,
+}
 import ./record { Action, Change, Item, Stamp }
 
 // Each action is done on the named phone, after those before it.
@@ -7,10 +10,6 @@ fn record_by(deeds: [(Str, Action)]) -> Record {
     Change { stamp: Stamp { time: at, author: deeds[at].0 }, action: deeds[at].1 }
   }))
 }
-
-fn remove(item: Item) -> Action { :correct(item, :removed(true)) }
-
-const dinner = first(visa(5, 46, "LUIGIS"))
 
 fn is_missing_after(later: [(Str, Action)]) -> Bool {
   both_removed: List<(Str, Action)> = [
@@ -27,7 +26,7 @@ test "restoring a half, or one partner removing both, ends the warning" {
   expect is_missing_after([])
   (half, remover, other) =
     each((Item.entry(ann(1)), "ann", "ben"), (Item.line(dinner), "ben", "ann"))
-  expect not is_missing_after([(each(remover, other), :correct(half, :removed(false)))])
+  expect not is_missing_after([(each(remover, other), restore(half))])
   expect not is_missing_after([(other, remove(half))])
   expect is_missing_after([(other, remove(half)), (remover, remove(half))])
 }
@@ -155,7 +154,7 @@ test "two removed lines raise a warning only if they differ in their card and no
 test "only restoring a line, or removing both on one phone, ends a warning about two lines" {
   removals: List<(Str, LineId)> = [("ann", dinner), ("ben", on_amex)]
   (item, other) = each((Item.line(dinner), "ben"), (Item.line(on_amex), "ann"))
-  expect lines_missing_after(removals, [(other, :correct(item, :removed(false)))]) == []
+  expect lines_missing_after(removals, [(other, restore(item))]) == []
   expect lines_missing_after(removals, [(other, remove(item))]) == []
 
   idle: Action = each(
