@@ -1,6 +1,7 @@
-// These tests run the real main on a simulated machine.
+// These tests run the real main on a simulated machine, and check its options, files and errors.
+// The tests of what a report says are in stories/.
 import server/scenarios { CommandResult, run_command, write_file }
-import ./stories/playing { expect_reports, january, with_story }
+import ./stories/playing { january, with_story }
 
 const example: [u8] = embed "../example/story.txt"
 const example_report: [u8] = embed "../example/report.txt"
@@ -8,6 +9,8 @@ const example_report: [u8] = embed "../example/report.txt"
 fn failure(exit_code: u8, message: Str) -> CommandResult {
   CommandResult { exit_code, stderr: "two-phones: {message}\n" }
 }
+
+// Playing a story, whatever fails
 
 test "the example's report doesn't depend on what fails" with scenarios {
   with_story(example, () => {
@@ -66,24 +69,7 @@ test "the trace and the summary go to standard error" with scenarios {
   })
 }
 
-test "a step that a phone refuses ends the run" with scenarios {
-  text = "phones ann ben\nann offline\nann write 2027-01-04 9 food Aldi\nben remove ann-1\n"
-  with_story(text, () => {
-    expect run_command("story.txt") == failure(
-      1,
-      "story.txt:4: ben's phone doesn't have the entry ann-1. If another phone has it, sync first",
-    )
-  })
-}
-
-test "joining a removed line ends the run" with scenarios {
-  line = "visa 2027-01-07 10.99 NETFLIX.COM"
-  steps = "ann import visa january.csv\nann write 2027-01-04 9 fun Film\nann remove {line}"
-  with_story("phones ann ben\n{steps}\nann join ann-1 {line}\n", () => {
-    expect run_command("story.txt january.csv")
-      == failure(1, "story.txt:5: the line {line} has been removed. Restore it first")
-  })
-}
+// Files and options
 
 test "a story may name a statement just as the command line does" with scenarios {
   with_story("phones ann ben\nann import visa bank/march.csv\n", () => {
@@ -114,193 +100,6 @@ test "bad files and options are reported" with scenarios {
   })
 }
 
-test "forgetting a rule that the phone doesn't have ends the run" with scenarios {
-  with_story("phones ann ben\nann rule tfl shop Tube\nann forget tfl category\n", () => {
-    message = "ann's phone has no such rule: tfl category. If another phone has it, sync first"
-    expect run_command("story.txt") == failure(1, "story.txt:3: {message}")
-  })
-}
-
-test "a rule with no word that matching reads ends the run" with scenarios {
-  with_story("phones ann ben\nann rule 'the *' ignore\n", () => {
-    message = "a word that matching reads, and not just punctuation or words such as 'the'"
-    expect run_command("story.txt") == failure(1, "story.txt:2: a rule needs {message}")
-  })
-}
-
-test "forgetting a tip rule where there's only another kind ends the run" with scenarios {
-  with_story("phones ann ben\nann rule luigis shop Dinner\nann forget luigis tip\n", () => {
-    message = "ann's phone has no such rule: luigis tip. If another phone has it, sync first"
-    expect run_command("story.txt") == failure(1, "story.txt:3: {message}")
-  })
-}
-
-test "giving a tip rule a value ends the run" with scenarios {
-  with_story("phones ann ben\nann rule luigis tip\nann rule luigis tip 20\n", () => {
-    forms =
-      "rule WORDS category CATEGORY, rule WORDS shop NAME, rule WORDS ignore or rule WORDS tip"
-    expect run_command("story.txt")
-      == failure(1, "story.txt:3: expected: {forms}. Quote any part that has spaces")
-  })
-}
-
-test "three phones count overlapping statements once, whatever their case, spacing and columns"
-    with scenarios {
-  text = """
-    phones ann ben tablet
-    ann offline
-    ann import visa jan.csv
-    ben import VISA feb.csv
-    tablet write 2027-01-30 3.20 coffee Pret
-    ann crash
-    """
-
-  jan = """
-    date,description,amount
-    2027-01-29,TESCO STORES,54.30
-    2027-01-31,PRET A MANGER,3.20
-
-    """
-
-  feb = """
-    Amount,Ref,Description,Date
-    3.20,a,pret  a manger,2027-01-31
-    3.20,b,Pret A Manger,2027-01-31
-    -10.00,c,Tesco Stores,2027-02-02
-
-    """
-
-  expected = """
-    == On every phone, after syncing ==
-
-    Monthly totals
-      2027-01  coffee           3.20
-      2027-01  uncategorized   57.50
-      2027-01  TOTAL           60.70
-      2027-02  uncategorized  -10.00
-      2027-02  TOTAL          -10.00
-
-    Matches
-      tablet-1  2027-01-30  3.20  coffee  Pret  visa 2027-01-31 3.20 'PRET A MANGER'
-
-    Unmatched
-      -  2027-01-29   54.30  uncategorized  -  visa 2027-01-29 54.30 'TESCO STORES'
-      -  2027-01-31    3.20  uncategorized  -  visa 2027-01-31 3.20 'PRET A MANGER' copy 2
-      -  2027-02-02  -10.00  uncategorized  -  visa 2027-02-02 -10.00 'TESCO STORES'
-
-    Doubtful pairs, counted as two purchases for now
-      none
-
-    """
-
-  with_story(text, () => {
-    write_file("jan.csv", jan)
-    write_file("feb.csv", feb)
-    result = run_command("story.txt jan.csv feb.csv --seed 7 --loss 60 --repeats 30 --crashes 20")
-    expect result.exit_code == 0
-    expect result.stdout == expected
-  })
-}
-
-test "a join that hadn't heard of a separation is doubtful until it's made again" with scenarios {
-  text = """
-    phones ann ben
-    ann write 2027-01-16 40.00 food Luigis
-    ann import visa s.csv
-    sync
-    ann offline
-    ann separate ann-1 visa 2027-01-18 46.00 LUIGIS
-    ben join ann-1 visa 2027-01-18 46.00 LUIGIS
-    ann online
-    sync
-    ann report
-    ann join ann-1 visa 2027-01-18 46.00 LUIGIS
-    """
-
-  meal = "2027-01-18,LUIGIS,46.00\n"
-  expect_reports(text, [("s.csv", meal)], """
-    == On ann's phone, at line 10 ==
-
-    Monthly totals
-      2027-01  food           40.00
-      2027-01  uncategorized  46.00
-      2027-01  TOTAL          86.00
-
-    Matches
-      none
-
-    Unmatched
-      ann-1  2027-01-16  40.00  food           Luigis
-      -      2027-01-18  46.00  uncategorized  -       visa 2027-01-18 46.00 LUIGIS
-
-    Doubtful pairs, counted as two purchases for now
-      ann-1  2027-01-16  40.00  Luigis  visa 2027-01-18 46.00 LUIGIS  one phone joined these while another separated them
-
-    == On every phone, after syncing ==
-
-    Monthly totals
-      2027-01  food   46.00
-      2027-01  TOTAL  46.00
-
-    Matches
-      ann-1  2027-01-16  46.00  food  Luigis  visa 2027-01-18 46.00 LUIGIS (by hand)
-
-    Unmatched
-      none
-
-    Doubtful pairs, counted as two purchases for now
-      none
-
-    """)
-}
-
-test "identical lines raise one question, a refund none, and a spare entry one" with scenarios {
-  text = """
-    phones ann ben
-    ann import visa s.csv
-    # Identical lines raise one question, about a free one, and the refund raises none.
-    ann write 2027-01-04 40.00 food Luigis
-    ben write 2027-01-04 46.00 food Luigis
-    # One shopping trip is written down twice, under different names.
-    ann write 2027-01-20 20.00 food Tesco
-    ben write 2027-01-20 20.00 food Shopping
-    """
-
-  rows = """
-    2027-01-05,LUIGIS,46.00
-    2027-01-05,LUIGIS,46.00
-    2027-01-05,LUIGIS,46.00
-    2027-01-06,LUIGIS,-40.00
-    2027-01-21,TESCO,20.00
-
-    """
-
-  expect_reports(text, [("s.csv", rows)], """
-    == On every phone, after syncing ==
-
-    Monthly totals
-      2027-01  food           126.00
-      2027-01  uncategorized   52.00
-      2027-01  TOTAL          178.00
-
-    Matches
-      ben-1  2027-01-04  46.00  food  Luigis  visa 2027-01-05 46.00 LUIGIS
-      ann-2  2027-01-20  20.00  food  Tesco   visa 2027-01-21 20.00 TESCO
-
-    Unmatched
-      ann-1  2027-01-04   40.00  food           Luigis
-      -      2027-01-05   46.00  uncategorized  -         visa 2027-01-05 46.00 LUIGIS copy 2
-      -      2027-01-05   46.00  uncategorized  -         visa 2027-01-05 46.00 LUIGIS copy 3
-      -      2027-01-06  -40.00  uncategorized  -         visa 2027-01-06 -40.00 LUIGIS
-      ben-2  2027-01-20   20.00  food           Shopping
-
-    Doubtful pairs, counted as two purchases for now
-      ann-1  2027-01-04  40.00  Luigis    visa 2027-01-05 46.00 LUIGIS copy 2  the amounts differ
-      ben-2  2027-01-20  20.00  Shopping  visa 2027-01-21 20.00 TESCO          the line matches ann-2, so was this written down twice?
-
-    """)
-}
-
 test "a statement with a bad row ends the run, and no earlier report is printed" with scenarios {
   text = """
     phones ann ben
@@ -313,5 +112,56 @@ test "a statement with a bad row ends the run, and no earlier report is printed"
     write_file("s.csv", "date,description,amount\n2027-01-05,ALDI,9.00\n2027-01-06,TESCO,twelve\n")
     expect run_command("story.txt s.csv")
       == failure(1, "story.txt:4: s.csv: line 3: expected an amount such as 12.50")
+  })
+}
+
+// Mistakes in a story
+
+test "a step that a phone refuses ends the run" with scenarios {
+  text = "phones ann ben\nann offline\nann write 2027-01-04 9 food Aldi\nben remove ann-1\n"
+  with_story(text, () => {
+    expect run_command("story.txt") == failure(
+      1,
+      "story.txt:4: ben's phone doesn't have the entry ann-1. If another phone has it, sync first",
+    )
+  })
+}
+
+test "joining a removed line ends the run" with scenarios {
+  line = "visa 2027-01-07 10.99 NETFLIX.COM"
+  steps = "ann import visa january.csv\nann write 2027-01-04 9 fun Film\nann remove {line}"
+  with_story("phones ann ben\n{steps}\nann join ann-1 {line}\n", () => {
+    expect run_command("story.txt january.csv")
+      == failure(1, "story.txt:5: the line {line} has been removed. Restore it first")
+  })
+}
+
+test "a rule with no word that matching reads ends the run" with scenarios {
+  with_story("phones ann ben\nann rule 'the *' ignore\n", () => {
+    message = "a word that matching reads, and not just punctuation or words such as 'the'"
+    expect run_command("story.txt") == failure(1, "story.txt:2: a rule needs {message}")
+  })
+}
+
+test "giving a tip rule a value ends the run" with scenarios {
+  with_story("phones ann ben\nann rule luigis tip\nann rule luigis tip 20\n", () => {
+    forms =
+      "rule WORDS category CATEGORY, rule WORDS shop NAME, rule WORDS ignore or rule WORDS tip"
+    expect run_command("story.txt")
+      == failure(1, "story.txt:3: expected: {forms}. Quote any part that has spaces")
+  })
+}
+
+test "forgetting a rule that the phone doesn't have ends the run" with scenarios {
+  with_story("phones ann ben\nann rule tfl shop Tube\nann forget tfl category\n", () => {
+    message = "ann's phone has no such rule: tfl category. If another phone has it, sync first"
+    expect run_command("story.txt") == failure(1, "story.txt:3: {message}")
+  })
+}
+
+test "forgetting a tip rule where there's only another kind ends the run" with scenarios {
+  with_story("phones ann ben\nann rule luigis shop Dinner\nann forget luigis tip\n", () => {
+    message = "ann's phone has no such rule: luigis tip. If another phone has it, sync first"
+    expect run_command("story.txt") == failure(1, "story.txt:3: {message}")
   })
 }
