@@ -7,7 +7,7 @@ import ./helpers {
 }
 import ./journal { Flash }
 import ./matching
-import ./model { Deed, Model }
+import ./model { Deed, Model, Rows }
 import ./phone { Request }
 import ./record { Action, Change, Entry, EntryId, Fix, LineId, Pair, Purchase, Record, Stamp }
 import ./review
@@ -140,55 +140,28 @@ fn saved_on(world: Simulation, at: Size, deeds: [Deed]) -> List<Int> {
 // Each mix has all that those before it have.
 type Mix = no_rules | rules | tips
 
+// Plays 60 random requests, and then syncs every phone.
 fn random_run(seed: Int, mix: Mix = :no_rules) -> Run {
-  var rng = random.new(seed), asked = List<Request>(), written = Map<EntryId, Purchase>()
-  names: List<Text> = if rng.chance(0.5) { ["ann", "ben"] } else { ["ann", "ben", "tablet"] }
+  var rng = random.new(seed)
+  names = random_names(edit rng)
   var habits = random_habits(edit rng)
   if mix == :tips { habits.amounts = rng.sample(tipped_amounts, 4) }
-  var world = Simulation(names, Faults { loss: 30, repeats: 20, crashes: 10 }, seed)
-  var deeds = List<Deed>(), refusals = 0
+
+  var world = bad_world(names, seed), asked = List<Request>(), deeds = List<Deed>(), refusals = 0
   for _ in 0..60 {
     at = rng.below(names.size)
-    match rng.below(10) {
-      0 => world.set_online(at, false)
-      1 => world.set_online(at, true)
-      2 => world.sync()
-      else => {}
-    }
-
-    request = if mix == :tips and rng.chance(0.08) {
-      :rule(rule(pick(edit rng, habits.shops), :tip))
-    } else if mix != :no_rules and rng.chance(0.25) {
-      rule_request(edit rng, world.record_on(at))
-    } else {
-      habits.request(edit rng, world.record_on(at), asked)
-    }
-
+    vary_network(edit rng, edit world, at)
+    request = habits.request_in(edit rng, mix, world.record_on(at), asked)
     started = world.now
     world.act(at, request) catch refusal {
-      // The phone crashed before it saved the change. Before the second try, it heard that half of
-      // the pair had been removed, or that the rule had been forgotten.
-      expect match refusal {
-        :removed(item) =>
-          request is :join(pair) and pair.halves().has(item) and asked.has(ask_to_remove(item))
-        :no_such_rule(id) => request == :forget(id) and asked.has(request)
-        :unknown(_) => false
-      }
-
-      expect world.events.any(event => {
-        event.tick >= started and event.phone == names[at] and event.what == :crashed_saving
-      })
-
+      check_refusal(refusal, request, asked)
+      expect has_crashed_saving(world, names[at], since: started)
       refusals += 1
       continue
     }
 
     asked.push(request)
     deeds.push(Deed { number: deeds.size, author: names[at], request, seen: [] })
-    if request is :write(purchase) {
-      number = written.count((id, _) => id.author == names[at]) + 1
-      written[EntryId { author: names[at], number }] = purchase
-    }
   }
 
   before_sync = List.filled_by(names.size, at => {
@@ -197,6 +170,56 @@ fn random_run(seed: Int, mix: Mix = :no_rules) -> Run {
 
   for at in 0..names.size { world.set_online(at, true) }
   world.sync()
+  note_what_was_seen(edit deeds, world, names)
+
+  records = List.filled_by(names.size, at => world.record_on(at))
+  changes = simulation.saved_changes(world, 0)
+  Run { asked, written: written_in(deeds), deeds, before_sync, records, changes, refusals }
+}
+
+fn random_names(edit rng: Rng) -> List<Text> {
+  if rng.chance(0.5) { ["ann", "ben"] } else { ["ann", "ben", "tablet"] }
+}
+
+fn bad_world(names: [Text], seed: Int) -> Simulation {
+  Simulation(names, Faults { loss: 30, repeats: 20, crashes: 10 }, seed)
+}
+
+fn vary_network(edit rng: Rng, edit world: Simulation, at: Size) {
+  match rng.below(10) {
+    0 => world.set_online(at, false)
+    1 => world.set_online(at, true)
+    2 => world.sync()
+    else => {}
+  }
+}
+
+fn Habits.request_in(self, edit rng: Rng, mix: Mix, seen: Record, asked: [Request]) -> Request {
+  if mix == :tips and rng.chance(0.08) { return :rule(rule(pick(edit rng, @shops), :tip)) }
+  if mix != :no_rules and rng.chance(0.25) { return rule_request(edit rng, seen) }
+  @request(edit rng, seen, asked)
+}
+
+// A request is only refused on a second try, after its phone crashed while saving it. By then the
+// phone has heard that half of the pair was removed, or that the rule was forgotten.
+fn check_refusal(refusal: Refusal, request: Request, asked: [Request]) {
+  expect match refusal {
+    :removed(item) =>
+      request is :join(pair) and pair.halves().has(item) and asked.has(ask_to_remove(item))
+    :no_such_rule(id) => request == :forget(id) and asked.has(request)
+    :unknown(_) => false
+  }
+}
+
+fn has_crashed_saving(world: Simulation, name: Str, since: Int) -> Bool {
+  world.events.any(
+    event => event.tick >= since and event.phone == name and event.what == :crashed_saving
+  )
+}
+
+// Reads from the synced phones' flash what each had seen before each of its deeds. Every deed has
+// to be on every phone exactly once.
+fn note_what_was_seen(edit deeds: List<Deed>, world: Simulation, names: [Text]) {
   for at, name in names {
     saved = saved_on(world, at, deeds)
     expect saved.sorted() == deeds.map(deed => deed.number)
@@ -207,11 +230,21 @@ fn random_run(seed: Int, mix: Mix = :no_rules) -> Run {
 
   whole = Model { deeds }
   for edit deed in deeds { deed.made_for = whole.made_for(deed) }
-
-  records = List.filled_by(names.size, at => world.record_on(at))
-  changes = simulation.saved_changes(world, 0)
-  Run { asked, written, deeds, before_sync, records, changes, refusals }
 }
+
+fn written_in(deeds: [Deed]) -> Map<EntryId, Purchase> {
+  var written = Map<EntryId, Purchase>()
+  for deed in deeds {
+    :write(purchase) = deed.request else continue
+    number = written.count((id, _) => id.author == deed.author) + 1
+    written[EntryId { author: deed.author, number }] = purchase
+  }
+
+  written
+}
+
+// What the record's report prints, in the form that the model gives.
+fn printed_rows(record: Record) -> Rows { model.rows_of(report.text(record)) }
 
 fn Run.was_removed(self, item: Item) -> Bool {
   last = @asked.find_last_where(request => removed_by(request) == item) else return false
@@ -292,7 +325,7 @@ fn check_rules(run: Run) {
   expect model.rows_of(agreed) == Model { deeds: run.deeds }.rows()
   for view in run.before_sync {
     deeds = run.deeds.filter(deed => view.seen.has(deed.number))
-    expect model.rows_of(report.text(view.record)) == Model { deeds }.rows()
+    expect printed_rows(view.record) == Model { deeds }.rows()
   }
 
   check_no_harm(run)
@@ -307,7 +340,7 @@ fn check_no_harm(run: Run) {
   expect counted.filter_map(each => copy each.entry).sorted() == entries.sorted()
 
   lines = counted.filter_map(each => copy each.line)
-  left_out = model.rows_of(report.text(run.records[0])).left_out
+  left_out = printed_rows(run.records[0]).left_out
   expect (lines.map(id => "{id}") + left_out).sorted()
     == run.expected_lines().map(id => "{id}").sorted()
   expect left_out.is_empty() or run.asked.any(request => request is :rule(_))
@@ -334,8 +367,8 @@ fn check_no_harm(run: Run) {
 test "no sync swaps, loses or doubles the corrections that were made for lookalike purchases" {
   seed = each(0..200)
   var rng = random.new(seed), expected = Map<EntryId, Purchase>()
-  names: List<Text> = if rng.chance(0.5) { ["ann", "ben"] } else { ["ann", "ben", "tablet"] }
-  var world = Simulation(names, Faults { loss: 30, repeats: 20, crashes: 10 }, seed)
+  names = random_names(edit rng)
+  var world = bad_world(names, seed)
   lines = List.filled_by(rng.between(2, 6), _ => {
     wording = pick(edit rng, ["TRAINLINE", "TRAINLINE 111"])
     Line(pick(edit rng, all_cards), helpers.day(rng.between(6, 7)), 80, wording)
@@ -411,7 +444,7 @@ test "no doubtful purchase vanishes unmentioned when each partner removes a diff
     // The warning may name an earlier copy of the line.
     start = "ann removed {entry} and "
     name = "{LineId { ..line, nth: 1 }}"
-    warnings = model.rows_of(report.text(after)).warnings
+    warnings = printed_rows(after).warnings
     if warnings.any(row => row.starts_with(start) and row.contains(name)) { continue }
 
     // Only a join by hand or a tip can put an entry in question with a line that's nothing like it.
@@ -423,7 +456,7 @@ test "no doubtful purchase vanishes unmentioned when each partner removes a diff
     for remover in ["ann", "ben", "tablet"] {
       var gone = copy after
       gone.apply(late_removal(remover, :entry(holder)))
-      expect model.rows_of(report.text(gone)).warnings.any(row => {
+      expect printed_rows(gone).warnings.any(row => {
         names_entry(row, holder) and (names_entry(row, entry) or row.contains(name))
       })
     }
@@ -444,7 +477,7 @@ test "no purchase vanishes unmentioned when both write it down, and each removes
     after.apply(Change { stamp: Stamp { time: 999_999, author: "ben" }, action: written })
     after.apply(late_removal("ann", :entry(double)))
     after.apply(late_removal("ben", :entry(entry.id)))
-    warnings = model.rows_of(report.text(after)).warnings
+    warnings = printed_rows(after).warnings
     expect warnings.any(row => names_entry(row, entry.id) and names_entry(row, double))
   }
 }
@@ -466,7 +499,7 @@ test "the report agrees with the model after each phone removes many items" {
   run = random_run(seed, each(Mix.all))
   var rng = random.new(seed), after = copy run.records[0], deeds = run.deeds
   remove_many(edit rng, run.deeds.map(deed => deed.author), edit after, edit deeds)
-  expect model.rows_of(report.text(after)) == Model { deeds }.rows()
+  expect printed_rows(after) == Model { deeds }.rows()
 }
 
 test "no three lines are doubled unmentioned when a statement is imported under two names" {
@@ -474,7 +507,7 @@ test "no three lines are doubled unmentioned when a statement is imported under 
   habits = random_habits(edit rng)
   lines = habits.statement(edit rng)
   imports = all_cards.map(card => Action.statement(lines.map(line => Line { ..line, card })))
-  warnings = model.rows_of(report.text(record_of(imports))).warnings
+  warnings = printed_rows(record_of(imports)).warnings
   question = "the cards amex and visa have {lines.size} lines in common, so are they one card?"
   expect warnings == if lines.size < 3 { [] } else { [question] }
 }
@@ -491,7 +524,7 @@ test "no purchase vanishes unmentioned when the partners keep its line under dif
     }
   }
 
-  warnings = model.rows_of(report.text(after)).warnings
+  warnings = printed_rows(after).warnings
   for id in record_of(imports[..1]).lines() {
     twin = LineId { ..id, line: Line { ..id.line, card: all_cards[1] } }
     if after.counts(:line(id)) or after.counts(:line(twin)) { continue }
@@ -525,10 +558,10 @@ test "the report agrees with the model when many cards overlap, in any order of 
 
   rng.shuffle(edit changes)
   var after = record_after(changes)
-  expect model.rows_of(report.text(after)) == Model { deeds }.rows()
+  expect printed_rows(after) == Model { deeds }.rows()
 
   remove_many(edit rng, ["ann", "ben", "tablet"], edit after, edit deeds)
-  expect model.rows_of(report.text(after)) == Model { deeds }.rows()
+  expect printed_rows(after) == Model { deeds }.rows()
 }
 
 test "a report doesn't depend on the order that changes arrive in" (seed: Int) {
@@ -573,9 +606,8 @@ test "tip rules only add matches, in which the bank charged up to a quarter more
     run = random_run(seed, :tips)
     others = run.changes.filter(each => not (each.action is :rule(given) and given.effect == :tip))
     (with_tips, without) = (run.records[0], record_after(others))
-    rows = model.rows_of(report.text(with_tips)).matches
-    expect rows.filter(row => not row.ends_with("(with tip)"))
-      == model.rows_of(report.text(without)).matches
+    rows = printed_rows(with_tips).matches
+    expect rows.filter(row => not row.ends_with("(with tip)")) == printed_rows(without).matches
 
     matches = matching.pair_up(with_tips)
     for entry in with_tips.entries() {
