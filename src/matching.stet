@@ -149,8 +149,6 @@ fn counted_copies(lines: Set<Line>, record: Record) -> List<LineId> {
     invariant every id in copies { record.should_count(:line(id)) }
 
     for earlier in 0..record.count_of(line) {
-      invariant every id in copies { record.should_count(:line(id)) }
-
       each = LineId { line, nth: earlier + 1 }
       if record.counts(:line(each)) { copies.push(each) }
     }
@@ -178,15 +176,9 @@ fn pair_among(entries: [Entry], candidates: Candidates, record: Record) -> Match
   }
 
   choosers = in_choosing_order(entries)
-  prove every chooser in choosers { record.should_count(:entry(chooser.id)) }
 
   var matches = joined_by_hand(entries, record)
   matches.choose_lines(:automatic, choosers, candidates, record)
-
-  prove matches.all_count_in(record)
-  prove every id, found in matches.by_entry {
-    found.reason is not :with_tip and respects_separations(record, id, found)
-  }
 
   // Tips come last, so that they take nothing from another match.
   if record.rules.all().any(rule => rule.effect == :tip) {

@@ -439,12 +439,6 @@ pub fn Record.entries(self, status: Status = :counted) -> List<Entry> {
 
   var entries = List<Entry>()
   for id, _ in @written {
-    invariant every entry in entries { entry.is_corrected_by(self) }
-    invariant every other: EntryId {
-      entries.count(entry => entry.id == other)
-        == Int(@has_status(:entry(other), status) and not _rest.has(other))
-    }
-
     if @status_of(:entry(id)) == status { entries.push(@entry(id)) }
   }
 

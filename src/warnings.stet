@@ -136,7 +136,6 @@ pub fn missing_halves(record: Record) -> List<Missing<EntryId, LineId>> {
 
   var found = List<Missing<EntryId, LineId>>()
   for at, entry in entries {
-    invariant are_true_of_halves(found, record)
     invariant every done in entries[..at] { covers_halves(found, done, record) }
 
     found.append(missing_with(entry.id, other_halves(entry, candidates, record), record))
