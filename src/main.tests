@@ -4,6 +4,9 @@ import server/scenarios { CommandResult, run_command, write_file }
 import ./stories/playing { january, with_story }
 
 const example: [u8] = embed "../example/story.txt"
+const readme: [u8] = embed "../README.md"
+const first_story: [u8] = embed "../example/first/story.txt"
+const first_statement: [u8] = embed "../example/first/statement.csv"
 const example_report: [u8] = embed "../example/report.txt"
 
 fn failure(exit_code: u8, message: Str) -> CommandResult {
@@ -11,6 +14,22 @@ fn failure(exit_code: u8, message: Str) -> CommandResult {
 }
 
 // Playing a story, whatever fails
+
+test "README.md's first run goes as it's shown" with scenarios {
+  with_story(first_story, () => {
+    write_file("statement.csv", first_statement)
+    result = run_command("story.txt statement.csv")
+    expect result.exit_code == 0
+    for shown in [first_story, first_statement, result.stdout.bytes] {
+      expect readme.contains(concat(["```\n", shown, "```\n"]))
+    }
+
+    steps = "sync\nben join ben-1 visa 2027-01-18 46.00 'LUIGIS TRATTORIA'\n"
+    write_file("story.txt", concat([first_story, steps]))
+    expect readme.contains(steps)
+    expect run_command("story.txt statement.csv").stdout.contains("TOTAL          106.70")
+  })
+}
 
 test "the example's report doesn't depend on what fails" with scenarios {
   with_story(example, () => {
