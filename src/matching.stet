@@ -133,7 +133,11 @@ pub fn holder_among(
   record: Record,
 ) -> EntryId? {
   counted = entries.filter_map(entry => {
-    if record.counts(:entry(entry)) { some(record.entry(entry)) } else { none }
+    if record.counts(:entry(entry)) {
+      some(record.entry(entry, record.written[entry]))
+    } else {
+      none
+    }
   })
 
   candidates = Candidates.of(counted_copies(lines, record), record.rules)

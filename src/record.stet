@@ -406,12 +406,10 @@ pub spec fn Entry.is_corrected_by(self, record: Record) -> Bool {
   }
 }
 
-// Returns an entry that has been written, as corrected.
-pub fn Record.entry(self, id: EntryId) -> Entry {
-  require @written.has(id)
+// Returns the entry as corrected, given what was first written down for it.
+pub fn Record.entry(self, id: EntryId, written: Purchase) -> Entry {
   claim result.id == id and result.is_corrected_by(self)
 
-  written = @written[id]
   (date, amount) = @payment_of(id, written)
   category = if @fix_to(id, :category) is some(:category(new)) { new } else { written.category }
   shop = if @fix_to(id, :shop) is some(:shop(new)) { new } else { written.shop }
@@ -438,8 +436,8 @@ pub fn Record.entries(self, status: Status = :counted) -> List<Entry> {
   claim every entry in result { entry.is_corrected_by(self) }
 
   var entries = List<Entry>()
-  for id, _ in @written {
-    if @status_of(:entry(id)) == status { entries.push(@entry(id)) }
+  for id, written in @written {
+    if @status_of(:entry(id)) == status { entries.push(@entry(id, written)) }
   }
 
   entries.sort_by(entry => (entry.purchase.date, entry.id))
